@@ -11,8 +11,32 @@ pub data Amount { element: Element, atoms: Size }
 
 pub type TooManyAtoms {}
 
-// Returns each element once, in the order that they first appear. The brackets have to balance.
+// Returns the elements in the order that they first appear. The brackets have to balance.
 pub fn amounts(tokens: [Token]) -> List<Amount> {
+  // Every element that's written is listed once, and no other is.
+  claim if succeeds {
+    every token in tokens {
+      if token is :atom(element, _) { result.any(amount => amount.element == element) }
+    }
+  }
+
+  claim if succeeds {
+    every amount in result {
+      tokens.any(token => token is :atom(e, _) and e == amount.element)
+    }
+  }
+
+  claim if succeeds { result.all_distinct(amount => amount.element) }
+
+  // Whatever formula the tokens spell, each count is that formula's.
+  claim if succeeds {
+    every formula: Formula {
+      if tokens == spelling(formula) {
+        every amount in result { amount.atoms == atoms_in(formula, amount.element) }
+      }
+    }
+  }
+
   var found = List<Amount>()
   for token in tokens {
     if token is :atom(element, _) and not found.any(amount => amount.element == element) {
@@ -25,9 +49,18 @@ pub fn amounts(tokens: [Token]) -> List<Amount> {
 
 // This keeps its own stack in place of recursion, so that brackets can nest to any depth.
 fn count_atoms(tokens: [Token], element: Element) -> Size {
+  claim if succeeds {
+    every formula: Formula {
+      if tokens == spelling(formula) { result == atoms_in(formula, element) }
+    }
+  }
+
   // `inside` counts the innermost open bracket, and `outside` has a count for each level around it.
   var inside: Size = 0, outside = List<Size>()
-  for token in tokens {
+  for at, token in tokens {
+    invariant inside == levels_after(tokens[..at], element).inside
+    invariant outside == levels_after(tokens[..at], element).outside
+
     match token {
       :atom(found, count) => if found == element { inside = add_times(inside, 1, count) }
       :open => outside.push(replace(edit inside, 0))
@@ -38,9 +71,73 @@ fn count_atoms(tokens: [Token], element: Element) -> Size {
     }
   }
 
+  prove every formula: Formula {
+    levels_after(spelling(formula), element).inside == atoms_in(formula, element)
+  } by {
+    adds_its_atoms([], formula, element)
+  }
+
   inside
 }
 
 fn add_times(total: Size, atoms: Size, times: Count) -> Size {
   Size.of(i128(atoms) * times + total) else fail TooManyAtoms {}
+}
+
+// What a formula means to a chemist, with no stack in it.
+pub spec type Formula =
+  | single(Element, Count)
+  | side_by_side(Formula, Formula)
+  | bracketed(Formula, Count)
+
+pub spec fn atoms_in(formula: Formula, element: Element) -> Int {
+  match formula {
+    :single(found, count) => if found == element { count } else { 0 }
+    :side_by_side(left, right) => atoms_in(left, element) + atoms_in(right, element)
+    :bracketed(inner, count) => atoms_in(inner, element) * count
+  }
+}
+
+pub spec fn spelling(formula: Formula) -> [Token] {
+  match formula {
+    :single(element, count) => [Token.atom(element, count)]
+    :side_by_side(left, right) => spelling(left) + spelling(right)
+    :bracketed(inner, count) => [Token.open] + spelling(inner) + [Token.close(count)]
+  }
+}
+
+// The state of `count_atoms` after some tokens, for the proof.
+spec data Levels { inside: Int, outside: List<Int> }
+
+spec fn levels_after(tokens: [Token], element: Element) -> Levels {
+  last = tokens.last() else return Levels { inside: 0, outside: [] }
+  Levels { inside, outside } = levels_after(tokens[..tokens.size - 1], element)
+  match last {
+    :atom(found, count) => Levels {
+      inside: inside + if found == element { count } else { 0 },
+      outside,
+    }
+    :open => Levels { inside: 0, outside: outside + [inside] }
+    :close(count) => {
+      before = outside.last() else return Levels { inside, outside }
+      Levels { inside: before + inside * count, outside: outside[..outside.size - 1] }
+    }
+  }
+}
+
+// Wherever a whole formula is read, it adds its atoms to the innermost level and to no other.
+proof fn adds_its_atoms(before: [Token], formula: Formula, element: Element) {
+  claim levels_after(before + spelling(formula), element).inside
+    == levels_after(before, element).inside + atoms_in(formula, element)
+  claim levels_after(before + spelling(formula), element).outside
+    == levels_after(before, element).outside
+
+  match formula {
+    :single(_, _) => {}
+    :side_by_side(left, right) => {
+      adds_its_atoms(before, left, element)
+      adds_its_atoms(before + spelling(left), right, element)
+    }
+    :bracketed(inner, _) => adds_its_atoms(before + [Token.open], inner, element)
+  }
 }

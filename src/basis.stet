@@ -1,0 +1,33 @@
+// Basis sets, and the number of functions that they give an atom.
+import ./elements { Element }
+
+// The number of functions in one shell of a type, as the library states it.
+pub type StatedCount = Int where 1 <= it <= 65_535
+
+pub data Shell {
+  // The type, such as S, SP or D.
+  kind: Text,
+  stated_count: StatedCount,
+  // How many shells of this type share these exponents. It's above 1 in a general contraction.
+  contractions: Size,
+  // A line of the library for each primitive, with its exponent and then its coefficients. They
+  // stay as text, since a conversion to a float would lose digits.
+  rows: List<Text>,
+}
+
+pub data BasisSet { name: Text, shells: Map<Element, List<Shell>> }
+
+// The sets are shared, so that the screen's state is cheap to copy at each key.
+pub type Library = List<Frozen<BasisSet>>
+
+pub fn Shell.functions(self) -> i128 { i128(@stated_count) * @contractions }
+
+pub fn BasisSet.defines(self, element: Element) -> Bool {
+  @shells.get(element) is some(shells) and not shells.is_empty()
+}
+
+pub fn BasisSet.functions_per_atom(self, element: Element) -> i128 {
+  require @shells.has(element)
+
+  @shells[element].sum(shell => shell.functions())
+}

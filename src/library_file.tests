@@ -1,0 +1,106 @@
+const two_sets = """
+  # The counts for the whole file.
+  FUNCTIONS S=1 P=3
+  functions sp=4 D=5
+
+  BASIS Big  one  # with Cartesian d shells
+  FUNCTIONS D=6
+  C S
+    0.7161683735E+02   0.1543289673D+00  # a comment
+    13.0450960        -.50
+  H S
+    1.0 1.0
+  C sp
+    2.94 -0.0999 0.1559
+  C D
+    0.8 1.0
+  END
+
+  basis Small
+  C D
+    0.8 1.0 0.0
+    0.2 0.0 1.0
+  end
+  """
+
+// Returns the line's number and the reason.
+fn refusal(text: Str) -> Text {
+  _ = parse(text) catch e { return "{e.line_number}: {e.message}" }
+  "accepted"
+}
+
+// The body starts on line 3.
+fn refusal_in_set(body: Str) -> Text { refusal("FUNCTIONS S=1 SP=4\nBASIS A\n{body}\nEND") }
+
+test "a set has its name, and each element's shells in the file's order" {
+  library = parse(two_sets)
+  expect library.map(set => copy set.name) == ["Big one", "Small"]
+  expect library[0].shells[6].map(shell => copy shell.kind) == ["S", "SP", "D"]
+  expect library[0].defines(1) and not library[1].defines(1)
+}
+
+test "rows are kept as they're written" {
+  expect parse(two_sets)[0].shells[6][0].rows
+    == ["  0.7161683735E+02   0.1543289673D+00", "  13.0450960        -.50"]
+}
+
+test "a set's own count overrides the file's, for that set alone" {
+  expect parse(two_sets).map(set => set.shells[6].last()?.stated_count) == [6, 5]
+  expect parse(two_sets)[0].functions_per_atom(6) == 1 + 4 + 6
+}
+
+test "a count is the file's, even if it's unusual" {
+  expect parse("FUNCTIONS S=7\nBASIS A\nH S\n1 1\nEND")[0].functions_per_atom(1) == 7
+}
+
+test "each column of a general contraction is a shell" {
+  expect parse(two_sets)[1].functions_per_atom(6) == 2 * 5
+  expect parse("FUNCTIONS SP=4\nBASIS A\nH SP\n1 1 1 1 1\nEND")[0].functions_per_atom(1) == 2 * 4
+}
+
+test "a file from Windows reads the same" {
+  expect parse("\u{feff}" + two_sets.replace("\n", "\r\n")) == parse(two_sets)
+}
+
+test "a count is never guessed" {
+  expect refusal_in_set("H P\n1 1") == "3: no FUNCTIONS line states the count for P shells"
+  expect refusal("FUNCTIONS S=1 s=2") == "1: the count for S is stated twice"
+  expect refusal("FUNCTIONS " + each("S", "S=0", "S=-1", "S=65536", "=1", "2=1", "S=1.5"))
+    .starts_with("1: expected a shell type and a count")
+  expect refusal_in_set("H S\n1 1\nFUNCTIONS S=2") == "5: FUNCTIONS goes above the set's shells"
+}
+
+test "a mistake in a shell is refused with its line" {
+  expect refusal_in_set("Xx S\n1 1") == "3: Xx isn't an element"
+  expect refusal_in_set(each("1 1", "H", "H S 3")).starts_with("3: expected an element")
+  expect refusal_in_set("H S\n1 1\nEND now") == "5: END goes on a line of its own"
+  expect refusal_in_set("H S\nH S\n1 1") == "3: the shell has no exponents or coefficients"
+  expect refusal_in_set("H S\n1")
+    == "4: expected an exponent, and then 1 coefficient for each S shell"
+  expect refusal_in_set("H SP\n1 1").starts_with("4: expected an exponent, and then 2 coefficients")
+  expect refusal_in_set("H S\n1 1\n2 1 1") == "5: expected 2 numbers, as in the shell's first row"
+}
+
+test "only numbers can be in a row" {
+  word = each("1,5", "nan", ".", "-", "1e", "1e+", "1.2.3", "--1", "1e5x", "0x10", "1\x1b[2J")
+  expect refusal_in_set("H S\n1 1\n2 {word}") == "5: {word} isn't a number"
+}
+
+test "a mistake in a set is refused with its line" {
+  good = "FUNCTIONS S=1\nBASIS A\nH S\n1 1\nEND\n"
+  expect refusal(each("", "# nothing", "FUNCTIONS S=1")) == "1: there are no basis sets"
+  expect refusal(good + each("BASIS", "H S", "END")) == "6: expected BASIS and the name of a set"
+  expect refusal(good + "BASIS A\nH S\n1 1\nEND") == "6: there's already a set named A"
+  expect refusal(good + "BASIS B\nEND") == "6: B has no shells"
+  expect refusal(good + "BASIS B\nH S\n1 1" + each("", "\nBASIS C")) == "6: B has no END"
+  expect refusal(good + "BASIS B\x1b[2J") == "6: the name has a control character"
+  expect refusal(good + "ECP\nI nelec 28") == "6: core potentials (ECP) aren't supported"
+}
+
+test "a file that's cut short never gives part of a set" {
+  whole = parse(two_sets)
+  for size in 0..two_sets.size {
+    part = parse(two_sets[..size]) catch _ { continue }
+    expect part == whole[..1]
+  }
+}

@@ -1,0 +1,52 @@
+// Narrows the library to the sets that cover some atoms, and ranks those by size.
+import ./basis { BasisSet }
+import ./tally { Amount }
+
+pub data Offer { set: Frozen<BasisSet>, functions: i128 }
+
+// Sets of the same size stay in the library's order.
+pub fn offers(library: [Frozen<BasisSet>], molecule: [Amount]) -> List<Offer> {
+  // No set that's offered lacks an element, and none comes from outside the library.
+  claim every offer in result {
+    library.has(offer.set) and every amount in molecule { offer.set.defines(amount.element) }
+  }
+
+  // No set that has all of the elements is held back.
+  claim every set in library {
+    if molecule.all(amount => set.defines(amount.element)) { result.any(offer => offer.set == set) }
+  }
+
+  claim every offer in result { offer.functions == stated_total(offer.set, molecule) }
+  claim every i in 1..result.size { result[i - 1].functions <= result[i].functions }
+
+  var found = List<Offer>()
+  for set in library {
+    if covers(set, molecule) {
+      found.push(Offer { set, functions: total_functions(set, molecule) })
+    }
+  }
+
+  found.sort_by(offer => offer.functions)
+  found
+}
+
+pub fn covers(set: BasisSet, molecule: [Amount]) -> Bool {
+  molecule.all(amount => set.defines(amount.element))
+}
+
+pub fn total_functions(set: BasisSet, molecule: [Amount]) -> i128 {
+  require covers(set, molecule)
+  claim result == stated_total(set, molecule)
+
+  molecule.sum(amount => amount.atoms * set.functions_per_atom(amount.element))
+}
+
+// Every atom has every shell of its element, and each shell has the count that the library states.
+pub spec fn stated_total(set: BasisSet, molecule: [Amount]) -> Int {
+  molecule.sum(amount => amount.atoms * stated_per_atom(set, amount))
+}
+
+spec fn stated_per_atom(set: BasisSet, amount: Amount) -> Int {
+  shells = set.shells.get(amount.element) else return 0
+  shells.sum(shell => shell.stated_count * shell.contractions)
+}

@@ -1,19 +1,39 @@
-// basis-picker
+// basis-picker LIBRARY [FORMULA]
 //
-// Counts the atoms in a formula as it's typed.
+// Shows which of the library's basis sets cover a molecule, and how large each would be.
 import cli
 import io
 import screen_io { ScreenIo }
+import system
 import terminal
 import extra/term_ui as ui
 import ./app { App }
+import ./basis { Library }
+import ./library_file
 import ./view
 
 // Picks basis sets for a molecule.
-data Options is cli.Cli {}
+data Options {
+  library: cli.File,  // the group's basis sets
+  formula: Text?,     // the formula to start with
+}
+
+Options is cli.Cli { library as "LIBRARY", formula as "FORMULA" }
 
 // How long the program has to finish after a signal such as SIGTERM.
 const time_to_stop = 5s
+
+type Failure { message: LogLine }
+
+fn load(path: Path) -> Library {
+  // An old file's comments may not be UTF-8. A bad byte in a number or a symbol is still refused.
+  contents = io.read(path) catch e { fail Failure { message: "can't read the library: {e}" } }
+  library_file.parse(contents.utf8_lossy()) catch e {
+    fail Failure {
+      message: "line {e.line_number} of the library: {system.unquoted_line(e.message)}",
+    }
+  }
+}
 
 // Takes over the terminal, runs the view until it ends, and then puts the terminal back.
 fn run_on_screen(edit app: App) -> ui.Ending {
@@ -21,22 +41,26 @@ fn run_on_screen(edit app: App) -> ui.Ending {
     ui.run(edit app, (edit draft, edit provider) => with ui.View = edit provider {
       view.show(edit draft)
     })
-  })
+  }) catch e {
+    fail Failure { message: "can't use the terminal: {e}" }
+  }
 
   // If a signal stopped the program, it exits by that signal once main has returned.
   if received is some(signal) { Signals.exit_with_signal(signal) }
   ending
 }
 
-fn main() -> u8 {
-  _ = cli.read<Options>("basis-picker") catch e { return cli.report(e) }
-  var app = App.new()
-  ending = run_on_screen(edit app) catch e {
-    return io.report(1, "basis-picker: can't use the terminal: {e}")
-  }
+fn run(options: Options) -> u8 {
+  var app = App.new(load(options.library.path()))
+  if options.formula is some(typed) { app.set_formula(typed) }
 
-  match ending {
+  match run_on_screen(edit app) {
     :quit => 0
     :interrupted => 130  // as a shell reports Ctrl-C
   }
+}
+
+fn main() -> u8 {
+  options = cli.read<Options>("basis-picker") catch e { return cli.report(e) }
+  run(options) catch failure { io.report(1, "basis-picker: {failure.message}") }
 }

@@ -1,32 +1,39 @@
 // These tests run the real main on a fake terminal. Time is simulated, so waiting takes no time.
 import sockets { FakeSignals }
-import system { FakeEnv, FakeLog, FakeStdin, FakeStdout }
+import system { FakeDisk, FakeEnv, FakeLog, FakeStdin, FakeStdout }
 import unix { FakeTerminal }
+import ./samples { sample_bytes }
 
-with Env = FakeEnv.new(),
+fn disk_with_library() -> FakeDisk {
+  var disk = FakeDisk.new()
+  disk.files["group.basis"] = copy sample_bytes
+  disk
+}
+
+with Env = FakeEnv { vars: Map(), arguments: ["group.basis", "H2O"] },
+  Fs, Disk = disk_with_library(),
   Log = FakeLog.new(),
   Signals = FakeSignals.new(),
-  Stdin = FakeStdin { input: [], stays_open: true },
+  Stdin = FakeStdin { input: [] },
   Stdout, Console = FakeStdout.new(),
   Terminal = FakeTerminal.new()
 
-test "Esc quits, and the terminal is put back" {
-  // If the Esc were lost, the program would rightly keep running.
-  run_as_written()
-  Stdin.after(1s, "H2O")
-  Stdin.after(2s, "\x1b")
-  expect main() == 0 and Terminal.mode is :normal
-  expect Stdout.out.contains("H × 2")
+// The input ends after these keys, so the program stops even if they don't quit.
+fn exit_code_after(keys: Str) -> u8 {
+  Stdin.after(1s, keys)
+  main()
 }
 
-test "Ctrl-C isn't a success" {
-  run_as_written()
-  Stdin.after(1s, "\x03")
-  expect main() == 130
+test "q quits, and the terminal is put back" {
+  expect exit_code_after("\rq") == 0 and Terminal.mode is :normal
+  expect Stdout.out.contains("24 functions")
 }
+
+test "Ctrl-C isn't a success" { expect exit_code_after("\x03") == 130 }
 
 test "the terminal is put back after SIGTERM" {
   run_as_written()  // If the signal were lost, the program would rightly keep running.
+  Stdin.stays_open = true
   Signals.after(1s, :term)
   _ = main()
   expect Terminal.mode is :normal and Signals.exit_signal == :term
@@ -35,4 +42,23 @@ test "the terminal is put back after SIGTERM" {
 test "it says so if there's no terminal" {
   Terminal.attached = false
   expect main() == 1 and Log.lines.any(line => line.contains("can't use the terminal"))
+}
+
+test "a missing library is reported" {
+  Fs.files.clear()
+  expect main() == 1
+  expect Log.lines
+    == [`basis-picker: can't read the library: "group.basis": no such file or folder`]
+}
+
+test "a mistake in the library is reported with its line, and no screen opens" {
+  Fs.files["group.basis"] = copy "BASIS A\nH S\n1 1\nEND".bytes
+  expect main() == 1 and Stdout.out.is_empty()
+  expect Log.lines
+    == ["basis-picker: line 2 of the library: no FUNCTIONS line states the count for S shells"]
+}
+
+test "a comment needn't be UTF-8" {
+  Fs.files["group.basis"] = concat(["# Universit".bytes, [0xe4], "t\n".bytes, sample_bytes])
+  expect exit_code_after("\rq") == 0
 }

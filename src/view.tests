@@ -1,18 +1,53 @@
 // A Session runs the view with no terminal.
+import ./samples { sample_library }
 
-// Returns the text on the screen after these keys are typed.
-fn screen_after(keys: Str) -> Text {
-  var app = App.new(), session = ui.Session.new((80, 24))
+type Outcome { app: App, frame: tui.Frame, has_quit: Bool }
+
+fn render(edit session: ui.Session, edit app: App) -> tui.Frame {
+  session.render((edit provider) => with ui.View = edit provider { show(edit app) })
+}
+
+fn after(keys: Str) -> Outcome {
+  var app = App.new(sample_library()), session = ui.Session.new((80, 24))
   session.send_keys(keys)
-  frame = session.render((edit provider) => with ui.View = edit provider { show(edit app) })
-  frame.text()
+  frame = render(edit session, edit app)
+  Outcome { app, frame, has_quit: session.has_quit() }
 }
 
-test "the atoms are counted as the formula is typed" {
-  expect screen_after("Ca(OH)2").contains("H × 2")
+// Drops the borders, the bars and the spaces that line things up.
+fn tidy(line: Str) -> Text {
+  line.replace("│", " ").replace("■", "").words().list().join(" ")
 }
 
-test "a formula with a mistake shows the reason, and no atoms" {
-  screen = screen_after("Ca(OH")
-  expect screen.contains("The ( isn't closed.") and not screen.contains("Ca × 1")
+// Returns whether these lines are on the screen, one straight after another.
+fn Outcome.shows(self, lines: [Str]) -> Bool {
+  screen = @frame.text().lines().map(tidy).join("\n")
+  "\n{screen}\n".contains("\n{lines.join("\n")}\n")
+}
+
+test "the sets are ranked as the formula is typed" {
+  expect after("").shows(["The library has 4 sets. Type a formula to compare them.", ""])
+  expect after("H2O").shows([
+    "4 of 4 sets, smallest first.",
+    "STO-3G 7 functions",
+    "6-31G 13 functions",
+    "6-31G* 19 functions",
+    "cc-pVDZ 24 functions",
+  ])
+}
+
+test "a set that lacks an element isn't on the screen" {
+  expect after("(NH4)2SO4")
+    .shows(["1 of 4 sets, smallest first. The rest lack N or S.", "STO-3G 47 functions", ""])
+  expect after("FeO").shows(["Every set lacks Fe.", ""])
+}
+
+test "a formula with a mistake shows the reason, and no sets" {
+  outcome = after("C(OH\r")
+  expect outcome.shows(["The ( isn't closed."]) and not outcome.frame.text().contains("STO-3G")
+}
+
+test "letters are commands only after Enter" {
+  expect not after("Hfq").has_quit and after("H2\rq").has_quit
+  expect after("H2\rfO").app.typed == "H2O"
 }

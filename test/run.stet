@@ -2,10 +2,13 @@
 //
 // Keep this to starting, a key or two and quitting. Test whole screens with a ui.Session.
 import exec
+import io
 import net
 import settings
 import tasks
 import extra/tui
+
+const sample: [u8] = embed "../sample.basis"
 
 // Plays the program's output on `screen`, which is a terminal emulator, until that shows `text`.
 fn wait_for(terminal: net.Conn, edit screen: tui.Pane, text: Str) {
@@ -25,14 +28,14 @@ fn main() {
     input_permit: exec.any_input(),
   }
 
-  // To pass arguments, write "{program} ARG" in place of `program`.
-  :started(child) = exec.start(program, options) else panic("it didn't start")
+  io.save("group.basis", sample)
+  :started(child) = exec.start("{program} group.basis", options) else panic("it didn't start")
   terminal = Exec.stream(child, :input) else panic("it has no terminal")
   var screen = tui.Pane.new(80, 24, 0)
   wait_for(terminal, edit screen, "Formula")
   terminal.add("H2O".bytes)
-  wait_for(terminal, edit screen, "H × 2")
-  terminal.add("\x1b".bytes)
+  wait_for(terminal, edit screen, "24 functions")
+  terminal.add("\rq".bytes)
 
   // Read to the end, since it can't end while the terminal's buffer is full.
   while tasks.limit_waits(10s, () => terminal.next()) is not none {}

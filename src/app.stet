@@ -1,8 +1,12 @@
-// What the student has typed, and what she's offered. This module knows nothing about the screen.
+// What the student has typed and picked. This module knows nothing about the screen.
 import ./basis { Library }
 import ./formula
+import ./picks { Picks }
 import ./ranking { Offer }
 import ./tally { Amount }
+
+// What sets are being offered for. An element is given by its position in the molecule.
+pub type Scope = whole_molecule | element(Size)
 
 pub type App {
   pub readonly library: Library,
@@ -10,11 +14,13 @@ pub type App {
   // This is empty while the formula is blank or has a problem, so no stale answer is ever shown.
   pub readonly molecule: List<Amount> = [],
   pub readonly formula_problem: Text? = none,
+  pub readonly scope: Scope = :whole_molecule,
+  pub readonly picks: Picks,
   // A position in `offers`.
   pub readonly cursor: Size = 0,
 }
 
-pub fn App.new(take library: Library) -> App { App { library } }
+pub fn App.new(take library: Library) -> App { App { library, picks: Picks.new() } }
 
 pub fn App.set_formula(edit self, typed: Str) {
   @typed = typed
@@ -24,16 +30,40 @@ pub fn App.set_formula(edit self, typed: Str) {
     []
   }
 
+  @scope = :whole_molecule
+  @cursor = 0
+}
+
+pub fn App.amounts_in(self, scope: Scope) -> List<Amount> {
+  match scope {
+    :whole_molecule => @molecule
+    :element(at) => [@molecule[at]]
+  }
+}
+
+pub fn App.set_scope(edit self, scope: Scope) {
+  if scope == @scope { return }
+  @scope = scope
   @cursor = 0
 }
 
 pub fn App.offers(self) -> List<Offer> {
-  if @molecule.is_empty() { [] } else { ranking.offers(@library, @molecule) }
+  claim if @scope is :whole_molecule {
+    every offer in result {
+      every amount in @molecule { offer.set.defines(amount.element) }
+    }
+  }
+
+  if @molecule.is_empty() { [] } else { ranking.offers(@library, @amounts_in(@scope)) }
 }
 
 // The elements that keep some set from being offered.
 pub fn App.lacking(self) -> List<Amount> {
-  @molecule.filter(amount => @library.any(set => not set.defines(amount.element)))
+  @amounts_in(@scope).filter(amount => @library.any(set => not set.defines(amount.element)))
 }
 
 pub fn App.move_cursor(edit self, row: Size) { @cursor = row }
+
+pub fn App.pick_at_cursor(edit self) {
+  if @offers().get(@cursor) is some(offer) { @picks.pick(offer.set, @amounts_in(@scope)) }
+}

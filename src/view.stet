@@ -1,18 +1,31 @@
 // What the screen shows, and what each key does.
 import extra/term_ui as ui
 import extra/tui { Style }
-import ./app { App }
-import ./elements
+import ./app { App, Scope }
+import ./elements { symbol }
 import ./ranking { Offer }
 import ./tally { Amount }
 
 const warning = Style { color: :yellow }
 const muted = Style { dim: true }
+const picked = Style { color: :green, bold: true }
+const bar_style = Style { color: :cyan }
 const bar_columns = 20
+
+// The molecule's table scrolls if it has more, which leaves room for the sets.
+const max_molecule_rows = 6
+
+const molecule_columns = [
+  ui.TableColumn { title: "Element", width: :fit },
+  ui.TableColumn { title: "Atoms", width: :fit, align: :right },
+  ui.TableColumn { title: "Picked set" },
+  ui.TableColumn { title: "Functions", width: :fit, align: :right },
+]
 
 // This runs again after every key, so the state only changes inside a handler.
 pub fn show(edit app: App) {
   formula_panel(edit app)
+  if not app.molecule.is_empty() { molecule_panel(edit app) }
   sets_panel(edit app)
   if ui.is_pressed(:char('f'), help: "formula") { ui.focus("formula") }
   if ui.is_pressed(:char('q'), help: "quit") { ui.quit() }
@@ -29,15 +42,70 @@ fn formula_panel(edit app: App) {
   })
 }
 
+// The molecule's table has a row for all of it, and then one for each element.
+fn scope_at(row: Size) -> Scope {
+  if row == 0 { :whole_molecule } else { :element(row - 1) }
+}
+
+fn row_of(scope: Scope) -> Size {
+  if scope is :element(at) { at + 1 } else { 0 }
+}
+
+fn molecule_panel(edit app: App) {
+  rows = app.molecule.size + 1
+  ui.panel("Molecule", padding: (1, 0), () => {
+    selected = ui.table_list(
+      "molecule",
+      molecule_columns,
+      rows,
+      row_of(app.scope),
+      height: :fixed(min(rows, max_molecule_rows) + 1),
+      (row, column) => molecule_cell(app, scope_at(row), column),
+    )
+    app.set_scope(scope_at(selected))
+    if ui.is_pressed(:enter, help: "see its sets") { ui.focus("sets") }
+  })
+
+  if ui.is_pressed(:char('n'), help: "next element") {
+    app.set_scope(scope_at((row_of(app.scope) + 1) % rows))
+  }
+}
+
+fn molecule_cell(app: App, scope: Scope, column: Size) {
+  amounts = app.amounts_in(scope)
+  total = app.picks.total(amounts)
+  match column {
+    0 => ui.label(if scope is :element(at) { symbol(app.molecule[at].element) } else { "All" })
+    1 => ui.label(with_commas(amounts.sum(amount => i128(amount.atoms))), align: :right)
+    2 => ui.label(picked_names(app, amounts), style: if total is none { muted } else { picked })
+    else => ui.label(total.map(with_commas) else "", align: :right)
+  }
+}
+
+fn picked_names(app: App, amounts: [Amount]) -> Text {
+  unpicked = app.picks.unpicked(amounts)
+  if unpicked.size == amounts.size { return "none yet" }
+  if unpicked.size > 0 { return "none yet for {any_of(unpicked)}" }
+  app.picks.sets_for(amounts).map(set => set.name[..]).join(" + ")
+}
+
 fn sets_panel(edit app: App) {
   offers = app.offers()
   largest = offers.last()?.functions else 0
-  ui.panel("Sets for the whole molecule", height: :fill, padding: (1, 0), () => {
+  ui.panel("Sets for {scope_name(app)}", height: :fill, padding: (1, 0), () => {
     ui.label(coverage(app, offers.size), style: muted)
     app.move_cursor(
-      ui.list("sets", offers.size, app.cursor, row => offer_row(offers[row], largest))
+      ui.list("sets", offers.size, app.cursor, row => offer_row(app, offers[row], largest))
     )
+    if ui.is_pressed(:char(' '), help: "pick") { app.pick_at_cursor() }
   })
+}
+
+fn scope_name(app: App) -> Text {
+  match app.scope {
+    :whole_molecule => "the whole molecule"
+    :element(at) => "{symbol(app.molecule[at].element)} alone"
+  }
 }
 
 fn coverage(app: App, offered: Size) -> Text {
@@ -51,20 +119,22 @@ fn coverage(app: App, offered: Size) -> Text {
   "{offered} of {sets}, smallest first. The rest lack {any_of(app.lacking())}."
 }
 
-fn any_of(amounts: [Amount]) -> Text {
-  amounts.map(amount => elements.symbol(amount.element)).join(" or ")
+fn any_of(amounts: [Amount]) -> Text { amounts.map(amount => symbol(amount.element)).join(" or ") }
+
+fn offer_row(app: App, offer: Offer, largest: i128) {
+  ui.row(gap: 2, () => {
+    pick_label(offer.set.name, app.picks.is_picked(offer.set, app.amounts_in(app.scope)))
+    ui.label(counted(offer.functions, "function"))
+    ui.label(bar(offer.functions, largest), style: bar_style, width: :fixed(bar_columns))
+  })
 }
 
-fn offer_row(offer: Offer, largest: i128) {
-  ui.row(gap: 2, () => {
-    ui.label(offer.set.name, width: :fill)
-    ui.label(counted(offer.functions, "function"))
-    ui.label(
-      bar(offer.functions, largest),
-      style: Style { color: :cyan },
-      width: :fixed(bar_columns),
-    )
-  })
+fn pick_label(text: Str, is_picked: Bool) {
+  if is_picked {
+    ui.label("{text} ✓", style: picked, width: :fill)
+  } else {
+    ui.label(text, width: :fill)
+  }
 }
 
 // Rounds up, so that the smallest set still has a bar.
@@ -74,5 +144,7 @@ fn bar(functions: i128, largest: i128) -> Text {
 }
 
 fn counted(count: i128, noun: Str) -> Text {
-  "{count.text().with_commas()} {noun}{if count == 1 { "" } else { "s" }}"
+  "{with_commas(count)} {noun}{if count == 1 { "" } else { "s" }}"
 }
+
+fn with_commas(count: i128) -> Text { count.text().with_commas() }

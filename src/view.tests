@@ -1,6 +1,9 @@
 // A Session runs the view with no terminal.
 import ./samples { sample_library }
 
+const down = "\x1b[B"
+const backspace = "\x7f"
+
 type Outcome { app: App, frame: tui.Frame, has_quit: Bool }
 
 fn render(edit session: ui.Session, edit app: App) -> tui.Frame {
@@ -50,4 +53,40 @@ test "a formula with a mistake shows the reason, and no sets" {
 test "letters are commands only after Enter" {
   expect not after("Hfq").has_quit and after("H2\rq").has_quit
   expect after("H2\rfO").app.typed == "H2O"
+}
+
+test "the atoms of each element are shown" {
+  expect after("C6H4(OH)2")
+    .shows(["All 14 none yet", "C 6 none yet", "H 6 none yet", "O 2 none yet"])
+}
+
+test "Space picks a set for the whole molecule" {
+  outcome = after("H2O\r{down} ")
+  expect outcome.shows(["All 3 6-31G 13", "H 2 6-31G 4", "O 1 6-31G 9"])
+  expect outcome.shows(["STO-3G 7 functions", "6-31G ✓ 13 functions"])
+}
+
+test "one element can be given another set" {
+  outcome = after("H2O\r nn{down}{down} ")
+  expect outcome.shows(["All 3 STO-3G + cc-pVDZ 16", "H 2 STO-3G 2", "O 1 cc-pVDZ 14"])
+  expect outcome.frame.text().contains("Sets for O alone")
+}
+
+test "a set that lacks N is offered for H, but not for the whole molecule" {
+  expect after("NH3\rnn").shows(["6-31G* 6 functions", "cc-pVDZ 15 functions"])
+  expect after("NH3\rnnn").shows(["6-31G* 21 functions", ""])
+}
+
+test "an element can be chosen in the molecule's table too" {
+  expect after("H2O\t{down}\r ").shows(["All 3 none yet for O", "H 2 STO-3G 2", "O 1 none yet"])
+}
+
+test "picks outlive a change of formula, but never spread to a new element" {
+  expect after("H2O\r f2").shows(["All 4 STO-3G 12"])
+  expect after("H2O\r f{backspace}S")
+    .shows(["All 3 none yet for S", "H 2 STO-3G 2", "S 1 none yet"])
+}
+
+test "Space does nothing if no set is offered" {
+  expect after(each("\r ", "Fe\r ", "FeO\r n ")).app.picks.sets.is_empty()
 }

@@ -1,6 +1,7 @@
 // What the student has typed and picked. This module knows nothing about the screen.
 import ./basis { Library }
 import ./formula
+import ./outline { Outline, Place, Row }
 import ./picks { Picks }
 import ./ranking { Offer }
 import ./tally { Amount }
@@ -16,11 +17,14 @@ pub type App {
   pub readonly formula_problem: Text? = none,
   pub readonly scope: Scope = :whole_molecule,
   pub readonly picks: Picks,
-  // A position in `offers`.
+  pub readonly outline: Outline,
+  // A position in `rows`.
   pub readonly cursor: Size = 0,
 }
 
-pub fn App.new(take library: Library) -> App { App { library, picks: Picks.new() } }
+pub fn App.new(take library: Library) -> App {
+  App { library, picks: Picks.new(), outline: Outline.new() }
+}
 
 pub fn App.set_formula(edit self, typed: Str) {
   @typed = typed
@@ -62,8 +66,34 @@ pub fn App.lacking(self) -> List<Amount> {
   @amounts_in(@scope).filter(amount => @library.any(set => not set.defines(amount.element)))
 }
 
+pub fn App.rows(self) -> List<Row> { @outline.rows(@offers(), @amounts_in(@scope)) }
+
 pub fn App.move_cursor(edit self, row: Size) { @cursor = row }
 
+pub fn App.open_at_cursor(edit self) {
+  if @rows().get(@cursor) is some(row) { @outline.open(row) }
+}
+
+pub fn App.toggle_at_cursor(edit self) {
+  rows = @rows()
+  row = rows.get(@cursor) else return
+  if @outline.is_open(row) { @outline.close(row) } else { @outline.open(row) }
+}
+
+// Closes the row if it's open, or else the one that it's inside.
+pub fn App.close_at_cursor(edit self) {
+  rows = @rows()
+  row = rows.get(@cursor) else return
+  if not @outline.is_open(row) { @cursor = outline.parent(rows, @cursor) else return }
+  @outline.close(rows[@cursor])
+}
+
+// A set's row stands for the whole scope, and a row inside it for that row's element alone.
+pub fn App.amounts_under(self, place: Place) -> List<Amount> {
+  element = place.owner() else return @amounts_in(@scope)
+  @molecule.filter(amount => amount.element == element)
+}
+
 pub fn App.pick_at_cursor(edit self) {
-  if @offers().get(@cursor) is some(offer) { @picks.pick(offer.set, @amounts_in(@scope)) }
+  if @rows().get(@cursor) is some(row) { @picks.pick(row.offer.set, @amounts_under(row.place)) }
 }

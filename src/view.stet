@@ -2,8 +2,10 @@
 import extra/term_ui as ui
 import extra/tui { Style }
 import ./app { App, Scope }
+import ./basis { Shell }
 import ./elements { symbol }
-import ./ranking { Offer }
+import ./outline { Row }
+import ./ranking
 import ./tally { Amount }
 
 const warning = Style { color: :yellow }
@@ -90,13 +92,14 @@ fn picked_names(app: App, amounts: [Amount]) -> Text {
 }
 
 fn sets_panel(edit app: App) {
-  offers = app.offers()
-  largest = offers.last()?.functions else 0
+  rows = app.rows()
+  largest = rows.last()?.offer.functions else 0
   ui.panel("Sets for {scope_name(app)}", height: :fill, padding: (1, 0), () => {
-    ui.label(coverage(app, offers.size), style: muted)
-    app.move_cursor(
-      ui.list("sets", offers.size, app.cursor, row => offer_row(app, offers[row], largest))
-    )
+    ui.label(coverage(app, rows.count(row => row.place is :set)), style: muted)
+    app.move_cursor(ui.list("sets", rows.size, app.cursor, at => tree_row(app, rows[at], largest)))
+    if ui.is_pressed(:right, help: "open") { app.open_at_cursor() }
+    if ui.is_pressed(:left, help: "close") { app.close_at_cursor() }
+    if ui.is_pressed(:enter) { app.toggle_at_cursor() }
     if ui.is_pressed(:char(' '), help: "pick") { app.pick_at_cursor() }
   })
 }
@@ -121,20 +124,63 @@ fn coverage(app: App, offered: Size) -> Text {
 
 fn any_of(amounts: [Amount]) -> Text { amounts.map(amount => symbol(amount.element)).join(" or ") }
 
-fn offer_row(app: App, offer: Offer, largest: i128) {
-  ui.row(gap: 2, () => {
-    pick_label(offer.set.name, app.picks.is_picked(offer.set, app.amounts_in(app.scope)))
-    ui.label(counted(offer.functions, "function"))
-    ui.label(bar(offer.functions, largest), style: bar_style, width: :fixed(bar_columns))
-  })
+fn tree_row(app: App, row: Row, largest: i128) {
+  set = row.offer.set
+  amounts = app.amounts_under(row.place)
+  is_picked = app.picks.is_picked(set, amounts)
+  lead = "  ".repeat(row.place.depth()) + if app.outline.is_open(row) { "▾" } else { "▸" }
+
+  match row.place {
+    :set => {
+      functions = row.offer.functions
+      sized_row(
+        "{lead} {set.name}",
+        is_picked,
+        counted(functions, "function"),
+        bar(functions, largest),
+      )
+    }
+    :element(element) => {
+      shells = set.shells[element].sum(shell => shell.contractions).with_noun("shell", "shells")
+      sized_row(
+        "{lead} {symbol(element)}: {shells}",
+        is_picked,
+        counted(ranking.total_functions(set, amounts), "function"),
+        "{with_commas(set.functions_per_atom(element))} per atom",
+      )
+    }
+    :shell(element, at) => {
+      shell = set.shells[element][at]
+      sized_row(
+        "{lead} {shell_title(shell)}",
+        false,
+        "",
+        "{with_commas(shell.functions())} per atom",
+      )
+    }
+    // This wraps, since a label would cut digits off a long row.
+    :primitive(element, shell, at) =>
+      ui.column(padding: (4, 0), () => { ui.text(set.shells[element][shell].rows[at]) })
+  }
 }
 
-fn pick_label(text: Str, is_picked: Bool) {
-  if is_picked {
-    ui.label("{text} ✓", style: picked, width: :fill)
-  } else {
-    ui.label(text, width: :fill)
-  }
+fn shell_title(shell: Shell) -> Text {
+  primitives = shell.rows.size.with_noun("primitive", "primitives")
+  if shell.contractions == 1 { return "{shell.kind} shell of {primitives}" }
+  "{shell.contractions} {shell.kind} shells on {primitives}"
+}
+
+fn sized_row(title: Str, is_picked: Bool, size: Str, detail: Str) {
+  ui.row(gap: 2, () => {
+    if is_picked {
+      ui.label("{title} ✓", style: picked, width: :fill)
+    } else {
+      ui.label(title, width: :fill)
+    }
+
+    ui.label(size)
+    ui.label(detail, style: bar_style, width: :fixed(bar_columns))
+  })
 }
 
 // Rounds up, so that the smallest set still has a bar.

@@ -2,6 +2,8 @@
 import ./samples { sample_library }
 
 const down = "\x1b[B"
+const right = "\x1b[C"
+const left = "\x1b[D"
 const backspace = "\x7f"
 
 type Outcome { app: App, frame: tui.Frame, has_quit: Bool }
@@ -32,16 +34,16 @@ test "the sets are ranked as the formula is typed" {
   expect after("").shows(["The library has 4 sets. Type a formula to compare them.", ""])
   expect after("H2O").shows([
     "4 of 4 sets, smallest first.",
-    "STO-3G 7 functions",
-    "6-31G 13 functions",
-    "6-31G* 19 functions",
-    "cc-pVDZ 24 functions",
+    "▸ STO-3G 7 functions",
+    "▸ 6-31G 13 functions",
+    "▸ 6-31G* 19 functions",
+    "▸ cc-pVDZ 24 functions",
   ])
 }
 
 test "a set that lacks an element isn't on the screen" {
   expect after("(NH4)2SO4")
-    .shows(["1 of 4 sets, smallest first. The rest lack N or S.", "STO-3G 47 functions", ""])
+    .shows(["1 of 4 sets, smallest first. The rest lack N or S.", "▸ STO-3G 47 functions", ""])
   expect after("FeO").shows(["Every set lacks Fe.", ""])
 }
 
@@ -63,7 +65,7 @@ test "the atoms of each element are shown" {
 test "Space picks a set for the whole molecule" {
   outcome = after("H2O\r{down} ")
   expect outcome.shows(["All 3 6-31G 13", "H 2 6-31G 4", "O 1 6-31G 9"])
-  expect outcome.shows(["STO-3G 7 functions", "6-31G ✓ 13 functions"])
+  expect outcome.shows(["▸ STO-3G 7 functions", "▸ 6-31G ✓ 13 functions"])
 }
 
 test "one element can be given another set" {
@@ -73,8 +75,8 @@ test "one element can be given another set" {
 }
 
 test "a set that lacks N is offered for H, but not for the whole molecule" {
-  expect after("NH3\rnn").shows(["6-31G* 6 functions", "cc-pVDZ 15 functions"])
-  expect after("NH3\rnnn").shows(["6-31G* 21 functions", ""])
+  expect after("NH3\rnn").shows(["▸ 6-31G* 6 functions", "▸ cc-pVDZ 15 functions"])
+  expect after("NH3\rnnn").shows(["▸ 6-31G* 21 functions", ""])
 }
 
 test "an element can be chosen in the molecule's table too" {
@@ -89,4 +91,44 @@ test "picks outlive a change of formula, but never spread to a new element" {
 
 test "Space does nothing if no set is offered" {
   expect after(each("\r ", "Fe\r ", "FeO\r n ")).app.picks.sets.is_empty()
+}
+
+test "a set opens down to its primitives" {
+  expect after("H2O\r{right}{down}{down}{right}{down}{down}\r").shows([
+    "▾ STO-3G 7 functions",
+    "▸ H: 1 shell 2 functions 1 per atom",
+    "▾ O: 2 shells 5 functions 5 per atom",
+    "▸ S shell of 3 primitives 1 per atom",
+    "▾ SP shell of 3 primitives 4 per atom",
+    "5.0331513 -0.09996723 0.15591627",
+    "1.1695961 0.39951283 0.60768372",
+    "0.3803890 0.70011547 0.39195739",
+    "▸ 6-31G 13 functions",
+  ])
+}
+
+test "a general contraction says how many shells it is" {
+  expect after("H2\r{down.repeat(3)}\r{down}\r").shows([
+    "▾ H: 3 shells 10 functions 5 per atom",
+    "▸ 2 S shells on 4 primitives 2 per atom",
+    "▸ P shell of 1 primitive 3 per atom",
+  ])
+}
+
+test "Left closes a row, or else the one around it" {
+  outcome = after("H2O\r{down}{right}" + each("\r", left, "{down}{down}{left}", left + left))
+  expect outcome.shows(["▸ 6-31G 13 functions", "▸ 6-31G* 19 functions"])
+  expect outcome.app.cursor == 1
+}
+
+test "Space inside a set picks it for that element alone" {
+  outcome = after("H2O\r {down}{right}{down}{down}" + each(" ", "{right}{down} "))
+  expect outcome.shows(["All 3 STO-3G + 6-31G 11", "H 2 STO-3G 2", "O 1 6-31G 9"])
+}
+
+test "a narrow screen wraps a row of numbers, and cuts none off" {
+  var app = App.new(sample_library()), session = ui.Session.new((40, 30))
+  session.send_keys("C\r{right}{down}{right}{down}{down}{right}")
+  screen = render(edit session, edit app).text()
+  expect ["2.9412494", "-0.09996723", "0.15591627"].all(number => screen.contains(number))
 }

@@ -1,0 +1,72 @@
+// The offered sets as a tree, which opens down to elements, shells and primitives.
+import ./elements { Element }
+import ./ranking { Offer }
+import ./tally { Amount }
+
+// A place in one set. The numbers are positions among an element's shells and a shell's rows.
+pub type Place = set | element(Element) | shell(Element, Size) | primitive(Element, Size, Size)
+
+pub data Row { offer: Offer, place: Place }
+
+// This goes by a set's name, so what's open stays open when the ranking changes.
+pub type Outline { opened: Set<(Text, Place)> }
+
+pub fn Place.owner(self) -> Element? {
+  match self {
+    :set => none
+    :element(element) | :shell(element, _) | :primitive(element, _, _) => element
+  }
+}
+
+pub fn Place.depth(self) -> Size {
+  match self {
+    :set => 0
+    :element(_) => 1
+    :shell(_, _) => 2
+    :primitive(_, _, _) => 3
+  }
+}
+
+pub fn Outline.new() -> Outline { Outline { opened: Set() } }
+
+pub fn Outline.is_open(self, row: Row) -> Bool { @opened.has((row.offer.set.name, row.place)) }
+
+pub fn Outline.open(edit self, row: Row) {
+  if row.place is not :primitive(_, _, _) { @opened.add((row.offer.set.name, row.place)) }
+}
+
+pub fn Outline.close(edit self, row: Row) {
+  _ = @opened.swap_remove((row.offer.set.name, row.place))
+}
+
+// Returns the rows that can be seen, from the top. Every offer has to cover `amounts`.
+pub fn Outline.rows(self, offers: [Offer], amounts: [Amount]) -> List<Row> {
+  var rows = List<Row>()
+  for offer in offers { @add_rows(Row { offer, place: :set }, amounts, edit rows) }
+  rows
+}
+
+fn Outline.add_rows(self, row: Row, amounts: [Amount], edit rows: List<Row>) {
+  rows.push(row)
+  if not @is_open(row) { return }
+  for place in children(row, amounts) {
+    @add_rows(Row { offer: row.offer, place }, amounts, edit rows)
+  }
+}
+
+fn children(row: Row, amounts: [Amount]) -> List<Place> {
+  shells = row.offer.set.shells
+  match row.place {
+    :set => amounts.map(amount => Place.element(amount.element))
+    :element(element) => List.filled_by(shells[element].size, at => Place.shell(element, at))
+    :shell(element, shell) => {
+      List.filled_by(shells[element][shell].rows.size, at => Place.primitive(element, shell, at))
+    }
+    :primitive(_, _, _) => []
+  }
+}
+
+// Returns the position of the row that this one is inside.
+pub fn parent(rows: [Row], at: Size) -> Size? {
+  rows[..at].find_last_where(row => row.place.depth() < rows[at].place.depth())
+}

@@ -3,6 +3,7 @@ import ./basis { Library }
 import ./formula
 import ./outline { Outline, Place, Row }
 import ./picks { Picks }
+import ./printout
 import ./ranking { Offer }
 import ./tally { Amount }
 
@@ -20,6 +21,10 @@ pub type App {
   pub readonly outline: Outline,
   // A position in `rows`.
   pub readonly cursor: Size = 0,
+  // The definitions to print once the screen has closed.
+  pub readonly printout: Text? = none,
+  // Whether the last key asked for a printout too early.
+  pub is_print_refused: Bool = false,
 }
 
 pub fn App.new(take library: Library) -> App {
@@ -96,4 +101,14 @@ pub fn App.amounts_under(self, place: Place) -> List<Amount> {
 
 pub fn App.pick_at_cursor(edit self) {
   if @rows().get(@cursor) is some(row) { @picks.pick(row.offer.set, @amounts_under(row.place)) }
+}
+
+// Returns false, and prepares nothing, unless every element has a set.
+pub fn App.prepare_printout(edit self) -> Bool {
+  claim result == (@molecule.size > 0 and @molecule.all(amount => @picks.sets.has(amount.element)))
+  claim result or @printout == old @printout
+
+  if @molecule.is_empty() or not @picks.unpicked(@molecule).is_empty() { return false }
+  @printout = printout.write(@typed, @molecule, @picks)
+  true
 }

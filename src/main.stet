@@ -1,6 +1,7 @@
 // basis-picker LIBRARY [FORMULA]
 //
-// Shows which of the library's basis sets cover a molecule, and how large each would be.
+// Shows which of the library's basis sets cover a molecule, and how large each would be, and prints
+// the definitions that are picked.
 import cli
 import io
 import screen_io { ScreenIo }
@@ -35,11 +36,14 @@ fn load(path: Path) -> Library {
   }
 }
 
-// Takes over the terminal, runs the view until it ends, and then puts the terminal back.
+// Takes over the terminal, runs the view until it ends, and then puts the terminal back. The screen
+// is drawn on the terminal even if standard output goes to a file.
 fn run_on_screen(edit app: App) -> ui.Ending {
-  (ending, received) = terminal.full_screen(time_to_stop, screen => with ScreenIo = screen.io() {
-    ui.run(edit app, (edit draft, edit provider) => with ui.View = edit provider {
-      view.show(edit draft)
+  (ending, received) = terminal.take_over_output(() => {
+    terminal.full_screen(time_to_stop, screen => with ScreenIo = screen.io() {
+      ui.run(edit app, (edit draft, edit provider) => with ui.View = edit provider {
+        view.show(edit draft)
+      })
     })
   }) catch e {
     fail Failure { message: "can't use the terminal: {e}" }
@@ -53,11 +57,13 @@ fn run_on_screen(edit app: App) -> ui.Ending {
 fn run(options: Options) -> u8 {
   var app = App.new(load(options.library.path()))
   if options.formula is some(typed) { app.set_formula(typed) }
+  if run_on_screen(edit app) is :interrupted { return 130 }  // as a shell reports Ctrl-C
 
-  match run_on_screen(edit app) {
-    :quit => 0
-    :interrupted => 130  // as a shell reports Ctrl-C
+  if app.printout is some(definitions) {
+    io.write_stdout(definitions) catch e { fail Failure { message: "can't print: {e}" } }
   }
+
+  0
 }
 
 fn main() -> u8 {

@@ -62,3 +62,13 @@ test "a comment needn't be UTF-8" {
   Fs.files["group.basis"] = concat(["# Universit".bytes, [0xe4], "t\n".bytes, sample_bytes])
   expect exit_code_after("\rq") == 0
 }
+
+test "p prints the definitions after the screen has closed" {
+  expect exit_code_after("\r p") == 0 and Terminal.mode is :normal
+  expect Stdout.out.ends_with("0.3803890    0.70011547    0.39195739\nEND\n")
+}
+
+test "quitting prints no definitions" {
+  _ = exit_code_after(each("\r q", "\r \x03", "\r "))
+  expect Stdout.out.contains("STO-3G") and not Stdout.out.contains("BASIS")
+}

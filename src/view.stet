@@ -30,8 +30,39 @@ pub fn show(edit app: App) {
   if not app.molecule.is_empty() { molecule_panel(edit app) }
   sets_panel(edit app)
   if ui.is_pressed(:char('f'), help: "formula") { ui.focus("formula") }
+  if ui.is_pressed(:char('p'), help: "print") {
+    if app.prepare_printout() { ui.quit() } else { app.is_print_refused = true }
+  }
+
   if ui.is_pressed(:char('q'), help: "quit") { ui.quit() }
-  ui.key_help()
+  status_line(edit app)
+}
+
+fn status_line(edit app: App) {
+  if app.is_print_refused {
+    ui.label(print_refusal(app), style: warning)
+
+    // The next key dismisses this, and still does its usual job.
+    ui.intercept_keys(_ => {
+      app.is_print_refused = false
+      false
+    })
+  } else if ui.has_focus("formula") {
+    ui.label(
+      "Type a formula, and press Enter to choose among the sets. Ctrl-C quits.",
+      style: muted,
+    )
+  } else {
+    ui.key_help()
+  }
+}
+
+fn print_refusal(app: App) -> Text {
+  if app.molecule.is_empty() {
+    return "There's nothing to print. Press f, and type a formula."
+  }
+
+  "Can't print yet: no set is picked for {any_of(app.picks.unpicked(app.molecule))}."
 }
 
 fn formula_panel(edit app: App) {

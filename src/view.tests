@@ -132,3 +132,22 @@ test "a narrow screen wraps a row of numbers, and cuts none off" {
   screen = render(edit session, edit app).text()
   expect ["2.9412494", "-0.09996723", "0.15591627"].all(number => screen.contains(number))
 }
+
+test "p prepares the definitions and quits" {
+  outcome = after("H2O\r p")
+  expect outcome.has_quit and outcome.app.printout is some(text) and text.contains("BASIS STO-3G")
+}
+
+test "p is refused until every element has a set" {
+  outcome = after("NH3\rnn p")
+  expect not outcome.has_quit and outcome.app.printout is none
+  expect outcome.shows(["Can't print yet: no set is picked for N."])
+  expect after(each("\rp", "H\r f(\tp"))
+    .shows(["There's nothing to print. Press f, and type a formula."])
+}
+
+test "the key after a refusal dismisses it, and still works" {
+  expect after("H2\rp ").shows(["All 2 STO-3G 2"])
+  expect not after("H2\rp ").frame.text().contains("Can't print")
+  expect after("H2\rp p").has_quit
+}

@@ -1,0 +1,124 @@
+import ./formula
+import ./library_file
+import ./ranking
+
+const library_text = """
+  FUNCTIONS S=1 D=5
+  BASIS Spherical
+  H S
+    0.3425250914D+01 +.15432896729459912345678900  # more digits than a float holds
+  N S
+    9 9
+  C D
+    0.80 1.
+  END
+  BASIS Cartesian
+  FUNCTIONS D=6
+  H S
+    7 7
+  O D
+    1e-0 -0.000
+  END
+  """
+
+test "each element is printed from its own set, digit for digit" {
+  library = library_file.parse(library_text)
+  var picks = Picks.new()
+  picks.pick(library[0], formula.parse("HNC"))
+  picks.pick(library[1], formula.parse("O"))
+  expect write("H2\nOC", formula.parse("H2\nOC"), picks) == """
+    # Functions for H2 OC: 13
+
+    BASIS Spherical
+    FUNCTIONS S=1 D=5
+    H S
+      0.3425250914D+01 +.15432896729459912345678900
+    C D
+      0.80 1.
+    END
+
+    BASIS Cartesian
+    FUNCTIONS D=6
+    O D
+      1e-0 -0.000
+    END
+
+    """
+}
+
+table Symbol | written: Str {
+  hydrogen   | "H"
+  carbon     | "C"
+  cobalt     | "Co"
+}
+
+table Kind | written: Str | count: Int {
+  s        | "S"          | 1
+  sp       | "SP"         | 4
+  d        | "D"          | 5
+}
+
+table Ending | written: Str {
+  plain      | ""
+  zeros      | "000"
+  fortran    | "D+00"
+  small      | "e-7"
+}
+
+type Copies = Int where 1 <= it <= 3
+type DrawnShell { symbol: Symbol, kind: Kind, copies: Copies, digits: u64, ending: Ending }
+type DrawnSet { is_cartesian: Bool, first: DrawnShell, others: List<DrawnShell> }
+
+fn DrawnSet.shells(self) -> List<DrawnShell> { [@first] + @others }
+
+fn DrawnShell.text(self) -> Text {
+  coefficient = " -0.{@digits}{@ending.written}"
+  "{@symbol.written} {@kind.written}\n 1.50{coefficient.repeat(@copies * @kind.written.size)}\n"
+}
+
+fn DrawnSet.text(self, name: Int) -> Text {
+  counts = if @is_cartesian { "FUNCTIONS D=6\n" } else { "" }
+  "BASIS {name}\n{counts}{@shells().map(shell => shell.text()).join("")}END\n"
+}
+
+// The model works from what was drawn, and never from what the program read.
+test "a pick from any library prints its own lines, and reads back at the same size" (
+  first: DrawnSet,
+  others: List<DrawnSet>,
+  choice: u8,
+) {
+  drawn = [first] + others
+  var text = "FUNCTIONS S=1 SP=4 D=5\n"
+  for name, set in drawn { text.add(set.text(name)) }
+  library = library_file.parse(text)
+
+  var picks = Picks.new(), typed = "", expected_total = 0, expected_shells = List<Text>()
+  for symbol in Symbol.all {
+    offers = ranking.offers(library, formula.parse(symbol.written))
+    expect offers.size == drawn.count(set => set.shells().any(shell => shell.symbol == symbol))
+    if offers.is_empty() { continue }
+
+    chosen = offers[choice % offers.size].set
+    picks.pick(chosen, formula.parse(symbol.written))
+    typed.add("({symbol.written}2)3")
+    set = drawn[chosen.name.to_int() else panic("the names are positions")]
+    for shell in set.shells().filter(shell => shell.symbol == symbol) {
+      count = if shell.kind is :d and set.is_cartesian { 6 } else { shell.kind.count }
+      expected_total += 6 * shell.copies * count
+      expected_shells.push(shell.text())
+    }
+  }
+
+  molecule = formula.parse(typed)
+  printed = write(typed, molecule, picks)
+  expect printed.starts_with("# Functions for {typed}: {expected_total}\n")
+  expect expected_shells.all(shell => printed.contains("\n{shell}"))
+  expect printed.count("\n 1.50") == expected_shells.size
+
+  var read_back = Picks.new()
+  for set in library_file.parse(printed) {
+    read_back.pick(set, molecule.filter(amount => set.defines(amount.element)))
+  }
+
+  expect read_back.total(molecule) == i128(expected_total)
+}

@@ -18,7 +18,35 @@ fn Line.has_keyword(self, keyword: Str) -> Bool { @words[0].equals_no_case_ascii
 
 fn Line.is_row(self) -> Bool { @words[0].get(0) is some('0'..='9' | '+' | '-' | '.') }
 
+// Whether a row is a line of the library, less any comment and the spaces at its end.
+spec fn is_line_of(text: Str, row: Str) -> Bool {
+  any whole in text.trim_prefix("\u{feff}").lines() { row == whole.cut('#').0.trim_end() }
+}
+
+spec fn has_only_rows_from(set: BasisSet, lines: [Line]) -> Bool {
+  every _, shells in set.shells {
+    every shell in shells { is_made_from(shell, lines) }
+  }
+}
+
+spec fn is_made_from(shell: Shell, lines: [Line]) -> Bool {
+  every row in shell.rows {
+    any line in lines { line.text == row }
+  }
+}
+
 pub fn parse(text: Str) -> Library {
+  // No digit is changed on the way in.
+  claim if succeeds {
+    every set in result {
+      every _, shells in set.shells {
+        every shell in shells {
+          every row in shell.rows { is_line_of(text, row) }
+        }
+      }
+    }
+  }
+
   lines = content_lines(text)
   var at: Size = 0, library = Library(), names = Set<Text>()
   counts = read_counts(lines, edit at)
@@ -38,6 +66,8 @@ pub fn parse(text: Str) -> Library {
 }
 
 fn content_lines(text: Str) -> List<Line> {
+  claim every line in result { is_line_of(text, line.text) }
+
   var lines = List<Line>()
   for index, whole in text.trim_prefix("\u{feff}").lines() {
     content = whole.cut('#').0.trim_end()
@@ -74,6 +104,8 @@ fn parse_count(word: Str) -> (Text, StatedCount)? {
 
 // Reads from a BASIS line to its END.
 fn read_set(lines: [Line], edit at: Size, file_counts: Counts) -> BasisSet {
+  claim if succeeds { has_only_rows_from(result, lines) }
+
   header = lines[at]
   var set = BasisSet { name: set_name(header), shells: Map() }
   at += 1
@@ -109,6 +141,8 @@ fn set_name(header: Line) -> Text {
 
 // Reads a line such as "C SP", and the rows below it.
 fn read_shell(lines: [Line], edit at: Size, counts: Counts) -> (Element, Shell) {
+  claim if succeeds { is_made_from(result.1, lines) }
+
   header = lines[at]
   if header.has_keyword("FUNCTIONS") { fail header.error("FUNCTIONS goes above the set's shells") }
   if header.is_row() or header.words.size != 2 {

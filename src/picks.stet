@@ -42,14 +42,16 @@ pub fn Picks.total(self, amounts: [Amount]) -> i128? {
   amounts.sum(amount => total_functions(@sets[amount.element], [amount]))
 }
 
-// Returns the sets that these elements use, each of them once.
-pub fn Picks.sets_for(self, amounts: [Amount]) -> List<Frozen<BasisSet>> {
-  var used = List<Frozen<BasisSet>>()
-  for amount in amounts {
-    if @sets.get(amount.element) is some(set) and not used.any(other => other.name == set.name) {
-      used.push(set)
-    }
+// Returns the names of the sets that these elements use, each of them once.
+pub fn Picks.names_for(self, amounts: [Amount]) -> List<Text> {
+  claim every amount in amounts {
+    if @sets.get(amount.element) is some(set) { result.has(set.name) }
   }
 
-  used
+  var names = List<Text>()
+  for amount in amounts {
+    if @sets.get(amount.element) is some(set) { names.push_unique(set.name) }
+  }
+
+  names
 }

@@ -4,33 +4,84 @@ import ./elements { Element, symbol }
 import ./picks { Picks }
 import ./tally { Amount }
 
+// Every element has to have a pick.
 pub fn write(formula: Str, molecule: [Amount], picks: Picks) -> Text {
+  printed_lines(formula, molecule, picks).join("\n") + "\n"
+}
+
+fn printed_lines(formula: Str, molecule: [Amount], picks: Picks) -> List<Text> {
+  // Every row of every picked shell is printed, character for character.
+  claim every amount in molecule { has_every_row(result, picks, amount.element) }
+
   total = picks.total(molecule) else panic("every element has a pick")
 
   // A line break in the formula would end the comment.
   var lines: List<Text> = ["# Functions for {formula.words().list().join(" ")}: {total}"]
-  for set in picks.sets_for(molecule) {
-    amounts = molecule.filter(amount => picks.is_picked(set, [amount]))
-    lines.append(set_lines(set, amounts.map(amount => amount.element)))
+  names = picks.names_for(molecule)
+  for at, name in names {
+    invariant every amount in molecule {
+      if names[..at].has(picks.sets[amount.element].name) {
+        has_every_row(lines, picks, amount.element)
+      }
+    }
+
+    amounts = molecule.filter(amount => picks.sets[amount.element].name == name)
+    lines.append(set_lines(name, amounts, picks))
   }
 
-  lines.join("\n") + "\n"
+  lines
 }
 
+spec fn has_every_row(lines: [Text], picks: Picks, element: Element) -> Bool {
+  set = picks.sets.get(element) else return false
+  shells = set.shells.get(element) else return false
+  every shell in shells {
+    every row in shell.rows { lines.has(row) }
+  }
+}
+
+fn set_lines(name: Str, amounts: [Amount], picks: Picks) -> List<Text> {
+  claim every amount in amounts { has_every_row(result, picks, amount.element) }
+
+  var lines: List<Text> = ["", "BASIS {name}", counts_line(amounts, picks)]
+  for at, amount in amounts {
+    invariant every done in amounts[..at] { has_every_row(lines, picks, done.element) }
+
+    lines.append(element_lines(amount.element, picked_shells(picks, amount.element)))
+  }
+
+  lines.push("END")
+  lines
+}
+
+fn picked_shells(picks: Picks, element: Element) -> [Shell] { picks.sets[element].shells[element] }
+
 // Each set states its own counts, since two sets may disagree about a type.
-fn set_lines(set: basis.BasisSet, wanted: [Element]) -> List<Text> {
-  var counts = List<Text>(), body = List<Text>()
-  for element in wanted {
-    for shell in set.shells[element] {
+fn counts_line(amounts: [Amount], picks: Picks) -> Text {
+  var counts = List<Text>()
+  for amount in amounts {
+    for shell in picked_shells(picks, amount.element) {
       counts.push_unique("{shell.kind}={shell.stated_count}")
-      body.append(shell_lines(element, shell))
     }
   }
 
-  heading: List<Text> = ["", "BASIS {set.name}", "FUNCTIONS {counts.join(" ")}"]
-  heading + body + ["END"]
+  "FUNCTIONS {counts.join(" ")}"
 }
 
-fn shell_lines(element: Element, shell: Shell) -> List<Text> {
-  ["{symbol(element)} {shell.kind}"] + shell.rows
+fn element_lines(element: Element, shells: [Shell]) -> List<Text> {
+  claim every shell in shells {
+    every row in shell.rows { result.has(row) }
+  }
+
+  var lines = List<Text>()
+  for at, shell in shells {
+    invariant every done in shells[..at] {
+      every row in done.rows { lines.has(row) }
+    }
+
+    lines.push("{symbol(element)} {shell.kind}")
+    lines.extend(shell.rows)
+  }
+
+  lines
 }

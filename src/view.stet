@@ -119,7 +119,7 @@ fn picked_names(app: App, amounts: [Amount]) -> Text {
   unpicked = app.picks.unpicked(amounts)
   if unpicked.size == amounts.size { return "none yet" }
   if unpicked.size > 0 { return "none yet for {any_of(unpicked)}" }
-  app.picks.sets_for(amounts).map(set => set.name[..]).join(" + ")
+  app.picks.names_for(amounts).join(" + ")
 }
 
 fn sets_panel(edit app: App) {

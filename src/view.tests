@@ -151,3 +151,35 @@ test "the key after a refusal dismisses it, and still works" {
   expect not after("H2\rp ").frame.text().contains("Can't print")
   expect after("H2\rp p").has_quit
 }
+
+const formulas: List<Text> = ["", "H2O", "NH3", "(NH4)2SO4", "FeO", "C("]
+
+test "no keys or clicks offer or print a set that lacks an element" (start: u8, choices: List<u8>) {
+  var app = App.new(sample_library()), session = ui.Session.new((60, 20))
+  session.send_keys(formulas[start % formulas.size] + "\t")
+  _ = render(edit session, edit app)
+  for choice in choices.first_items(60) {
+    events = session.active_events()
+    session.send_event(events[choice % events.size])
+    screen = render(edit session, edit app).text()
+    expect app.cursor < max(app.rows().size, 1)
+
+    // The sample's cc-pVDZ has no nitrogen.
+    has_nitrogen = app.molecule.any(amount => symbol(amount.element) == "N")
+    if has_nitrogen and screen.contains("Sets for the whole molecule") {
+      expect not screen.contains("▸ cc-pVDZ") and not screen.contains("▾ cc-pVDZ")
+    }
+
+    if app.printout is some(text) {
+      expect app.molecule.all(amount => text.contains("\n{symbol(amount.element)} S\n"))
+    }
+
+    if session.has_quit() { return }
+  }
+}
+
+test "a screen of any size can be drawn" (columns: u8, rows: u8) {
+  var app = App.new(sample_library()), session = ui.Session.new((Int(columns), Int(rows)))
+  session.send_keys("CO\r {right}{down}{right}{down}{right}")
+  _ = render(edit session, edit app)
+}

@@ -162,18 +162,23 @@ fn read_shell(lines: [Line], edit at: Size, counts: Counts) -> (Element, Shell) 
     fail header.error("the shell has no exponents or coefficients")
   }
 
-  contractions = count_contractions(rows, kind)
+  contractions = count_contractions(rows, kind, columns_per_shell(kind, stated_count))
   (element, Shell { kind, stated_count, contractions, rows: rows.map(row => copy row.text) })
 }
 
-// A shell takes a column of coefficients for each letter of its type, so SP takes two. Further
-// columns are further shells on the same exponents.
-fn count_contractions(rows: [Line], kind: Str) -> Size {
-  require rows.size > 0, kind.size > 0
+// A shell takes a column of coefficients for each letter of its type, so SP takes two. Some
+// libraries write L for SP, and its count tells that from the L that comes after K.
+fn columns_per_shell(kind: Str, stated_count: StatedCount) -> Size {
+  if kind == "L" and stated_count == 4 { 2 } else { kind.size }
+}
+
+// Columns beyond the first shell's are further shells on the same exponents.
+fn count_contractions(rows: [Line], kind: Str, per_shell: Size) -> Size {
+  require rows.size > 0, per_shell > 0
 
   columns = rows[0].words.size - 1
-  if columns == 0 or columns % kind.size != 0 {
-    needed = kind.size.with_noun("coefficient", "coefficients")
+  if columns == 0 or columns % per_shell != 0 {
+    needed = per_shell.with_noun("coefficient", "coefficients")
     fail rows[0].error("expected an exponent, and then {needed} for each {kind} shell")
   }
 
@@ -187,7 +192,7 @@ fn count_contractions(rows: [Line], kind: Str) -> Size {
     }
   }
 
-  columns / kind.size
+  columns / per_shell
 }
 
 // Fortran's D is allowed in place of E, as in 0.15D+01.

@@ -58,6 +58,11 @@ test "each column of a general contraction is a shell" {
   expect parse("FUNCTIONS SP=4\nBASIS A\nH SP\n1 1 1 1 1\nEND")[0].functions_per_atom(1) == 2 * 4
 }
 
+test "an L shell that stands for SP is counted once" {
+  expect parse("FUNCTIONS L=4\nBASIS A\nH L\n1 1 1\nEND")[0].functions_per_atom(1) == 4
+  expect parse("FUNCTIONS L=17\nBASIS A\nH L\n1 1 1\nEND")[0].functions_per_atom(1) == 2 * 17
+}
+
 test "a file from Windows reads the same" {
   expect parse("\u{feff}" + two_sets.replace("\n", "\r\n")) == parse(two_sets)
 }

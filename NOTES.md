@@ -19,3 +19,19 @@
 6. What I print has every element of my molecule once, from the set that I picked for it, and
    nothing else.
 7. A library or a formula that can't be read is refused with the reason, and never half used.
+
+## Other rules that a user would notice
+- Sets of the same size stay in the library's order.
+- Picks are kept when the formula changes. A new element has no set until one is picked for it.
+- A formula may use `()`, `[]` and `{}`, and each bracket is closed by its own kind.
+- A hydrate is joined by `*` or `·`. A full stop is refused, since it could be a decimal point.
+- Charges, isotope symbols such as D, and counts that start with 0 are refused.
+- A formula with more than 2^56 atoms of one element is refused as too many to count.
+- Element symbols are case-sensitive everywhere. The library's keywords and shell types aren't.
+- The file's `FUNCTIONS` lines come before its first set, and a set's before its first shell. A
+  count is from 1 to 65535.
+- An `L` shell whose stated count is 4 is an SP shell, and takes two columns.
+- An element's shells needn't be together in a set. They all count, in the file's order.
+- Two sets of one name, a set with no shells and a library with no sets are refused.
+- The exit code is 0 after `p` or `q`, 130 after Ctrl-C, 2 for a wrong command line, and 1 if the
+  library, the terminal or the output can't be used.

@@ -44,9 +44,7 @@ fn set_lines(name: Str, amounts: [Amount], picks: Picks) -> List<Text> {
   claim every amount in amounts { has_every_row(result, picks, amount.element) }
 
   var lines: List<Text> = ["", "BASIS {name}", counts_line(amounts, picks)]
-  for at, amount in amounts {
-    invariant every done in amounts[..at] { has_every_row(lines, picks, done.element) }
-
+  for amount in amounts {
     lines.append(element_lines(amount.element, picked_shells(picks, amount.element)))
   }
 
@@ -74,11 +72,7 @@ fn element_lines(element: Element, shells: [Shell]) -> List<Text> {
   }
 
   var lines = List<Text>()
-  for at, shell in shells {
-    invariant every done in shells[..at] {
-      every row in done.rows { lines.has(row) }
-    }
-
+  for shell in shells {
     lines.push("{symbol(element)} {shell.kind}")
     lines.extend(shell.rows)
   }

@@ -23,6 +23,9 @@ pub type Library = List<Frozen<BasisSet>>
 pub fn Shell.functions(self) -> i128 { i128(@stated_count) * @contractions }
 
 pub fn BasisSet.defines(self, element: Element) -> Bool {
+  // The claims about what's offered and picked all rest on this.
+  claim result == any listed, shells in @shells { listed == element and shells.size > 0 }
+
   @shells.get(element) is some(shells) and not shells.is_empty()
 }
 

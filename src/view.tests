@@ -154,13 +154,22 @@ test "the key after a refusal dismisses it, and still works" {
 
 const formulas: List<Text> = ["", "H2O", "NH3", "(NH4)2SO4", "FeO", "C("]
 
-test "no keys or clicks offer or print a set that lacks an element" (start: u8, choices: List<u8>) {
+// Events that are chosen evenly tend to quit before they pick, so the way to a printout is favored.
+type Step = any_event(u8) | pick | next_element | pick_and_print
+
+test "no keys or clicks offer or print a set that lacks an element" (start: u8, steps: List<Step>) {
   var app = App.new(sample_library()), session = ui.Session.new((60, 20))
-  session.send_keys(formulas[start % formulas.size] + "\t")
+  session.send_keys(formulas[start % formulas.size] + "\r")
   _ = render(edit session, edit app)
-  for choice in choices.first_items(60) {
+  for step in steps.first_items(60) {
     events = session.active_events()
-    session.send_event(events[choice % events.size])
+    match step {
+      :any_event(choice) => session.send_event(events[choice % events.size])
+      :pick => session.send_keys(" ")
+      :next_element => session.send_keys("n")
+      :pick_and_print => session.send_keys(" p")
+    }
+
     screen = render(edit session, edit app).text()
     expect app.cursor < max(app.rows().size, 1)
 

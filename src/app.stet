@@ -71,6 +71,10 @@ pub fn App.lacking(self) -> List<Amount> {
   @amounts_in(@scope).filter(amount => @library.any(set => not set.defines(amount.element)))
 }
 
+pub fn App.in_no_set(self) -> List<Amount> {
+  @amounts_in(@scope).filter(amount => not @library.any(set => set.defines(amount.element)))
+}
+
 pub fn App.rows(self) -> List<Row> { @outline.rows(@offers(), @amounts_in(@scope)) }
 
 pub fn App.move_cursor(edit self, row: Size) { @cursor = row }

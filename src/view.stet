@@ -149,11 +149,21 @@ fn coverage(app: App, offered: Size) -> Text {
   }
 
   if offered == app.library.size { return "{offered} of {sets}, smallest first." }
-  if offered == 0 { return "Every set lacks {any_of(app.lacking())}." }
+  absent = app.in_no_set()
+  if absent.size > 0 { return "No set has {any_of(absent)}." }
+  if offered == 0 {
+    return "No one set has every element, so pick a set for each."
+  }
+
   "{offered} of {sets}, smallest first. The rest lack {any_of(app.lacking())}."
 }
 
-fn any_of(amounts: [Amount]) -> Text { amounts.map(amount => symbol(amount.element)).join(" or ") }
+// As in "C, H or O".
+fn any_of(amounts: [Amount]) -> Text {
+  symbols = amounts.map(amount => symbol(amount.element))
+  if symbols.size <= 2 { return symbols.join(" or ") }
+  "{symbols[..symbols.size - 1].join(", ")} or {symbols[symbols.size - 1]}"
+}
 
 fn tree_row(app: App, row: Row, largest: i128) {
   set = row.offer.set

@@ -1,4 +1,5 @@
 // A Session runs the view with no terminal.
+import ./library_file
 import ./samples { sample_library }
 
 const down = "\x1b[B"
@@ -44,7 +45,18 @@ test "the sets are ranked as the formula is typed" {
 test "a set that lacks an element isn't on the screen" {
   expect after("(NH4)2SO4")
     .shows(["1 of 4 sets, smallest first. The rest lack N or S.", "▸ STO-3G 47 functions", ""])
-  expect after("FeO").shows(["Every set lacks Fe.", ""])
+  expect after("FeO").shows(["No set has Fe.", ""])
+  expect after("KFeCl3SO4").shows(["No set has K, Fe or Cl.", ""])
+}
+
+test "a molecule that no one set covers can be picked element by element" {
+  library = library_file.parse("FUNCTIONS S=1\nBASIS A\nH S\n1 1\nEND\nBASIS B\nO S\n2 2\nEND")
+  var app = App.new(library), session = ui.Session.new((80, 24))
+  session.send_keys("H2O\r ")
+  expect render(edit session, edit app).text().contains("No one set has every element")
+  session.send_keys("n n p")
+  _ = render(edit session, edit app)
+  expect app.printout is some(text) and text.starts_with("# Functions for H2O: 3\n")
 }
 
 test "a formula with a mistake shows the reason, and no sets" {

@@ -1,5 +1,6 @@
 // What the student has typed and picked. This module knows nothing about the screen.
 import ./basis { Library }
+import ./elements { Element }
 import ./formula
 import ./outline { Outline, Place, Row }
 import ./picks { Picks }
@@ -26,6 +27,7 @@ pub type App {
   // Whether the last key asked for a printout too early.
   pub is_print_refused: Bool = false,
 }
+  claim if @scope is :element(at) { at < @molecule.size }
 
 pub fn App.new(take library: Library) -> App {
   App { library, picks: Picks.new(), outline: Outline.new() }
@@ -51,12 +53,24 @@ pub fn App.amounts_in(self, scope: Scope) -> List<Amount> {
 }
 
 pub fn App.set_scope(edit self, scope: Scope) {
+  require if scope is :element(at) { at < @molecule.size }
+
   if scope == @scope { return }
   @scope = scope
   @cursor = 0
 }
 
+// Whether these are the right offers for the molecule, or for the element that's in view.
+spec fn App.should_offer(self, offers: [Offer]) -> Bool {
+  if @molecule.is_empty() { return offers.is_empty() }
+  match @scope {
+    :whole_molecule => ranking.is_ranking(offers, @library, @molecule)
+    :element(at) => ranking.is_ranking(offers, @library, @molecule[at..at + 1])
+  }
+}
+
 pub fn App.offers(self) -> List<Offer> {
+  claim @should_offer(result)
   claim if @scope is :whole_molecule {
     every offer in result {
       every amount in @molecule { offer.set.defines(amount.element) }
@@ -75,7 +89,13 @@ pub fn App.in_no_set(self) -> List<Amount> {
   @amounts_in(@scope).filter(amount => not @library.any(set => set.defines(amount.element)))
 }
 
-pub fn App.rows(self) -> List<Row> { @outline.rows(@offers(), @amounts_in(@scope)) }
+pub fn App.rows(self) -> List<Row> {
+  // Whatever is open or closed, the screen is given every offer, in order, and no other.
+  claim @should_offer(outline.listed_offers(result))
+  claim every row in result { outline.listed_offers(result).has(row.offer) }
+
+  @outline.rows(@offers(), @amounts_in(@scope))
+}
 
 pub fn App.move_cursor(edit self, row: Size) { @cursor = row }
 
@@ -103,7 +123,29 @@ pub fn App.amounts_under(self, place: Place) -> List<Amount> {
   @molecule.filter(amount => amount.element == element)
 }
 
+spec fn App.is_under(self, place: Place, element: Element) -> Bool {
+  if not @molecule.any(amount => amount.element == element) { return false }
+  match place {
+    :set => if @scope is :element(at) { @molecule[at].element == element } else { true }
+    :element(owner) | :shell(owner, _) | :primitive(owner, _, _) => owner == element
+  }
+}
+
 pub fn App.pick_at_cursor(edit self) {
+  // The set under the cursor goes to the elements that its row stands for, and to no others.
+  claim if (old self).rows().get(old @cursor) is some(row) {
+    every element: Element {
+      @picks.sets.get(element)
+        == if @is_under(row.place, element) {
+          row.offer.set
+        } else {
+          (old @picks).sets.get(element)
+        }
+    }
+  } else {
+    identical(@picks, old @picks)
+  }
+
   if @rows().get(@cursor) is some(row) { @picks.pick(row.offer.set, @amounts_under(row.place)) }
 }
 

@@ -39,14 +39,26 @@ pub fn Outline.close(edit self, row: Row) {
   _ = @opened.swap_remove((row.offer.set.name, row.place))
 }
 
+// The offers that have a row of their own, from the top.
+pub spec fn listed_offers(rows: [Row]) -> [Offer] {
+  rows.filter(row => row.place is :set).map(row => row.offer)
+}
+
 // Returns the rows that can be seen, from the top. Every offer has to cover `amounts`.
 pub fn Outline.rows(self, offers: [Offer], amounts: [Amount]) -> List<Row> {
+  claim identical(listed_offers(result), offers)
+  claim every row in result { offers.has(row.offer) }
+
   var rows = List<Row>()
   for offer in offers { @add_rows(Row { offer, place: :set }, amounts, edit rows) }
   rows
 }
 
 fn Outline.add_rows(self, row: Row, amounts: [Amount], edit rows: List<Row>) {
+  claim identical(listed_offers(rows), listed_offers(old rows) + listed_offers([row]))
+  claim (old rows).is_prefix_of(rows)
+  claim every at in (old rows).size..rows.size { identical(rows[at].offer, row.offer) }
+
   rows.push(row)
   if not @is_open(row) { return }
   for place in children(row, amounts) {
@@ -55,6 +67,8 @@ fn Outline.add_rows(self, row: Row, amounts: [Amount], edit rows: List<Row>) {
 }
 
 fn children(row: Row, amounts: [Amount]) -> List<Place> {
+  claim every place in result { place is not :set }
+
   shells = row.offer.set.shells
   match row.place {
     :set => amounts.map(amount => Place.element(amount.element))

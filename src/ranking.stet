@@ -4,8 +4,27 @@ import ./tally { Amount }
 
 pub data Offer { set: Frozen<BasisSet>, functions: i128 }
 
-// Sets of the same size stay in the library's order.
+// All that's asked of the list that the student chooses from.
+pub spec fn is_ranking(offered: [Offer], library: [Frozen<BasisSet>], molecule: [Amount]) -> Bool {
+  // Each set that has all of the elements is offered once, and no other is.
+  covering = library.filter(set => molecule.all(amount => set.defines(amount.element)))
+  if not is_permutation(offered.map(offer => offer.set), covering) { return false }
+  if not offered.all(offer => offer.functions == stated_total(offer.set, molecule)) { return false }
+
+  every later in 0..offered.size {
+    every earlier in 0..later { may_come_before(offered[earlier], offered[later], library) }
+  }
+}
+
+// The smaller set comes first, and sets of the same size stay in the library's order.
+spec fn may_come_before(first: Offer, second: Offer, library: [Frozen<BasisSet>]) -> Bool {
+  first.functions < second.functions
+    or first.functions == second.functions and appears_before(library, first.set, second.set)
+}
+
 pub fn offers(library: [Frozen<BasisSet>], molecule: [Amount]) -> List<Offer> {
+  claim is_ranking(result, library, molecule)
+
   // No set that's offered lacks an element, and none comes from outside the library.
   claim every offer in result {
     library.has(offer.set) and every amount in molecule { offer.set.defines(amount.element) }

@@ -26,3 +26,21 @@ test "a total beyond 64 bits is exact" {
   library = library_file.parse("FUNCTIONS S=65535\nBASIS A\nH S\n1 1\nEND")
   expect ranked(library, "H10000000000000000") == "A=655350000000000000000"
 }
+
+// Long lists are sorted another way than short ones, and the names here run against the order.
+test "ties keep the library's order, however many sets there are" {
+  count = each(3, 20, 21, 500)
+  var text = "FUNCTIONS S=1\n"
+  for at in 0..count {
+    text.add("BASIS {count - at}\n{"H S\n1 1\n".repeat(3 - at % 3)}END\n")
+  }
+
+  var expected = List<Text>()
+  for size in 1..=3 {
+    for at in 0..count {
+      if 3 - at % 3 == size { expected.push("{count - at}={size}") }
+    }
+  }
+
+  expect ranked(library_file.parse(text), "H") == expected.join(" ")
+}

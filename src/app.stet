@@ -2,6 +2,7 @@
 import ./basis { Library }
 import ./elements { Element }
 import ./formula
+import ./notation
 import ./outline { Outline, Place, Row }
 import ./picks { Picks }
 import ./printout
@@ -28,12 +29,21 @@ pub type App {
   pub is_print_refused: Bool = false,
 }
   claim if @scope is :element(at) { at < @molecule.size }
+  // The molecule is always that of the text that's typed now.
+  claim if @formula_problem is none {
+    notation.describes(@typed, @molecule)
+  } else {
+    @molecule.is_empty()
+  }
 
 pub fn App.new(take library: Library) -> App {
   App { library, picks: Picks.new(), outline: Outline.new() }
 }
 
 pub fn App.set_formula(edit self, typed: Str) {
+  claim @typed == typed and identical(@picks, old @picks)
+  claim (@formula_problem is none) == (formula.parse(typed) succeeds)
+
   @typed = typed
   @formula_problem = none
   @molecule = formula.parse(typed) catch e {

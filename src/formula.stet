@@ -1,7 +1,10 @@
 // Reads a molecular formula, such as K4[Fe(CN)6]·3H2O.
+part proofs/formula
+
 import scan { Scanner }
 import ./elements
-import ./tally { Amount, Count, Token }
+import ./notation { is_count, is_pair, is_part, is_written_as }
+import ./tally { Amount, Count, Formula, Token, spelling }
 
 // The message is for the person who typed the formula.
 pub data BadFormula { message: Text }
@@ -19,36 +22,81 @@ table closer_of(opener: Char) -> Char? {
 
 // Returns the atoms of each element. A blank formula has none.
 pub fn parse(text: Str) -> List<Amount> {
+  // No character is passed over, and no atom is missed or made up.
+  claim if succeeds { notation.describes(text, result) }
+
   if text.is_blank() { return [] }
 
   var tokens = List<Token>()
-  for part in text.replace("·", "*").split('*') { read_part(part.trim(), edit tokens) }
-  tally.amounts(tokens) catch _ {
+  spec var whole = Formula.nothing
+  parts = text.replace("·", "*")
+  spec var done: List<List<u8>> = []
+  for part in parts.split('*') {
+    invariant parts.bytes.parts('*') == done + _rest.remaining()
+    invariant notation.is_compound(done, whole) and tokens == spelling(whole)
+
+    formula = read_part(part.trim(), edit tokens)
+    spec whole = :side_by_side(whole, formula)
+    spec done = done + [part.bytes]
+  }
+
+  molecule = tally.amounts(tokens) catch _ {
     fail BadFormula { message: "That's too many atoms to count." }
   }
+
+  proof tally.names_its_elements(whole)
+  prove notation.is_tally_of(whole, molecule)
+  molecule
 }
 
 // Reads one side of a hydrate's dot. A number in front multiplies all of it, so 5H2O is (H2O)5.
-fn read_part(text: Str, edit tokens: List<Token>) {
+fn read_part(text: Str, edit tokens: List<Token>) -> ProofOnly<Formula> {
+  claim if succeeds {
+    is_part(text, result) and tokens == old tokens + spelling(result)
+  }
+
   var input = scan.new(text), open_brackets = List<Char>()
   copies = read_count(edit input)
   tokens.push(:open)
 
-  while input.skip_to_token() is some(byte) {
+  spec body = input.rest.bytes
+  spec var reading = Reading.outermost(nothing_yet())
+  loop {
+    invariant reading.is_valid() and open_brackets.map(char => Int(char)) == reading.openers()
+    invariant body == reading.text() + input.rest
+    invariant tokens == old tokens + [Token.open] + reading.tokens()
+
+    spec before_spaces = input.rest.bytes
+    next = input.skip_to_token()
+    prove is_read_from(before_spaces, input.rest)
+    spec reading = reading.with_spaces(taken(before_spaces, input.rest))
+    prove reading.is_valid()
+    prove body == reading.text() + input.rest
+    byte = next else break
+
     if capitals.has(byte) {
       element = read_element(edit input)
-      tokens.push(:atom(element, read_count(edit input)))
+      spec before_count = input.rest.bytes
+      count = read_count(edit input)
+      tokens.push(:atom(element, count))
+      spec reading = reading.with_atom(element, taken(before_count, input.rest), count)
       continue
     }
 
+    spec before_char = input.rest.bytes
     char = input.next() else panic("there's a token to read")
+    prove if Int(char) < 128 { before_char == [u8(Int(char))] + input.rest }
     if closer_of(char) is not none {
       open_brackets.push(char)
       tokens.push(:open)
+      spec reading = :inside(reading, byte, nothing_yet())
     } else if char is ')' | ']' | '}' {
       check_pair(open_brackets.pop(), char)
       if tokens.last() is some(:open) { fail BadFormula { message: "The brackets are empty." } }
-      tokens.push(:close(read_count(edit input)))
+      spec before_count = input.rest.bytes
+      count = read_count(edit input)
+      tokens.push(:close(count))
+      spec reading = reading.closed(byte, taken(before_count, input.rest), count)
     } else {
       fail BadFormula { message: explain_stray(char) }
     }
@@ -60,17 +108,26 @@ fn read_part(text: Str, edit tokens: List<Token>) {
 
   if tokens.last() is some(:open) { fail BadFormula { message: "An element is missing." } }
   tokens.push(:close(copies))
+  prove is_count(text.bytes[..text.size - body.size], copies)
+  prove is_written_as(text.bytes[text.size - body.size..], reading.current().formula)
+  proof_only(Formula.bracketed(reading.current().formula, copies))
 }
 
 fn read_element(edit input: Scanner) -> elements.Element {
-  start = input.offset()
+  claim if succeeds { old input.rest == elements.symbol(result) + input.rest }
+
+  start = input.rest
   _ = input.next()
   input.skip_while(small_letters)
-  symbol = input.text_since(start)
+  symbol = start[..start.size - input.remaining()]
   elements.from_symbol(symbol) else fail BadFormula { message: "{symbol} isn't an element." }
 }
 
 fn read_count(edit input: Scanner) -> Count {
+  claim if succeeds {
+    is_read_from(old input.rest, input.rest) and is_count(taken(old input.rest, input.rest), result)
+  }
+
   written = input.eat_while(digits)
   if written.is_empty() { return 1 }
 
@@ -84,6 +141,10 @@ fn read_count(edit input: Scanner) -> Count {
 }
 
 fn check_pair(last_opened: Char?, closer: Char) {
+  claim if succeeds {
+    last_opened is some(opener) and is_pair(Int(opener), Int(closer))
+  }
+
   opener = last_opened else fail BadFormula { message: "The {closer} has no opening bracket." }
   if closer_of(opener) != closer {
     fail BadFormula { message: "The {opener} can't be closed by {closer}." }

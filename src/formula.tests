@@ -49,42 +49,104 @@ test "a count that doesn't fit is refused, and never wraps" {
   expect counted(too_many) == "That's too many atoms to count."
 }
 
-type Times = Int where 1 <= it <= 3
+// Each kind of count is drawn often: one that's left out, a written 1, a digit, and any size.
+type Digit = Int where 2 <= it <= 9
+type Times = left_out | one | digit(Digit) | several_digits(u8) | any_size(Count)
 
-table Symbol | written: Str {
-  carbon     | "C"
-  cobalt     | "Co"
-  oxygen     | "O"
+// Three elements are favored, so that they repeat, and so that Co meets C and O.
+type Symbol = carbon | cobalt | oxygen | other(elements.Element)
+
+table Bracket | opener: Str | closer: Str {
+  round       | "("         | ")"
+  square      | "["         | "]"
+  curly       | `{`         | `}`
 }
 
-type Piece = atom(Symbol, Times) | round(Piece, Piece, Times) | square(Piece, Times)
-
-fn suffix(times: Times) -> Text {
-  if times == 1 { "" } else { "{times}" }
+table Gap | written: Str {
+  no_gap  | ""
+  space   | " "
+  several | " \t\n "
 }
 
-fn write(piece: Piece) -> Text {
-  match piece {
-    :atom(symbol, times) => symbol.written + suffix(times)
-    :round(first, second, times) => "({write(first)}{write(second)}){suffix(times)}"
-    :square(inner, times) => "[{write(inner)}]{suffix(times)}"
+table Dot | written: Str {
+  star    | "*"
+  raised  | "·"
+}
+
+type Piece =
+  | atom(Symbol, Times, Gap)
+  | pair(Piece, Piece)
+  | bracketed(Bracket, Gap, Piece, Times, Gap)
+
+// One side of a hydrate's dot.
+type Part { before: Gap, copies: Times, after_copies: Gap, piece: Piece }
+
+// The model stops counting here, since any more would be refused too.
+const too_many_atoms: i128 = (1 << 56) + 1
+
+fn Times.value(self) -> Int {
+  match self {
+    :left_out | :one => 1
+    :digit(digit) => digit
+    :several_digits(extra) => 10 + Int(extra)
+    :any_size(count) => count
   }
 }
 
-fn atoms_in(piece: Piece, wanted: Symbol) -> Int {
-  match piece {
-    :atom(symbol, times) => if symbol == wanted { times } else { 0 }
-    :round(first, second, times) => (atoms_in(first, wanted) + atoms_in(second, wanted)) * times
-    :square(inner, times) => atoms_in(inner, wanted) * times
+fn Times.text(self) -> Text {
+  if self is :left_out { "" } else { "{@value()}" }
+}
+
+fn Times.of(self, atoms: i128) -> i128 { min(atoms * @value(), too_many_atoms) }
+
+fn Symbol.element(self) -> elements.Element {
+  match self {
+    :carbon => 6
+    :cobalt => 27
+    :oxygen => 8
+    :other(element) => element
   }
 }
 
-test "any formula that's written out is counted as it was built" (pieces: List<Piece>) {
-  found = parse(pieces.map(write).join(""))
-  for symbol in Symbol.all {
-    expected = pieces.sum(piece => atoms_in(piece, symbol))
-    matching = found.filter(amount => elements.symbol(amount.element) == symbol.written)
-    expect matching.size == min(expected, 1) and matching.sum(amount => amount.atoms) == expected
+fn Piece.text(self) -> Text {
+  match self {
+    :atom(symbol, times, gap) => "{elements.symbol(symbol.element())}{times.text()}{gap.written}"
+    :pair(first, second) => first.text() + second.text()
+    :bracketed(bracket, inside, inner, times, after) =>
+      "{bracket.opener}{inside.written}{inner.text()}{bracket.closer}{times.text()}{after.written}"
+  }
+}
+
+fn Piece.atoms(self, element: elements.Element) -> i128 {
+  match self {
+    :atom(symbol, times, _) => if symbol.element() == element { times.of(1) } else { 0 }
+    :pair(first, second) => first.atoms(element) + second.atoms(element)
+    :bracketed(_, _, inner, times, _) => times.of(inner.atoms(element))
+  }
+}
+
+fn Part.text(self) -> Text {
+  "{@before.written}{@copies.text()}{@after_copies.written}{@piece.text()}"
+}
+
+// The claim on `parse` covers what's accepted. This also checks that a good formula is accepted.
+test "any formula that's written out is counted as it was built" (
+  first: Part,
+  others: List<(Dot, Part)>,
+) {
+  text = first.text() + others.map(((dot, part)) => dot.written + part.text()).join("")
+  parts = [first] + others.map(((_, part)) => part)
+
+  var expected = List<(Int, i128)>()
+  for element in 1..=118 {
+    atoms = parts.sum(part => part.copies.of(part.piece.atoms(element)))
+    if atoms > 0 { expected.push((element, atoms)) }
+  }
+
+  if expected.any(((_, atoms)) => atoms >= too_many_atoms) {
+    expect counted(text) == "That's too many atoms to count."
+  } else {
+    expect parse(text).map(amount => (Int(amount.element), i128(amount.atoms))).sorted() == expected
   }
 }
 

@@ -86,12 +86,14 @@ fn add_times(total: Size, atoms: Size, times: Count) -> Size {
 
 // What a formula means to a chemist, with no stack in it.
 pub spec type Formula =
+  | nothing
   | single(Element, Count)
   | side_by_side(Formula, Formula)
   | bracketed(Formula, Count)
 
 pub spec fn atoms_in(formula: Formula, element: Element) -> Int {
   match formula {
+    :nothing => 0
     :single(found, count) => if found == element { count } else { 0 }
     :side_by_side(left, right) => atoms_in(left, element) + atoms_in(right, element)
     :bracketed(inner, count) => atoms_in(inner, element) * count
@@ -100,6 +102,7 @@ pub spec fn atoms_in(formula: Formula, element: Element) -> Int {
 
 pub spec fn spelling(formula: Formula) -> [Token] {
   match formula {
+    :nothing => []
     :single(element, count) => [Token.atom(element, count)]
     :side_by_side(left, right) => spelling(left) + spelling(right)
     :bracketed(inner, count) => [Token.open] + spelling(inner) + [Token.close(count)]
@@ -133,11 +136,29 @@ proof fn adds_its_atoms(before: [Token], formula: Formula, element: Element) {
     == levels_after(before, element).outside
 
   match formula {
-    :single(_, _) => {}
+    :nothing | :single(_, _) => {}
     :side_by_side(left, right) => {
       adds_its_atoms(before, left, element)
       adds_its_atoms(before + spelling(left), right, element)
     }
     :bracketed(inner, _) => adds_its_atoms(before + [Token.open], inner, element)
+  }
+}
+
+// A formula has atoms of just the elements that are written in it.
+pub proof fn names_its_elements(formula: Formula) {
+  claim every element: Element {
+    atoms_in(formula, element) >= 0
+      and (atoms_in(formula, element) > 0)
+        == spelling(formula).any(token => token is :atom(found, _) and found == element)
+  }
+
+  match formula {
+    :nothing | :single(_, _) => {}
+    :side_by_side(left, right) => {
+      names_its_elements(left)
+      names_its_elements(right)
+    }
+    :bracketed(inner, _) => names_its_elements(inner)
   }
 }

@@ -1,14 +1,16 @@
 // Reads the group's library. README.md describes the format.
+part proofs/library_file
+
 import scan
 import ./basis { BasisSet, Library, Shell, StatedCount }
 import ./elements { Element }
+import ./library_format as format { Counts }
 
 pub data BadLibrary { line_number: Int, message: Text }
 
 // A line that's neither blank nor only a comment. `text` stops before any comment.
 type Line { number: Int, text: Str, words: List<Str> } where words.size > 0
-
-type Counts = Map<Text, StatedCount>
+  claim @words == @text.word_list()
 
 const digits = ascii_set("0123456789")
 
@@ -18,44 +20,28 @@ fn Line.has_keyword(self, keyword: Str) -> Bool { @words[0].equals_no_case_ascii
 
 fn Line.is_row(self) -> Bool { @words[0].get(0) is some('0'..='9' | '+' | '-' | '.') }
 
-// Whether a row is a line of the library, less any comment and the spaces at its end.
-spec fn is_line_of(text: Str, row: Str) -> Bool {
-  any whole in text.trim_prefix("\u{feff}").lines() { row == whole.cut('#').0.trim_end() }
-}
-
-spec fn has_only_rows_from(set: BasisSet, lines: [Line]) -> Bool {
-  every _, shells in set.shells {
-    every shell in shells { is_made_from(shell, lines) }
-  }
-}
-
-spec fn is_made_from(shell: Shell, lines: [Line]) -> Bool {
-  every row in shell.rows {
-    any line in lines { line.text == row }
-  }
-}
-
 pub fn parse(text: Str) -> Library {
-  // No digit is changed on the way in.
-  claim if succeeds {
-    every set in result {
-      every _, shells in set.shells {
-        every shell in shells {
-          every row in shell.rows { is_line_of(text, row) }
-        }
-      }
-    }
-  }
+  // Nothing in the file is dropped, changed, added to or filed in the wrong place.
+  claim if succeeds { format.describes(text, result) }
+  claim if succeeds { result.size > 0 and result.all_distinct(set => set.name) }
 
   lines = content_lines(text)
   var at: Size = 0, library = Library(), names = Set<Text>()
   counts = read_counts(lines, edit at)
 
+  spec first = at
   while lines.get(at) is some(header) {
+    invariant first <= at <= lines.size
+      and format.are_sets(texts(lines)[first..at], counts, library)
+    invariant library.all_distinct(set => set.name) and every set in library { names.has(set.name) }
+
+    spec start = at
     set = read_set(lines, edit at, counts)
     if names.has(set.name) { fail header.error("there's already a set named {set.name}") }
     names.add(set.name)
     library.push(Frozen.of(set))
+    prove texts(lines)[first..at][..start - first] == texts(lines)[first..start]
+    prove texts(lines)[first..at][start - first..] == texts(lines)[start..at]
   }
 
   if library.is_empty() {
@@ -66,7 +52,7 @@ pub fn parse(text: Str) -> Library {
 }
 
 fn content_lines(text: Str) -> List<Line> {
-  claim every line in result { is_line_of(text, line.text) }
+  claim texts(result) == format.content_of(text)
 
   var lines = List<Line>()
   for index, whole in text.trim_prefix("\u{feff}").lines() {
@@ -80,9 +66,19 @@ fn content_lines(text: Str) -> List<Line> {
 
 // Reads any lines such as "FUNCTIONS S=1 P=3" that come next.
 fn read_counts(lines: [Line], edit at: Size) -> Counts {
+  require at <= lines.size
+  claim if succeeds {
+    old at <= at <= lines.size and format.are_counts(texts(lines)[old at..at], result)
+  }
+
   var counts = Counts()
   while lines.get(at) is some(line) and line.has_keyword("FUNCTIONS") {
-    for word in line.words[1..] {
+    invariant old at <= at <= lines.size and format.are_counts(texts(lines)[old at..at], counts)
+
+    spec earlier = texts(lines)[old at..at].flat_map(format.after_keyword)
+    for done, word in line.words[1..] {
+      invariant format.are_entries(earlier + format.after_keyword(line.text)[..done], counts)
+
       (kind, count) = parse_count(word) else fail line.error(
         "expected a shell type and a count from 1 to 65535, such as D=5, not {word}"
       )
@@ -90,6 +86,7 @@ fn read_counts(lines: [Line], edit at: Size) -> Counts {
       counts[kind] = count
     }
 
+    prove texts(lines)[old at..at + 1] == texts(lines)[old at..at] + [line.text.bytes]
     at += 1
   }
 
@@ -97,6 +94,8 @@ fn read_counts(lines: [Line], edit at: Size) -> Counts {
 }
 
 fn parse_count(word: Str) -> (Text, StatedCount)? {
+  claim if result is some((kind, count)) { format.states(word, kind, count) }
+
   (kind, some(count)) = word.cut('=') else return none
   if kind.is_empty() or not kind.bytes.all(byte => byte.is_letter()) { return none }
   (kind.upper_ascii(), try StatedCount.of(try count.parse_digits(10)))
@@ -104,31 +103,54 @@ fn parse_count(word: Str) -> (Text, StatedCount)? {
 
 // Reads from a BASIS line to its END.
 fn read_set(lines: [Line], edit at: Size, file_counts: Counts) -> BasisSet {
-  claim if succeeds { has_only_rows_from(result, lines) }
+  claim if succeeds {
+    old at < at <= lines.size and format.is_set(texts(lines)[old at..at], file_counts, result)
+  }
 
   header = lines[at]
   var set = BasisSet { name: set_name(header), shells: Map() }
   at += 1
 
+  own_counts = read_counts(lines, edit at)
   var counts = copy file_counts
-  for kind, count in read_counts(lines, edit at) { counts[kind] = count }
+  for kind, count in own_counts { counts[kind] = count }
+  prove every kind: Text {
+    counts.get(kind) == (own_counts.get(kind) else file_counts.get(kind))
+  }
 
+  spec first = at
+  spec var shells: List<(Element, Shell)> = []
   while lines.get(at) is some(line) and not line.has_keyword("BASIS") {
+    invariant first <= at <= lines.size and format.are_shells(texts(lines)[first..at], shells)
+    invariant format.have_stated_counts(shells, own_counts, file_counts)
+    invariant format.are_filed_in(set, shells) and format.is_header(header.text, set.name)
+    invariant if at == first { set.shells.is_empty() }
+
     if line.has_keyword("END") {
       if line.words.size > 1 { fail line.error("END goes on a line of its own") }
       if set.shells.is_empty() { fail header.error("{set.name} has no shells") }
+      spec whole = texts(lines)[old at..at + 1]
+      prove whole[1..first - old at] == texts(lines)[old at + 1..first]
+      prove whole[first - old at..whole.size - 1] == texts(lines)[first..at]
+      proof makes_a_set(whole, first - old at, own_counts, file_counts, shells, set)
       at += 1
       return set
     }
 
+    spec start = at
     (element, shell) = read_shell(lines, edit at, counts)
+    spec shells = shells + [(element, shell)]
     set.shells.get_or_insert(element, []).push(shell)
+    prove texts(lines)[first..at][..start - first] == texts(lines)[first..start]
+    prove texts(lines)[first..at][start - first..] == texts(lines)[start..at]
   }
 
   fail header.error("{set.name} has no END")
 }
 
 fn set_name(header: Line) -> Text {
+  claim if succeeds { format.is_header(header.text, result) }
+
   if header.has_keyword("ECP") { fail header.error("core potentials (ECP) aren't supported") }
   if not header.has_keyword("BASIS") or header.words.size < 2 {
     fail header.error("expected BASIS and the name of a set")
@@ -141,7 +163,11 @@ fn set_name(header: Line) -> Text {
 
 // Reads a line such as "C SP", and the rows below it.
 fn read_shell(lines: [Line], edit at: Size, counts: Counts) -> (Element, Shell) {
-  claim if succeeds { is_made_from(result.1, lines) }
+  claim if succeeds {
+    old at < at <= lines.size and format.is_shell(texts(lines)[old at..at], result.0, result.1)
+  }
+
+  claim if succeeds { counts.get(result.1.kind) == result.1.stated_count }
 
   header = lines[at]
   if header.has_keyword("FUNCTIONS") { fail header.error("FUNCTIONS goes above the set's shells") }
@@ -175,6 +201,11 @@ fn columns_per_shell(kind: Str, stated_count: StatedCount) -> Size {
 // Columns beyond the first shell's are further shells on the same exponents.
 fn count_contractions(rows: [Line], kind: Str, per_shell: Size) -> Size {
   require rows.size > 0, per_shell > 0
+  claim if succeeds {
+    result > 0 and every row in rows {
+      row.words.size == 1 + per_shell * result and row.words.all(word => format.is_numeral(word))
+    }
+  }
 
   columns = rows[0].words.size - 1
   if columns == 0 or columns % per_shell != 0 {
@@ -197,6 +228,8 @@ fn count_contractions(rows: [Line], kind: Str, per_shell: Size) -> Size {
 
 // Fortran's D is allowed in place of E, as in 0.15D+01.
 fn is_number(word: Str) -> Bool {
+  claim if result { format.is_numeral(word) }
+
   var input = scan.new(word)
   _ = input.eat("+") or input.eat("-")
   whole = input.eat_while(digits)

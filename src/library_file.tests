@@ -1,3 +1,6 @@
+import sim
+import ./drawn { DrawnLibrary }
+
 const two_sets = """
   # The counts for the whole file.
   FUNCTIONS S=1 P=3
@@ -107,5 +110,47 @@ test "a file that's cut short never gives part of a set" {
   for size in 0..two_sets.size {
     part = parse(two_sets[..size]) catch _ { continue }
     expect part == whole[..1]
+  }
+}
+
+test "every way of writing a number is accepted" {
+  sign = each("", "+", "-")
+  number = sign + each("0", "15", "1.", ".5", "00.500") + each("", "e5", "E+05", "d-1", "D00")
+  expect parse("FUNCTIONS S=1\nBASIS A\nH S\n{number} {number}\nEND")[0].shells[1][0].rows
+    == ["{number} {number}"]
+}
+
+// The claim on `parse` covers what's accepted. This also checks that a good library is accepted.
+test "any library that's written out is read as it was built" (built: DrawnLibrary) {
+  library = parse(built.text())
+  expect library.size == built.sets().size
+  for at, set in built.sets() {
+    expect library[at].name == built.name(at)
+    expect library[at].shells.values().sum(shells => shells.size) == set.shells().size
+    for symbol in drawn.Symbol.all {
+      expected = set.shells_of(symbol).map(shell => Shell {
+        kind: shell.kind.written,
+        stated_count: built.count(set, shell.kind),
+        contractions: shell.contractions,
+        rows: shell.rows(),
+      })
+
+      expect (library[at].shells.get(symbol.element) else []) == expected
+    }
+  }
+}
+
+test "a mistake on any line refuses the whole library, and names that line" (built: DrawnLibrary) {
+  lines = built.text().lines().map(line => copy line)
+  at = Sim.below(lines.size + 1)
+  damaged = lines[..at] + ["?"] + lines[at..]
+  reason = refusal(damaged.join("\n"))
+
+  // Straight after a shell's first line, it's that shell which is reported as having no rows.
+  last_content = lines[..at].find_last_where(line => not line.cut('#').0.is_blank())
+  if last_content is some(header) and drawn.is_shell_header(lines[header]) {
+    expect reason == "{header + 1}: the shell has no exponents or coefficients"
+  } else {
+    expect reason.starts_with("{at + 1}: expected ")
   }
 }

@@ -11,6 +11,7 @@ import extra/term_ui as ui
 import ./app { App }
 import ./basis { Library }
 import ./library_file
+import ./library_format
 import ./view
 
 // Picks basis sets for a molecule.
@@ -27,6 +28,12 @@ const time_to_stop = 5s
 type Failure { message: LogLine }
 
 fn load(path: Path) -> Library {
+  claim if succeeds {
+    any io.read(from, _) returned bytes {
+      from == path and library_format.describes(bytes.utf8_lossy(), result)
+    }
+  }
+
   // An old file's comments may not be UTF-8. A bad byte in a number or a symbol is still refused.
   contents = io.read(path) catch e { fail Failure { message: "can't read the library: {e}" } }
   library_file.parse(contents.utf8_lossy()) catch e {

@@ -1,0 +1,112 @@
+// Libraries for generated tests. What a test expects of one comes from what was drawn, and never
+// from what the program read.
+
+import ./basis
+
+// There are few of these, so that sets overlap and tie.
+pub table Symbol | written: Str | element: Int {
+  hydrogen       | "H"          | 1
+  carbon         | "C"          | 6
+  cobalt         | "Co"         | 27
+}
+
+pub table Kind | written: Str | usual_count: Int {
+  s            | "S"          | 1
+  sp           | "SP"         | 4
+  d            | "D"          | 5
+}
+
+pub table Ending | written: Str {
+  plain          | ""
+  zeros          | "000"
+  fortran        | "D+00"
+  small          | "e-7"
+}
+
+// What comes between one line's content and the next's.
+pub table Break | written: Str {
+  unix          | "\n"
+  windows       | "\r\n"
+  spaces        | " \t\n"
+  comment       | " # END 1 1\n"
+  blank_lines   | "\n\n  \n# H S\n"
+}
+
+pub type Few = Int where 1 <= it <= 3
+
+// A count that's stated for one type, in place of its usual one.
+pub data Unusual { kind: Kind, count: basis.StatedCount }
+
+pub data DrawnShell {
+  symbol: Symbol,
+  kind: Kind,
+  contractions: Few,
+  primitives: Few,
+  digits: u64,
+  ending: Ending,
+}
+
+pub type OtherShells = List<DrawnShell> where it.size <= 6
+pub data DrawnSet { own_count: Unusual?, first: DrawnShell, others: OtherShells }
+
+pub type OtherSets = List<DrawnSet> where it.size <= 5
+
+pub data DrawnLibrary {
+  file_count: Unusual?,
+  first: DrawnSet,
+  others: OtherSets,
+  line_break: Break,
+  is_lower_case: Bool,
+}
+
+pub fn DrawnShell.rows(self) -> List<Text> {
+  coefficients = " -0.{@digits}{@ending.written}".repeat(@contractions * @kind.written.size)
+  List.filled_by(@primitives, at => "  {at}.50{coefficients}")
+}
+
+pub fn DrawnSet.shells(self) -> List<DrawnShell> { [@first] + @others }
+
+pub fn DrawnSet.shells_of(self, symbol: Symbol) -> List<DrawnShell> {
+  @shells().filter(shell => shell.symbol == symbol)
+}
+
+pub fn DrawnLibrary.sets(self) -> List<DrawnSet> { [@first] + @others }
+
+// The names run against the library's order, so that sorting by name would show.
+pub fn DrawnLibrary.name(self, at: Int) -> Text { "set {@sets().size - at}" }
+
+fn DrawnLibrary.count_in_file(self, kind: Kind) -> Int {
+  if @file_count is some(stated) and stated.kind == kind { stated.count } else { kind.usual_count }
+}
+
+pub fn DrawnLibrary.count(self, set: DrawnSet, kind: Kind) -> Int {
+  if set.own_count is some(stated) and stated.kind == kind { return stated.count }
+  @count_in_file(kind)
+}
+
+fn DrawnLibrary.cased(self, word: Str) -> Text {
+  if @is_lower_case { word.lower_ascii() } else { word }
+}
+
+pub fn DrawnLibrary.text(self) -> Text {
+  var lines = Kind.all.map(kind => @cased("FUNCTIONS {kind.written}={@count_in_file(kind)}"))
+  for at, set in @sets() {
+    lines.push("{@cased("BASIS")} {@name(at)}")
+    if set.own_count is some(stated) {
+      lines.push(@cased("FUNCTIONS {stated.kind.written}={stated.count}"))
+    }
+
+    for shell in set.shells() {
+      lines.push("{shell.symbol.written} {@cased(shell.kind.written)}")
+      lines.append(shell.rows())
+    }
+
+    lines.push(@cased("END"))
+  }
+
+  lines.join(@line_break.written)
+}
+
+pub fn is_shell_header(line: Str) -> Bool {
+  Symbol.all.any(symbol => line.starts_with("{symbol.written} "))
+}

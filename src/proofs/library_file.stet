@@ -1,0 +1,26 @@
+// Helpers for the proof that the whole library is read.
+part of library_file
+
+spec fn texts(lines: [Line]) -> [List<u8>] {
+  claim result.size == lines.size and every at in 0..lines.size { result[at] == lines[at].text }
+
+  lines.map(line => line.text.bytes)
+}
+
+// Names the values that `is_set` says exist. The shells start at line `first`.
+proof fn makes_a_set(
+  lines: [List<u8>],
+  first: Int,
+  own_counts: Counts,
+  file_counts: Counts,
+  shells: [(Element, Shell)],
+  set: BasisSet,
+) {
+  require 1 <= first < lines.size - 1
+  require format.is_header(lines[0], set.name), format.is_end(lines[lines.size - 1])
+  require format.are_counts(lines[1..first], own_counts)
+  require format.are_shells(lines[first..lines.size - 1], shells)
+  require format.have_stated_counts(shells, own_counts, file_counts)
+  require format.are_filed_in(set, shells)
+  claim format.is_set(lines, file_counts, set)
+}

@@ -14,7 +14,11 @@ const symbols: List<Text> = """
   """.words()
   .map(word => copy word)
 
-pub fn symbol(element: Element) -> Str { symbols[element - 1] }
+pub fn symbol(element: Element) -> Str {
+  claim never panics
+
+  symbols[element - 1]
+}
 
 // Case matters, since Co is cobalt and CO is carbon monoxide.
 pub fn from_symbol(text: Str) -> Element? {

@@ -1,6 +1,7 @@
 // The set that's been picked for each element.
 import ./basis { BasisSet }
 import ./elements { Element }
+import ./printout_format { set_names }
 import ./ranking { covers, stated_total, total_functions }
 import ./tally { Amount }
 
@@ -48,8 +49,14 @@ pub fn Picks.names_for(self, amounts: [Amount]) -> List<Text> {
     if @sets.get(amount.element) is some(set) { result.has(set.name) }
   }
 
+  claim if amounts.all(amount => @sets.has(amount.element)) { result == set_names(amounts, self) }
+
   var names = List<Text>()
-  for amount in amounts {
+  for at, amount in amounts {
+    invariant if amounts.all(each_one => @sets.has(each_one.element)) {
+      names == set_names(amounts[..at], self)
+    }
+
     if @sets.get(amount.element) is some(set) { names.push_unique(set.name) }
   }
 

@@ -2,49 +2,48 @@
 import ./basis { Shell }
 import ./elements { Element, symbol }
 import ./picks { Picks }
+import ./printout_format as format
 import ./tally { Amount }
 
 // Every element has to have a pick.
 pub fn write(formula: Str, molecule: [Amount], picks: Picks) -> Text {
+  claim format.is_printout(result, formula, molecule, picks)
+
   printed_lines(formula, molecule, picks).join("\n") + "\n"
 }
 
 fn printed_lines(formula: Str, molecule: [Amount], picks: Picks) -> List<Text> {
-  // Every row of every picked shell is printed, character for character.
-  claim every amount in molecule { has_every_row(result, picks, amount.element) }
+  claim result == format.all_lines(formula, molecule, picks)
+  claim molecule.all(amount => picks.sets.has(amount.element))
 
   total = picks.total(molecule) else panic("every element has a pick")
 
   // A line break in the formula would end the comment.
   var lines: List<Text> = ["# Functions for {formula.words().list().join(" ")}: {total}"]
   names = picks.names_for(molecule)
+  prove names == format.set_names(molecule, picks)
+  spec heading = lines
+  prove lines[0] == format.all_lines(formula, molecule, picks)[0]
   for at, name in names {
-    invariant every amount in molecule {
-      if names[..at].has(picks.sets[amount.element].name) {
-        has_every_row(lines, picks, amount.element)
-      }
-    }
+    invariant lines
+      == heading + format.sets_lines(format.set_names(molecule, picks)[..at], molecule, picks)
 
     amounts = molecule.filter(amount => picks.sets[amount.element].name == name)
+    prove amounts == format.users_of(name, molecule, picks)
     lines.append(set_lines(name, amounts, picks))
   }
 
   lines
 }
 
-spec fn has_every_row(lines: [Text], picks: Picks, element: Element) -> Bool {
-  set = picks.sets.get(element) else return false
-  shells = set.shells.get(element) else return false
-  every shell in shells {
-    every row in shell.rows { lines.has(row) }
-  }
-}
-
 fn set_lines(name: Str, amounts: [Amount], picks: Picks) -> List<Text> {
-  claim every amount in amounts { has_every_row(result, picks, amount.element) }
+  claim result == format.set_lines(name, amounts, picks)
 
   var lines: List<Text> = ["", "BASIS {name}", counts_line(amounts, picks)]
-  for amount in amounts {
+  spec heading = lines
+  for at, amount in amounts {
+    invariant lines == heading + format.definitions(amounts[..at], picks)
+
     lines.append(element_lines(amount.element, picked_shells(picks, amount.element)))
   }
 
@@ -56,9 +55,18 @@ fn picked_shells(picks: Picks, element: Element) -> [Shell] { picks.sets[element
 
 // Each set states its own counts, since two sets may disagree about a type.
 fn counts_line(amounts: [Amount], picks: Picks) -> Text {
+  claim result == "FUNCTIONS " + format.without_repeats(format.counts_of(amounts, picks)).join(" ")
+
   var counts = List<Text>()
-  for amount in amounts {
-    for shell in picked_shells(picks, amount.element) {
+  for done, amount in amounts {
+    invariant counts == format.without_repeats(format.counts_of(amounts[..done], picks))
+
+    for at, shell in picked_shells(picks, amount.element) {
+      invariant counts == format.without_repeats(
+        format.counts_of(amounts[..done], picks)
+          + format.shells_of(amount, picks)[..at].map(format.count_of)
+      )
+
       counts.push_unique("{shell.kind}={shell.stated_count}")
     }
   }
@@ -67,9 +75,7 @@ fn counts_line(amounts: [Amount], picks: Picks) -> Text {
 }
 
 fn element_lines(element: Element, shells: [Shell]) -> List<Text> {
-  claim every shell in shells {
-    every row in shell.rows { result.has(row) }
-  }
+  claim result == format.element_lines(element, shells)
 
   var lines = List<Text>()
   for shell in shells {

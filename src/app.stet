@@ -6,6 +6,7 @@ import ./notation
 import ./outline { Outline, Place, Row }
 import ./picks { Picks }
 import ./printout
+import ./printout_format { is_printout }
 import ./ranking { Offer }
 import ./tally { Amount }
 
@@ -35,8 +36,19 @@ pub type App {
   } else {
     @molecule.is_empty()
   }
+  // A name stands for one set, and only the library's sets are ever picked.
+  claim @library.all_distinct(set => set.name)
+  claim every _, set in @picks.sets { @library.has(set) }
+  claim every method { identical(@library, old @library) }
+  // What's waiting to be printed is always for the present formula and picks.
+  claim if @printout is some(text) {
+    @molecule.size > 0 and is_printout(text, @typed, @molecule, @picks)
+  }
 
 pub fn App.new(take library: Library) -> App {
+  proved require library.all_distinct(set => set.name)
+  claim identical(result.library, library) and result.picks.sets.is_empty()
+
   App { library, picks: Picks.new(), outline: Outline.new() }
 }
 
@@ -53,6 +65,7 @@ pub fn App.set_formula(edit self, typed: Str) {
 
   @scope = :whole_molecule
   @cursor = 0
+  @printout = none
 }
 
 pub fn App.amounts_in(self, scope: Scope) -> List<Amount> {
@@ -156,13 +169,18 @@ pub fn App.pick_at_cursor(edit self) {
     identical(@picks, old @picks)
   }
 
-  if @rows().get(@cursor) is some(row) { @picks.pick(row.offer.set, @amounts_under(row.place)) }
+  rows = @rows()
+  row = rows.get(@cursor) else return
+  prove @library.has(row.offer.set)
+  @printout = none
+  @picks.pick(row.offer.set, @amounts_under(row.place))
 }
 
 // Returns false, and prepares nothing, unless every element has a set.
 pub fn App.prepare_printout(edit self) -> Bool {
   claim result == (@molecule.size > 0 and @molecule.all(amount => @picks.sets.has(amount.element)))
-  claim result or @printout == old @printout
+  claim result == (@printout is not none)
+  claim identical(self, App { ..old self, printout: @printout })
 
   if @molecule.is_empty() or not @picks.unpicked(@molecule).is_empty() { return false }
   @printout = printout.write(@typed, @molecule, @picks)

@@ -61,15 +61,25 @@ fn run_on_screen(edit app: App) -> ui.Ending {
   ending
 }
 
-fn run(options: Options) -> u8 {
-  var app = App.new(load(options.library.path()))
-  if options.formula is some(typed) { app.set_formula(typed) }
-  if run_on_screen(edit app) is :interrupted { return 130 }  // as a shell reports Ctrl-C
+fn print_definitions(app: App) {
+  claim if succeeds { io.printed() == (app.printout else "") }
 
   if app.printout is some(definitions) {
     io.write_stdout(definitions) catch e { fail Failure { message: "can't print: {e}" } }
   }
+}
 
+fn run(options: Options) -> u8 {
+  // The definitions are printed once, and only after the student has quit.
+  claim before print_definitions(_) { last run_on_screen returned :quit }
+  claim print_definitions.calls.size <= 1
+  claim if succeeds and result == 0 { print_definitions returned _ }
+
+  var app = App.new(load(options.library.path()))
+  if options.formula is some(typed) { app.set_formula(typed) }
+  if run_on_screen(edit app) is :interrupted { return 130 }  // as a shell reports Ctrl-C
+
+  print_definitions(app)
   0
 }
 

@@ -72,3 +72,23 @@ test "quitting prints no definitions" {
   _ = exit_code_after(each("\r q", "\r \x03", "\r "))
   expect Stdout.out.contains("STO-3G") and not Stdout.out.contains("BASIS")
 }
+
+test "keys that come after p don't change what's printed" {
+  expect exit_code_after("\r p\x1b[B fC\r p") == 0
+  expect Stdout.out.contains("# Functions for H2O: 7\n\nBASIS STO-3G\n")
+  expect Stdout.out.utf8_lossy().count("BASIS") == 1
+}
+
+test "output that's lost is reported" {
+  var app = App.new(load("group.basis"))
+  app.set_formula("H2")
+  app.pick_at_cursor()
+  expect app.prepare_printout()
+  Stdout.lost = true
+  expect print_definitions(app) fails Failure { .. }
+}
+
+test "a wrong command line exits with 2" {
+  Env.arguments = []
+  expect main() == 2
+}

@@ -20,6 +20,10 @@ pub fn Picks.pick(edit self, set: Frozen<BasisSet>, amounts: [Amount]) {
     amounts.any(amount => amount.element == other) or @sets.get(other) == (old @sets).get(other)
   }
 
+  claim every element, held in @sets {
+    identical(held, set) or (old @sets).has(element) and identical(held, (old @sets)[element])
+  }
+
   for amount in amounts { @sets[amount.element] = set }
 }
 

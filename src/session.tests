@@ -1,0 +1,325 @@
+// Plays whole sessions on drawn libraries, against a model that calls none of the program's code.
+import extra/term_ui as ui
+import ./app { App }
+import ./drawn { DrawnLibrary, DrawnSet, DrawnShell, Few, Symbol }
+import ./library_file
+import ./view
+
+// This is written as in (Co2)3.
+type Group { symbol: Symbol, inside: Few, outside: Few }
+type OtherGroups = List<Group> where it.size <= 4
+type DrawnFormula { first: Group, others: OtherGroups }
+
+// Some steps take several keys, or most runs would never get inside a set or as far as a printout.
+type Step =
+  | type_formula(DrawnFormula)
+  | type_mistake
+  | next_element
+  | choose_in_table(u8)
+  | up
+  | down
+  | click(u8)
+  | open
+  | open_and_enter(Few)
+  | close
+  | toggle
+  | pick
+  | pick_row(u8)
+  | print
+
+type Steps = List<Step> where it.size <= 30
+
+// A row of the sets' panel. The path is a set's position in the library, and then an element's in
+// `Symbol.all`, a shell's and a primitive's, as far as the row goes.
+type TreePath = List<Int>
+
+type Model {
+  library: DrawnLibrary,
+  typed: Text = "",
+  groups: List<Group> = [],
+  // This is 0 for the whole molecule, and otherwise one more than an element's position.
+  table_row: Int = 0,
+  cursor: Int = 0,
+  opened: List<TreePath> = [],
+  picks: Map<Symbol, Int> = Map(),
+}
+
+fn unique_items<T: Equal + Copy>(items: [T]) -> List<T> {
+  var found = List<T>()
+  for item in items { found.push_unique(item) }
+  found
+}
+
+fn Model.symbols(self) -> List<Symbol> { unique_items(@groups.map(group => group.symbol)) }
+
+fn Model.in_view(self) -> List<Symbol> {
+  if @table_row == 0 { @symbols() } else { [@symbols()[@table_row - 1]] }
+}
+
+fn Model.atoms(self, symbol: Symbol) -> Int {
+  @groups.filter(group => group.symbol == symbol).sum(group => group.inside * group.outside)
+}
+
+fn Model.shells(self, set: Int, symbol: Symbol) -> List<DrawnShell> {
+  @library.sets()[set].shells_of(symbol)
+}
+
+fn Model.count(self, set: Int, shell: DrawnShell) -> Int {
+  @library.count(@library.sets()[set], shell.kind)
+}
+
+fn Model.per_atom(self, set: Int, symbol: Symbol) -> Int {
+  @shells(set, symbol).sum(shell => shell.contractions * @count(set, shell))
+}
+
+fn Model.size(self, set: Int, symbols: [Symbol]) -> Int {
+  symbols.sum(symbol => @atoms(symbol) * @per_atom(set, symbol))
+}
+
+fn Model.picked_size(self, symbols: [Symbol]) -> Int {
+  symbols.sum(symbol => @size(@picks[symbol], [symbol]))
+}
+
+fn Model.rows(self) -> List<TreePath> {
+  symbols = @in_view()
+  var offered = List<(Int, Int)>()
+  for set in 0..@library.sets().size {
+    if symbols.size > 0 and symbols.all(symbol => @shells(set, symbol).size > 0) {
+      offered.push((@size(set, symbols), set))
+    }
+  }
+
+  offered.sorted().flat_map(((_, set)) => @rows_from([set]))
+}
+
+fn Model.rows_from(self, path: TreePath) -> List<TreePath> {
+  if not @opened.has(path) { return [path] }
+  children = match path {
+    [_] => @in_view().map(symbol => Int(symbol))
+    [set, symbol] => List.filled_by(@shells(set, Symbol.all[symbol]).size, at => Int(at))
+    else => List.filled_by(@shell_at(path).primitives, at => Int(at))
+  }
+
+  [path] + children.flat_map(child => @rows_from(path + [child]))
+}
+
+fn Model.shell_at(self, path: TreePath) -> DrawnShell {
+  @shells(path[0], Symbol.all[path[1]])[path[2]]
+}
+
+fn Model.symbols_under(self, path: TreePath) -> List<Symbol> {
+  if path.size == 1 { @in_view() } else { [Symbol.all[path[1]]] }
+}
+
+fn Model.move_to(edit self, row: Int) { @cursor = max(min(row, @rows().size - 1), 0) }
+
+fn Model.open(edit self) {
+  if @rows().get(@cursor) is some(path) and path.size < 4 { @opened.push_unique(path) }
+}
+
+fn Model.is_on_open_row(self) -> Bool { @rows().get(@cursor) is some(path) and @opened.has(path) }
+
+fn Model.close(edit self) {
+  rows = @rows()
+  here = rows.get(@cursor) else return
+  path = if @opened.has(here) or here.size == 1 { here } else { copy here[..here.size - 1] }
+  @cursor = rows.find(path) else panic("a row's parent is shown")
+  @opened.retain(other => other != path)
+}
+
+fn Model.pick(edit self) {
+  rows = @rows()
+  path = rows.get(@cursor) else return
+  for symbol in @symbols_under(path) { @picks[symbol] = path[0] }
+}
+
+fn Model.retype(edit self, typed: Str, groups: [Group]) {
+  (@typed, @groups, @table_row, @cursor) = (copy typed, copy groups, 0, 0)
+}
+
+const down = "\x1b[B"
+const right = "\x1b[C"
+const clear_formula = "f\x05\x15"
+
+// Takes the step, and returns its keys. The focus is on the sets before and after.
+fn Model.take_step(edit self, step: Step, screen: [Str]) -> Text {
+  match step {
+    :type_formula(formula) => {
+      groups = [formula.first] + formula.others
+      typed = groups.map(group => "({group.symbol.written}{group.inside}){group.outside}").join("")
+      @retype(typed, groups)
+      "{clear_formula}{typed}\r"
+    }
+    :type_mistake => {
+      @retype("C(H", [])
+      "{clear_formula}C(H\t"
+    }
+    :next_element => {
+      (@table_row, @cursor) = ((@table_row + 1) % (@symbols().size + 1), 0)
+      "n"
+    }
+    :choose_in_table(choice) => {
+      if @groups.is_empty() { return "" }
+      row = choice % (@symbols().size + 1)
+      if @table_row > 0 or row > 0 { (@table_row, @cursor) = (row, 0) }
+      "\x1b[Z\x1b[H{down.repeat(row)}\r"
+    }
+    :up => {
+      @move_to(@cursor - 1)
+      "\x1b[A"
+    }
+    :down => {
+      @move_to(@cursor + 1)
+      down
+    }
+    :click(choice) => {
+      // The first row is two below the title, and a row that wraps would move those after it.
+      rows = @rows()
+      if rows.is_empty() { return "" }
+      @cursor = choice % (rows.find_where(path => path.size == 4) else rows.size)
+      line = title_line(screen, "Sets for") + 2 + @cursor
+      "\x1b[<0;10;{line + 1}M\x1b[<0;10;{line + 1}m"
+    }
+    :open => {
+      @open()
+      right
+    }
+    :open_and_enter(levels) => {
+      for _ in 0..levels {
+        @open()
+        @move_to(@cursor + 1)
+      }
+
+      (right + down).repeat(levels)
+    }
+    :close => {
+      @close()
+      "\x1b[D"
+    }
+    :toggle => {
+      if @is_on_open_row() { @close() } else { @open() }
+      "\r"
+    }
+    :pick => {
+      @pick()
+      " "
+    }
+    :pick_row(choice) => {
+      @move_to(choice % max(@rows().size, 1))
+      @pick()
+      "\x1b[H{down.repeat(@cursor)} "
+    }
+    :print => "p"
+  }
+}
+
+fn Model.table_line(self, title: Str, symbols: [Symbol]) -> Text {
+  start = "{title} {symbols.sum(symbol => @atoms(symbol))}"
+  unpicked = symbols.filter(symbol => not @picks.has(symbol)).map(symbol => symbol.written)
+  if unpicked.size == symbols.size { return "{start} none yet" }
+  if unpicked.size > 0 { return "{start} none yet for {unpicked.join(" or ")}" }
+  names = unique_items(symbols.map(symbol => @library.name(@picks[symbol])))
+  "{start} {names.join(" + ")} {@picked_size(symbols).with_commas()}"
+}
+
+fn Model.molecule_table(self) -> List<Text> {
+  ["Element Atoms Picked set Functions", @table_line("All", @symbols())]
+    + @symbols().map(symbol => @table_line(symbol.written, [symbol]))
+}
+
+fn Model.row_text(self, path: TreePath) -> Text {
+  (set, symbols) = (path[0], @symbols_under(path))
+  arrow = if @opened.has(path) { "▾" } else { "▸" }
+  tick = if symbols.all(symbol => @picks.get(symbol) == set) { " ✓" } else { "" }
+  size = @size(set, symbols)
+  functions = "{size.with_commas()} {if size == 1 { "function" } else { "functions" }}"
+  if path.size == 1 { return "{arrow} {@library.name(set)}{tick} {functions}" }
+  if path.size == 2 {
+    shells = @shells(set, symbols[0]).sum(shell => shell.contractions).with_noun("shell", "shells")
+    per_atom = @per_atom(set, symbols[0]).with_commas()
+    return "{arrow} {symbols[0].written}: {shells}{tick} {functions} {per_atom} per atom"
+  }
+
+  shell = @shell_at(path)
+  if path.size == 4 { return shell.rows()[path[3]].trim() }
+  kind = shell.kind.written
+  title = if shell.contractions == 1 {
+    "{kind} shell of"
+  } else {
+    "{shell.contractions} {kind} shells on"
+  }
+
+  per_atom = (shell.contractions * @count(set, shell)).with_commas()
+  "{arrow} {title} {shell.primitives.with_noun("primitive", "primitives")} {per_atom} per atom"
+}
+
+fn Model.printout(self) -> Text? {
+  symbols = @symbols()
+  if symbols.is_empty() or not symbols.all(symbol => @picks.has(symbol)) { return none }
+  var text = "# Functions for {@typed}: {@picked_size(symbols)}\n"
+  for set in unique_items(symbols.map(symbol => @picks[symbol])) {
+    shells =
+      symbols.filter(symbol => @picks[symbol] == set).flat_map(symbol => @shells(set, symbol))
+    counts = unique_items(shells.map(shell => "{shell.kind.written}={@count(set, shell)}"))
+    text.add("\nBASIS {@library.name(set)}\nFUNCTIONS {counts.join(" ")}\n")
+    for shell in shells {
+      text.add("{shell.symbol.written} {shell.kind.written}\n{shell.rows().join("\n")}\n")
+    }
+
+    text.add("END\n")
+  }
+
+  text
+}
+
+fn title_line(screen: [Str], title: Str) -> Int {
+  screen.find_where(line => line.contains(" {title} ")) else panic("there's no {title} panel")
+}
+
+// Returns a panel's lines, without the borders, the bars and the spaces that line things up.
+fn panel(screen: [Str], title: Str) -> List<Text> {
+  below = screen[title_line(screen, title) + 1..]
+  below[..below.find_where(line => not line.starts_with("│")) else below.size]
+    .map(line => line.replace("│", " ").replace("■", "").words().list().join(" "))
+    .filter(line => line.size > 0)
+}
+
+fn press(keys: Str, edit session: ui.Session, edit app: App) -> Text {
+  session.send_keys(keys)
+  session.render((edit provider) => with ui.View = edit provider { view.show(edit app) }).text()
+}
+
+test "the screen's totals and the printout follow what was typed and last picked" (
+  library: DrawnLibrary,
+  formula: DrawnFormula,
+  steps: Steps,
+) {
+  set_time_limit(120s)
+  var app = App.new(library_file.parse(library.text())), session = ui.Session.new((80, 120))
+  var model = Model { library }, screen = press("\r", edit session, edit app)
+  for step in [Step.type_formula(formula)] + steps + [Step.pick, Step.print] {
+    keys = model.take_step(step, screen.lines())
+    screen = press(keys, edit session, edit app)
+    expect app.printout == if step is :print { model.printout() } else { none }
+    expect session.has_quit() == (app.printout is not none)
+    if session.has_quit() { return }
+
+    // A long row of numbers wraps, so this compares the words. The first line is a summary.
+    lines = screen.lines()
+    expect panel(lines, "Sets for")[1..].join(" ")
+      == model.rows().map(path => model.row_text(path)).join(" ")
+    expect app.cursor == model.cursor
+    if model.groups.is_empty() {
+      expect not screen.contains("Molecule")
+    } else {
+      scope = if model.table_row == 0 {
+        "the whole molecule"
+      } else {
+        "{model.in_view()[0].written} alone"
+      }
+
+      expect screen.contains(" Sets for {scope} ")
+      expect panel(lines, "Molecule") == model.molecule_table()
+    }
+  }
+}

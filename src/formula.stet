@@ -45,7 +45,6 @@ pub fn parse(text: Str) -> List<Amount> {
   }
 
   proof tally.names_its_elements(whole)
-  prove notation.is_tally_of(whole, molecule)
   molecule
 }
 

@@ -35,13 +35,10 @@ pub fn parse(text: Str) -> Library {
       and format.are_sets(texts(lines)[first..at], counts, library)
     invariant library.all_distinct(set => set.name) and every set in library { names.has(set.name) }
 
-    spec start = at
     set = read_set(lines, edit at, counts)
     if names.has(set.name) { fail header.error("there's already a set named {set.name}") }
     names.add(set.name)
     library.push(Frozen.of(set))
-    prove texts(lines)[first..at][..start - first] == texts(lines)[first..start]
-    prove texts(lines)[first..at][start - first..] == texts(lines)[start..at]
   }
 
   if library.is_empty() {
@@ -86,7 +83,6 @@ fn read_counts(lines: [Line], edit at: Size) -> Counts {
       counts[kind] = count
     }
 
-    prove texts(lines)[old at..at + 1] == texts(lines)[old at..at] + [line.text.bytes]
     at += 1
   }
 

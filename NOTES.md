@@ -32,6 +32,7 @@
   count is from 1 to 65535.
 - An `L` shell whose stated count is 4 is an SP shell, and takes two columns.
 - An element's shells needn't be together in a set. They all count, in the file's order.
+- The library's lines end with LF or CR LF. One that ends with CR alone is refused.
 - Two sets of one name, a set with no shells and a library with no sets are refused.
 - The exit code is 0 after `p` or `q`, 130 after Ctrl-C, 2 for a wrong command line, and 1 if the
   library, the terminal or the output can't be used.

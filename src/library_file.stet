@@ -49,10 +49,18 @@ pub fn parse(text: Str) -> Library {
 }
 
 fn content_lines(text: Str) -> List<Line> {
-  claim texts(result) == format.content_of(text)
+  claim if succeeds { texts(result) == format.content_of(text) }
 
   var lines = List<Line>()
   for index, whole in text.trim_prefix("\u{feff}").lines() {
+    // An editor may show this as two lines, and reading it as one would lose the second.
+    if whole.trim().has('\r') {
+      fail BadLibrary {
+        line_number: index + 1,
+        message: "a line ends with CR alone, so save the file with LF or CR LF line endings",
+      }
+    }
+
     content = whole.cut('#').0.trim_end()
     words = content.words().list()
     if words.size > 0 { lines.push(Line { number: index + 1, text: content, words }) }

@@ -154,3 +154,12 @@ test "a mistake on any line refuses the whole library, and names that line" (bui
     expect reason.starts_with("{at + 1}: expected ")
   }
 }
+
+// These were once read as one row of three shells, and as a library with no set B.
+test "a line that ends with CR alone can't join two rows, or hide a set in a comment" {
+  reason = "a line ends with CR alone, so save the file with LF or CR LF line endings"
+  expect refusal_in_set("H S\n1 1\r2 2") == "4: {reason}"
+  expect refusal("FUNCTIONS S=1\nBASIS A\nH S\n1 1\nEND\n# Old\rBASIS B\rH S\r1 1\rEND\r")
+    == "6: {reason}"
+  expect parse(two_sets.replace("\n", "\r\r\n")) == parse(two_sets)
+}

@@ -41,18 +41,39 @@ and further columns count as further shells. What's printed is in the same forma
 
 ## What's proved, and what's tested
 
-Proved, for every input that's accepted:
-- A set that's offered for the whole molecule has every element of it. The ranking leaves out no
-  set that has them all, and puts smaller sets first.
-- Once a formula has been split into elements, counts and brackets, every atom is counted, however
-  the brackets nest. The splitting is only tested.
-- A total, for one set or for a mix, is the sum over every atom and shell of that shell's count.
-  Finding the count in the file's `FUNCTIONS` lines, and counting columns, are only tested.
-- No element is given a set that lacks it, which is also checked on every pick. A pick changes no
-  other element's set, and no printout is made until every element has one.
-- Every row of numbers that's read is a line of the library, less its comment and the spaces at its
-  end, and every row of a picked shell is among the printed lines, unchanged.
+The proofs are about calls that finish, so they don't rule out a crash. The numbers below are those
+of the rules in NOTES.md.
 
-Only tested: which inputs are accepted, that each row lands under the right shell in the right
-order, that nothing extra is printed, and the screen and its keys. A script runs the built program
-on a 55 MB library of 500 sets, with a formula that has all 118 elements.
+Proved:
+- **The formula (2, 7).** If a formula is accepted, all of it is well formed, and the molecule has
+  exactly its atoms, through any brackets and hydrates. The molecule is always that of the text
+  that's typed now, and it's empty if that was refused. src/notation.stet says what a formula means.
+- **The library (3, 5, 7).** If a library is accepted, every line that isn't blank or a comment is
+  accounted for. Each set has its own shells, under the right elements and in the file's order, and
+  each row is its line, less its comment and the spaces at its end. A shell's count is the one that
+  its set states, or else the file's, and it counts as many shells as its columns make. No two sets
+  share a name. src/library_format.stet says what a library means.
+- **What's offered (1, 3, 4).** The screen is given each set that has all of the elements in view
+  once, and no other. The smallest is first, and ties are in the library's order. A total, for one
+  set or for a mix, is the sum over every atom and shell of that shell's count.
+- **Picks (6).** A pick gives the set under the cursor to the elements that its row stands for, and
+  changes no others. No element is given a set that lacks it, which is also checked on every pick.
+- **Printing (5, 6).** A printout can be made just when there's a molecule and each of its elements
+  has a set. It's for the present formula and picks. It has the total, and each element once, under
+  its set's name and counts, with all of its shells and rows unchanged and in order, and nothing
+  else. src/printout_format.stet gives the exact text. It's written to standard output unchanged,
+  at most once, and only after the student has quit.
+
+Only tested:
+- That a good formula or library is accepted, and the reason that's given for a bad one. Generated
+  tests write formulas and libraries in many layouts, and expect each to be read.
+- The refusals that the proofs don't need, such as empty brackets or a line that ends in CR alone.
+- The table of element symbols, which the claims share with the code.
+- The screen: what it draws from those offers and totals, what each key calls, and that no other key
+  changes a pick. src/session.tests plays generated sessions on generated libraries against a
+  separate model. It compares every row and total after each step, and the whole printout.
+- That the screen starts with the library and formula on the command line, and that nothing but the
+  printout lands in redirected output.
+- That a printout can be read back as a library.
+- Size. A script runs the built program on a 55 MB library of 500 sets, with a formula that has all
+  118 elements.

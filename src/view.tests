@@ -145,6 +145,14 @@ test "a narrow screen wraps a row of numbers, and cuts none off" {
   expect ["2.9412494", "-0.09996723", "0.15591627"].all(number => screen.contains(number))
 }
 
+test "a row that's separated by tabs wraps between its numbers" {
+  row = "228.0" + "\t-0.1461234567D-03".repeat(6)
+  library = library_file.parse("FUNCTIONS S=1\nBASIS A\nH S\n{row}\nEND")
+  var app = App.new(library), session = ui.Session.new((80, 24))
+  session.send_keys("H\r{right}{down}{right}{down}{right}")
+  expect render(edit session, edit app).text().count("-0.1461234567D-03") == 6
+}
+
 test "p prepares the definitions and quits" {
   outcome = after("H2O\r p")
   expect outcome.has_quit and outcome.app.printout is some(text) and text.contains("BASIS STO-3G")

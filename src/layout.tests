@@ -1,0 +1,75 @@
+// Checks that what the student has to read is on the screen, whatever the window's size.
+import extra/term_ui as ui
+import ./app { App }
+import ./drawn { Ending }
+import ./library_file
+import ./view
+
+const down = "\x1b[B"
+const right = "\x1b[C"
+
+type Columns = Int where 40 <= it <= 130
+
+fn screen_after(keys: Str, library: Str, size: (Int, Int)) -> Text {
+  var app = App.new(library_file.parse(library)), session = ui.Session.new(size)
+  session.send_keys(keys)
+  session.render((edit provider) => with ui.View = edit provider { view.show(edit app) }).text()
+}
+
+// Returns the lines below the panel's summary, without the borders, the scroll bar and the bars.
+fn set_lines(screen: Str) -> List<Text> {
+  lines = screen.lines()
+  title = lines.find_where(line => line.contains(" Sets for ")) else return []
+  lines[title + 1..]
+    .filter(line => line.starts_with("│"))
+    .map(line => line.replace("│", " ").replace("┃", " ").replace("■", " "))
+    .filter(line => not line.is_blank() and not line.contains("smallest first"))
+}
+
+// All that the library allows between two numbers on a line.
+table Gap     | written: Str {
+  space       | " "
+  spaces      | "     "
+  tab         | "\t"
+  padded_tabs | " \t\t "
+  form_feed   | "\x0c"
+}
+
+table Sign | written: Str {
+  no_sign  | ""
+  plus     | "+"
+  minus    | "-"
+}
+
+type Point = after_zero | first | last | left_out
+
+type Number { gap: Gap, sign: Sign, digits: u64, point: Point, ending: Ending }
+type OtherNumbers = List<Number> where it.size <= 20
+
+fn Number.text(self) -> Text {
+  digits = match @point {
+    :after_zero => "0.{@digits}"
+    :first => ".{@digits}"
+    :last => "{@digits}."
+    :left_out => "{@digits}"
+  }
+
+  "{@sign.written}{digits}{@ending.written}"
+}
+
+test "each number of a row is on the screen in one piece, however it's written" (
+  exponent: Number,
+  coefficient: Number,
+  others: OtherNumbers,
+  columns: Columns,
+) {
+  numbers = [exponent, coefficient] + others
+  row = numbers.map(number => number.gap.written + number.text()).join("")
+  library = "FUNCTIONS S=1\nBASIS A\nH S\n{row}\nEND"
+  screen = screen_after("H\r{right}{down}{right}{down}{right}", library, (columns, 80))
+
+  // The numbers come last, after the rows for the set, the element and the shell.
+  shown = set_lines(screen).join(" ")
+  expect shown.words().list().last_items(numbers.size).join(" ")
+    == numbers.map(number => number.text()).join(" ")
+}

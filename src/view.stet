@@ -13,6 +13,7 @@ const muted = Style { dim: true }
 const picked = Style { color: :green, bold: true }
 const bar_style = Style { color: :cyan }
 const bar_columns = 20
+const other_spaces = ascii_set("\t\r\x0c")
 
 // The molecule's table scrolls if it has more, which leaves room for the sets.
 const max_molecule_rows = 6
@@ -199,10 +200,14 @@ fn tree_row(app: App, row: Row, largest: i128) {
         "{with_commas(shell.functions())} per atom",
       )
     }
-    // This wraps, since a label would cut digits off a long row.
-    :primitive(element, shell, at) =>
-      ui.column(padding: (4, 0), () => { ui.text(set.shells[element][shell].rows[at]) })
+    :primitive(element, shell, at) => numbers_row(set.shells[element][shell].rows[at])
   }
+}
+
+// This wraps, since a label would cut digits off a long row. It has to be given plain spaces, or it
+// may wrap inside a number.
+fn numbers_row(row: Str) {
+  ui.column(padding: (4, 0), () => { ui.text(row.split_in(other_spaces).list().join("  ")) })
 }
 
 fn shell_title(shell: Shell) -> Text {

@@ -145,6 +145,18 @@ test "a narrow screen wraps a row of numbers, and cuts none off" {
   expect ["2.9412494", "-0.09996723", "0.15591627"].all(number => screen.contains(number))
 }
 
+test "a narrow screen still shows each set's name, its total and which is picked" {
+  var app = App.new(sample_library()), session = ui.Session.new((each(40, 50), 24))
+  session.send_keys("C6H4(OH)2\r{down}{down} ")
+  frame = render(edit session, edit app)
+  expect Outcome { app, frame, has_quit: false }.shows([
+    "▸ STO-3G 46 functions",
+    "▸ 6-31G 84 functions",
+    "▸ 6-31G* ✓ 132 functions",
+    "▸ cc-pVDZ 142 functions",
+  ])
+}
+
 test "a row that's separated by tabs wraps between its numbers" {
   row = "228.0" + "\t-0.1461234567D-03".repeat(6)
   library = library_file.parse("FUNCTIONS S=1\nBASIS A\nH S\n{row}\nEND")

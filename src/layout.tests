@@ -73,3 +73,62 @@ test "each number of a row is on the screen in one piece, however it's written" 
   expect shown.words().list().last_items(numbers.size).join(" ")
     == numbers.map(number => number.text()).join(" ")
 }
+
+table NamePart | written: Str {
+  pople        | "6-311++G(3df,3pd)"
+  dunning      | "aug-cc-pVTZ"
+  fitting      | "-RIFIT"
+  star         | "*"
+  remark       | " (group copy)"
+  wide         | "基底"
+}
+
+type Name = List<NamePart> where it.size <= 6
+type Atoms = Int where 2 <= it <= 99_999
+
+// Returns each row of the tree as one text, however many lines it takes.
+fn tree_rows(screen: Str) -> List<Text> {
+  var rows = List<Text>()
+  for line in set_lines(screen) {
+    if line.contains("▸") or line.contains("▾") { rows.push("") }
+    if edit rows.last() is some(row) { row.add(line) }
+  }
+
+  rows
+}
+
+fn without_spaces(text: Str) -> Text { text.words().list().join("") }
+
+// The size has to be in one piece, but the title may wrap around it. The detail is optional.
+fn is_whole(row: Str, title: Str, size: Str, detail: Str = "") -> Bool {
+  (before, some(after)) = row.cut_text(" {size} ") else return false
+  without_spaces(before + after.replace(detail, "")) == without_spaces(title)
+}
+
+test "each row's title, tick and size are on the screen in full" (
+  first: Name,
+  second: Name,
+  atoms: Atoms,
+  columns: Columns,
+) {
+  names = [first, second].map(name => "def2" + name.map(part => part.written).join(""))
+  library = """
+    FUNCTIONS S=1 D=5
+    BASIS {names[0]}1
+    He S
+    1 1 1
+    END
+    BASIS {names[1]}2
+    He D
+    1 1
+    END
+    """
+  rows = tree_rows(screen_after("He{atoms}\r {right}{down}{right}", library, (columns, 80)))
+
+  expect rows.size == 4
+  picked_size = "{(2 * atoms).with_commas()} functions"
+  expect is_whole(rows[0], "▾ {names[0]}1 ✓", picked_size)
+  expect is_whole(rows[1], "▾ He: 2 shells ✓", picked_size, detail: "2 per atom")
+  expect is_whole(rows[2], "▸ 2 S shells on 1 primitive", "2 per atom")
+  expect is_whole(rows[3], "▸ {names[1]}2", "{(5 * atoms).with_commas()} functions")
+}

@@ -15,6 +15,9 @@ const bar_style = Style { color: :cyan }
 const bar_columns = 20
 const other_spaces = ascii_set("\t\r\x0c")
 
+// A narrower list leaves out the bars, so that the names have room.
+const min_columns_for_bars = 70
+
 // The molecule's table scrolls if it has more, which leaves room for the sets.
 const max_molecule_rows = 6
 
@@ -128,7 +131,13 @@ fn sets_panel(edit app: App) {
   largest = rows.last()?.offer.functions else 0
   ui.panel("Sets for {scope_name(app)}", height: :fill, padding: (1, 0), () => {
     ui.label(coverage(app, rows.count(row => row.place is :set)), style: muted)
-    app.move_cursor(ui.list("sets", rows.size, app.cursor, at => tree_row(app, rows[at], largest)))
+    ui.with_size((columns, _) => {
+      is_wide = columns >= min_columns_for_bars
+      app.move_cursor(
+        ui.list("sets", rows.size, app.cursor, at => tree_row(app, rows[at], largest, is_wide))
+      )
+    })
+
     if ui.is_pressed(:right, help: "open") { app.open_at_cursor() }
     if ui.is_pressed(:left, help: "close") { app.close_at_cursor() }
     if ui.is_pressed(:enter) { app.toggle_at_cursor() }
@@ -166,39 +175,32 @@ fn any_of(amounts: [Amount]) -> Text {
   "{symbols[..symbols.size - 1].join(", ")} or {symbols[symbols.size - 1]}"
 }
 
-fn tree_row(app: App, row: Row, largest: i128) {
+fn tree_row(app: App, row: Row, largest: i128, is_wide: Bool) {
   set = row.offer.set
   amounts = app.amounts_under(row.place)
   is_picked = app.picks.is_picked(set, amounts)
   lead = "  ".repeat(row.place.depth()) + if app.outline.is_open(row) { "▾" } else { "▸" }
 
   match row.place {
-    :set => {
-      functions = row.offer.functions
-      sized_row(
-        "{lead} {set.name}",
-        is_picked,
-        counted(functions, "function"),
-        bar(functions, largest),
-      )
-    }
+    :set => titled_row(lead, set.name, is_picked, () => {
+      ui.label(counted(row.offer.functions, "function"))
+      if is_wide { detail(bar(row.offer.functions, largest)) }
+    })
     :element(element) => {
       shells = set.shells[element].sum(shell => shell.contractions).with_noun("shell", "shells")
-      sized_row(
-        "{lead} {symbol(element)}: {shells}",
-        is_picked,
-        counted(ranking.total_functions(set, amounts), "function"),
-        "{with_commas(set.functions_per_atom(element))} per atom",
-      )
+      titled_row(lead, "{symbol(element)}: {shells}", is_picked, () => {
+        ui.label(counted(ranking.total_functions(set, amounts), "function"))
+        if is_wide {
+          detail("{with_commas(set.functions_per_atom(element))} per atom")
+        }
+      })
     }
     :shell(element, at) => {
       shell = set.shells[element][at]
-      sized_row(
-        "{lead} {shell_title(shell)}",
-        false,
-        "",
-        "{with_commas(shell.functions())} per atom",
-      )
+      size = "{with_commas(shell.functions())} per atom"
+      titled_row(lead, shell_title(shell), false, () => {
+        if is_wide { detail(size) } else { ui.label(size, style: bar_style) }
+      })
     }
     :primitive(element, shell, at) => numbers_row(set.shells[element][shell].rows[at])
   }
@@ -216,18 +218,20 @@ fn shell_title(shell: Shell) -> Text {
   "{shell.contractions} {shell.kind} shells on {primitives}"
 }
 
-fn sized_row(title: Str, is_picked: Bool, size: Str, detail: Str) {
+// The title wraps in the room that the sizes leave, since names often differ only at their ends.
+fn titled_row(lead: Str, title: Str, is_picked: Bool, sizes: fn()) {
+  style = if is_picked { picked } else { Style {} }
   ui.row(gap: 2, () => {
-    if is_picked {
-      ui.label("{title} ✓", style: picked, width: :fill)
-    } else {
-      ui.label(title, width: :fill)
-    }
+    ui.row(width: :fill, style: style, () => {
+      ui.label("{lead} ")
+      ui.text(if is_picked { "{title} ✓" } else { title }, width: :fill)
+    })
 
-    ui.label(size)
-    ui.label(detail, style: bar_style, width: :fixed(bar_columns))
+    sizes()
   })
 }
+
+fn detail(text: Str) { ui.label(text, style: bar_style, width: :fixed(bar_columns)) }
 
 // Rounds up, so that the smallest set still has a bar.
 fn bar(functions: i128, largest: i128) -> Text {

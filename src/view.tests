@@ -157,6 +157,13 @@ test "a narrow screen still shows each set's name, its total and which is picked
   ])
 }
 
+test "a short screen still shows the sets, and the keys" {
+  var app = App.new(sample_library()), session = ui.Session.new((80, each(16, 12)))
+  session.send_keys("(NH4)2SO4*CO\r")
+  screen = render(edit session, edit app).text()
+  expect screen.contains("▸ STO-3G") and screen.contains("q quit")
+}
+
 test "a row that's separated by tabs wraps between its numbers" {
   row = "228.0" + "\t-0.1461234567D-03".repeat(6)
   library = library_file.parse("FUNCTIONS S=1\nBASIS A\nH S\n{row}\nEND")

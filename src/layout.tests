@@ -1,7 +1,9 @@
 // Checks that what the student has to read is on the screen, whatever the window's size.
 import extra/term_ui as ui
+import extra/tui
 import ./app { App }
 import ./drawn { Ending }
+import ./elements
 import ./library_file
 import ./view
 
@@ -10,10 +12,14 @@ const right = "\x1b[C"
 
 type Columns = Int where 40 <= it <= 130
 
+fn press(keys: Str, edit session: ui.Session, edit app: App) -> tui.Frame {
+  session.send_keys(keys)
+  session.render((edit provider) => with ui.View = edit provider { view.show(edit app) })
+}
+
 fn screen_after(keys: Str, library: Str, size: (Int, Int)) -> Text {
   var app = App.new(library_file.parse(library)), session = ui.Session.new(size)
-  session.send_keys(keys)
-  session.render((edit provider) => with ui.View = edit provider { view.show(edit app) }).text()
+  press(keys, edit session, edit app).text()
 }
 
 // Returns the lines below the panel's summary, without the borders, the scroll bar and the bars.
@@ -131,4 +137,58 @@ test "each row's title, tick and size are on the screen in full" (
   expect is_whole(rows[1], "▾ He: 2 shells ✓", picked_size, detail: "2 per atom")
   expect is_whole(rows[2], "▸ 2 S shells on 1 primitive", "2 per atom")
   expect is_whole(rows[3], "▸ {names[1]}2", "{(5 * atoms).with_commas()} functions")
+}
+
+type Lines = Int where 10 <= it <= 30
+type Window { columns: Columns, lines: Lines }
+type ElementCount = Int where 1 <= it <= 9
+
+type Move = down | last | open | next_element | resize(Window) | resize_from_above(Window)
+type Moves = List<Move> where it.size <= 20
+
+fn library_of(symbols: [Str]) -> Text {
+  shells = symbols.map(symbol => "{symbol} S\n7.5 1\n").join("")
+  "FUNCTIONS S=1\n" + List.filled_by(12, at => "BASIS set-{at}\n{shells}END\n").join("")
+}
+
+test "the row that Space would pick is on the screen, and so are the keys" (
+  element_count: ElementCount,
+  window: Window,
+  moves: Moves,
+) {
+  symbols = List.filled_by(element_count, at => elements.symbol(at + 1))
+  var app = App.new(library_file.parse(library_of(symbols)))
+  var session = ui.Session.new((window.columns, window.lines))
+  _ = press(symbols.join("") + "\r", edit session, edit app)
+
+  for move in [Move.down] + moves {
+    keys = match move {
+      :down => down
+      :last => "\x1b[F"
+      :open => right
+      :next_element => "n"
+      :resize(size) => {
+        session.resize((size.columns, size.lines))
+        ""
+      }
+      // The focus is in the panel above, which may not have room in the new window.
+      :resize_from_above(size) => {
+        _ = press("\x1b[Z", edit session, edit app)
+        session.resize((size.columns, size.lines))
+        _ = press("", edit session, edit app)
+        "\r"
+      }
+    }
+
+    frame = press(keys, edit session, edit app)
+    row = app.rows()[app.cursor]
+    expect ui.highlighted_text(frame).contains(match row.place {
+      :set => " {row.offer.set.name} "
+      :element(element) => " {elements.symbol(element)}: "
+      :shell(_, _) => " S shell "
+      :primitive(_, _, _) => "7.5 1"
+    })
+
+    expect frame.text().contains("quit")
+  }
 }

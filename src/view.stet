@@ -15,11 +15,15 @@ const bar_style = Style { color: :cyan }
 const bar_columns = 20
 const other_spaces = ascii_set("\t\r\x0c")
 
-// A narrower list leaves out the bars, so that the names have room.
-const min_columns_for_bars = 70
+// A narrower window leaves out the bars, so that the names have room.
+const min_columns_for_bars = 74
 
 // The molecule's table scrolls if it has more, which leaves room for the sets.
 const max_molecule_rows = 6
+
+// What the molecule's table has to leave: 3 lines for the formula, 3 for its own borders and
+// heading, 6 for a panel with three sets in it, and 2 for the keys.
+const lines_kept_from_table = 14
 
 const molecule_columns = [
   ui.TableColumn { title: "Element", width: :fit },
@@ -30,16 +34,27 @@ const molecule_columns = [
 
 // This runs again after every key, so the state only changes inside a handler.
 pub fn show(edit app: App) {
-  formula_panel(edit app)
-  if not app.molecule.is_empty() { molecule_panel(edit app) }
-  sets_panel(edit app)
+  ui.with_size((columns, lines) => {
+    formula_panel(edit app)
+    table_rows = min(lines - lines_kept_from_table, max_molecule_rows)
+    if app.molecule.size > 0 and table_rows > 0 { molecule_panel(edit app, table_rows) }
+    sets_panel(edit app, is_wide: columns >= min_columns_for_bars)
+    shortcuts(edit app)
+    status_line(edit app)
+  })
+}
+
+fn shortcuts(edit app: App) {
+  if app.molecule.size > 0 and ui.is_pressed(:char('n'), help: "next element") {
+    app.set_scope(scope_at((row_of(app.scope) + 1) % (app.molecule.size + 1)))
+  }
+
   if ui.is_pressed(:char('f'), help: "formula") { ui.focus("formula") }
   if ui.is_pressed(:char('p'), help: "print") {
     if app.prepare_printout() { ui.quit() } else { app.is_print_refused = true }
   }
 
   if ui.is_pressed(:char('q'), help: "quit") { ui.quit() }
-  status_line(edit app)
 }
 
 fn status_line(edit app: App) {
@@ -88,7 +103,7 @@ fn row_of(scope: Scope) -> Size {
   if scope is :element(at) { at + 1 } else { 0 }
 }
 
-fn molecule_panel(edit app: App) {
+fn molecule_panel(edit app: App, max_rows: Size) {
   rows = app.molecule.size + 1
   ui.panel("Molecule", padding: (1, 0), () => {
     selected = ui.table_list(
@@ -96,16 +111,12 @@ fn molecule_panel(edit app: App) {
       molecule_columns,
       rows,
       row_of(app.scope),
-      height: :fixed(min(rows, max_molecule_rows) + 1),
+      height: :fixed(min(rows, max_rows) + 1),
       (row, column) => molecule_cell(app, scope_at(row), column),
     )
     app.set_scope(scope_at(selected))
     if ui.is_pressed(:enter, help: "see its sets") { ui.focus("sets") }
   })
-
-  if ui.is_pressed(:char('n'), help: "next element") {
-    app.set_scope(scope_at((row_of(app.scope) + 1) % rows))
-  }
 }
 
 fn molecule_cell(app: App, scope: Scope, column: Size) {
@@ -126,18 +137,14 @@ fn picked_names(app: App, amounts: [Amount]) -> Text {
   app.picks.names_for(amounts).join(" + ")
 }
 
-fn sets_panel(edit app: App) {
+fn sets_panel(edit app: App, is_wide: Bool) {
   rows = app.rows()
   largest = rows.last()?.offer.functions else 0
   ui.panel("Sets for {scope_name(app)}", height: :fill, padding: (1, 0), () => {
     ui.label(coverage(app, rows.count(row => row.place is :set)), style: muted)
-    ui.with_size((columns, _) => {
-      is_wide = columns >= min_columns_for_bars
-      app.move_cursor(
-        ui.list("sets", rows.size, app.cursor, at => tree_row(app, rows[at], largest, is_wide))
-      )
-    })
-
+    app.move_cursor(
+      ui.list("sets", rows.size, app.cursor, at => tree_row(app, rows[at], largest, is_wide))
+    )
     if ui.is_pressed(:right, help: "open") { app.open_at_cursor() }
     if ui.is_pressed(:left, help: "close") { app.close_at_cursor() }
     if ui.is_pressed(:enter) { app.toggle_at_cursor() }

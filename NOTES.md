@@ -8,6 +8,14 @@
   the library's own format, so that they can be redirected to a file or a printer.
 - **Does the group use core potentials (ECPs)?** The spec speaks only of shells. A library with an
   ECP block is refused, since a set that's printed without its potential would give wrong results.
+- **Should a shell that's written twice be refused?** If an element's block is pasted into a set
+  twice, both copies are counted and printed, with no warning. Refusing exact repeats would catch
+  that, but one such slip would then keep the whole library from loading.
+- **Do students type isotopes or oxidation states?** A number in front multiplies, so `13CH4` is 13
+  methanes, and `Fe(III)Cl3` has three iodines. Only the table of atoms shows it. Both could be
+  refused, at the cost of `2H2O` for a dimer and of iodine that's written as `(I)`.
+- **Should `q` count as a success?** It exits with 0 and prints nothing, so a script that redirects
+  the output goes on with an empty file. Another exit code would let the script stop.
 
 ## Rules that must always hold
 1. I'm never offered a set for the whole molecule if it lacks one of my elements, and no set that
@@ -33,6 +41,12 @@
 - An `L` shell whose stated count is 4 is an SP shell, and takes two columns.
 - An element's shells needn't be together in a set. They all count, in the file's order.
 - The library's lines end with LF or CR LF. One that ends with CR alone is refused.
+- A `#` starts a comment anywhere, even in a name, so a set written `6-31G#` is called `6-31G`.
+- A byte of a set's name that isn't UTF-8 is shown and printed as `�`.
 - Two sets of one name, a set with no shells and a library with no sets are refused.
+- The screen needs 40 columns and 10 lines. Below 74 columns it leaves out the bars and an element's
+  count per atom. Below 20 lines the molecule's table shrinks, and below 15 it's left out.
+- In the list of sets, a long name wraps, and a long row wraps between its numbers. The molecule's
+  table and the one-line messages end in `…` if they don't fit.
 - The exit code is 0 after `p` or `q`, 130 after Ctrl-C, 2 for a wrong command line, and 1 if the
   library, the terminal or the output can't be used.

@@ -69,9 +69,12 @@ Only tested:
   tests write formulas and libraries in many layouts, and expect each to be read.
 - The refusals that the proofs don't need, such as empty brackets or a line that ends in CR alone.
 - The table of element symbols, which the claims share with the code.
-- The screen: what it draws from those offers and totals, what each key calls, and that no other key
-  changes a pick. src/session.tests plays generated sessions on generated libraries against a
-  separate model. It compares every row and total after each step, and the whole printout.
+- The screen: what it draws from those offers and totals, which rows open inside a set, what each
+  key calls, and that no other key changes a pick. src/session.tests plays generated sessions on
+  generated libraries against a separate model. It compares every row and total after each step, and
+  the whole printout.
+- That names, totals and numbers in the list of sets are shown whole, and that the cursor's row is
+  in view. src/layout.tests tries windows from 40 columns and from 10 lines up.
 - That the screen starts with the library and formula on the command line, and that nothing but the
   printout lands in redirected output.
 - That a printout can be read back as a library.

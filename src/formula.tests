@@ -22,6 +22,24 @@ test "a number in front multiplies up to the next dot" {
   expect counted("3CaO*Al2O3") == "Ca3 O6 Al2"
 }
 
+const oxidation_reason =
+  "Leave out oxidation states, such as (III). If you mean the element, write it without brackets."
+
+test "an oxidation state is refused" {
+  typed = each("Fe(III)Cl3", "Cu(I)Cl", "K3[Fe( III )(CN)6]", "V(V)2O5", "H*((I\tV))", "Fe(II)0")
+  expect counted(typed) == oxidation_reason
+}
+
+test "iodine and vanadium are counted in any other brackets" {
+  expect counted("[N(CH3)4][I]") == "N1 C4 H12 I1"
+  expect counted("Cs(I3)") == "Cs1 I3"
+  expect counted("(VO)SO4") == "V1 O5 S1"
+  expect counted(each(`{IV}`, "([IV])", "(I1V)", "IV")) == "I1 V1"
+  expect counted("(In)(Ir)") == "In1 Ir1"
+  expect counted("FeIII") == "Fe1 I3"
+  expect counted("Fe( )") == "The brackets are empty."
+}
+
 test "a blank formula has no atoms" { expect counted(each("", "  ")) == "" }
 
 test "brackets nest to any depth" {

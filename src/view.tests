@@ -64,6 +64,11 @@ test "a formula with a mistake shows the reason, and no sets" {
   expect outcome.shows(["The ( isn't closed."]) and not outcome.frame.text().contains("STO-3G")
 }
 
+test "a formula with an oxidation state is offered no set" {
+  outcome = after(each("Fe(III)Cl3", "Cu(I)Cl", "K3[Fe( III )(CN)6]", "V(V)2O5"))
+  expect outcome.frame.text().contains("Leave out oxidation states") and outcome.app.rows() == []
+}
+
 test "letters are commands only after Enter" {
   expect not after("Hfq").has_quit and after("H2\rq").has_quit
   expect after("H2\rfO").app.typed == "H2O"

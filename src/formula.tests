@@ -71,8 +71,8 @@ test "a count that doesn't fit is refused, and never wraps" {
 type Digit = Int where 2 <= it <= 9
 type Times = left_out | one | digit(Digit) | several_digits(u8) | any_size(Count)
 
-// Three elements are favored, so that they repeat, and so that Co meets C and O.
-type Symbol = carbon | cobalt | oxygen | other(elements.Element)
+// A few elements are favored, so that they repeat, Co meets C and O, and I and V make numerals.
+type Symbol = carbon | cobalt | oxygen | iodine | vanadium | other(elements.Element)
 
 table Bracket | opener: Str | closer: Str {
   round       | "("         | ")"
@@ -122,6 +122,8 @@ fn Symbol.element(self) -> elements.Element {
     :carbon => 6
     :cobalt => 27
     :oxygen => 8
+    :iodine => 53
+    :vanadium => 23
     :other(element) => element
   }
 }
@@ -143,6 +145,23 @@ fn Piece.atoms(self, element: elements.Element) -> i128 {
   }
 }
 
+fn Piece.is_numeral(self) -> Bool {
+  match self {
+    :atom(symbol, times, _) => symbol.element() is 23 | 53 and times is :left_out
+    :pair(first, second) => first.is_numeral() and second.is_numeral()
+    :bracketed(_, _, _, _, _) => false
+  }
+}
+
+fn Piece.has_oxidation_state(self) -> Bool {
+  match self {
+    :atom(_, _, _) => false
+    :pair(first, second) => first.has_oxidation_state() or second.has_oxidation_state()
+    :bracketed(bracket, _, inner, _, _) =>
+      bracket is :round and inner.is_numeral() or inner.has_oxidation_state()
+  }
+}
+
 fn Part.text(self) -> Text {
   "{@before.written}{@copies.text()}{@after_copies.written}{@piece.text()}"
 }
@@ -161,7 +180,9 @@ test "any formula that's written out is counted as it was built" (
     if atoms > 0 { expected.push((element, atoms)) }
   }
 
-  if expected.any(((_, atoms)) => atoms >= too_many_atoms) {
+  if parts.any(part => part.piece.has_oxidation_state()) {
+    expect counted(text) == oxidation_reason
+  } else if expected.any(((_, atoms)) => atoms >= too_many_atoms) {
     expect counted(text) == "That's too many atoms to count."
   } else {
     expect parse(text).map(amount => (Int(amount.element), i128(amount.atoms))).sorted() == expected

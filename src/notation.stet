@@ -5,9 +5,23 @@ import ./tally { Amount, Formula, atoms_in }
 // Whether all of the text is a well-formed formula, and the molecule has exactly its atoms.
 pub spec fn describes(text: Str, molecule: [Amount]) -> Bool {
   if text.is_blank() { return molecule.is_empty() }
+  if has_oxidation_state(text) { return false }
   any formula: Formula {
     is_compound(text.bytes.replace("·", "*").parts('*'), formula) and is_tally_of(formula, molecule)
   }
+}
+
+// As in Fe(III). Round brackets that hold only I and V, apart from spaces, never stand for atoms.
+pub spec fn has_oxidation_state(text: [u8]) -> Bool {
+  any close in 0..text.size {
+    any open in 0..close {
+      text[open] == '(' and text[close] == ')' and is_roman_numeral(text[open + 1..close])
+    }
+  }
+}
+
+pub spec fn is_roman_numeral(text: [u8]) -> Bool {
+  text.all(byte => byte is 'I' | 'V' or byte.is_space()) and text.any(byte => byte is 'I' | 'V')
 }
 
 pub spec fn is_tally_of(formula: Formula, molecule: [Amount]) -> Bool {

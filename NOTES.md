@@ -33,6 +33,8 @@
 - Picks are kept when the formula changes. A new element has no set until one is picked for it.
 - A formula may use `()`, `[]` and `{}`, and each bracket is closed by its own kind.
 - A hydrate is joined by `*` or `·`. A full stop is refused, since it could be a decimal point.
+- Round brackets that hold only I and V, apart from spaces, are refused as an oxidation state, at
+  any depth and whatever count follows. `[I]`, `(I3)` and `(VO)` are atoms.
 - Charges, isotope symbols such as D, and counts that start with 0 are refused.
 - A formula with more than 2^56 atoms of one element is refused as too many to count.
 - Element symbols are case-sensitive everywhere. The library's keywords and shell types aren't.

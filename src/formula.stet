@@ -12,6 +12,7 @@ pub data BadFormula { message: Text }
 const capitals = ascii_set_where(c => c is 'A'..='Z')
 const small_letters = ascii_set_where(c => c is 'a'..='z')
 const digits = ascii_set("0123456789")
+const numerals_and_spaces = ascii_set_where(c => c is 'I' | 'V' or c.is_space())
 
 table closer_of(opener: Char) -> Char? {
   '('  => ')'
@@ -26,6 +27,12 @@ pub fn parse(text: Str) -> List<Amount> {
   claim if succeeds { notation.describes(text, result) }
 
   if text.is_blank() { return [] }
+  if has_oxidation_state(text) {
+    fail BadFormula {
+      message: "Leave out oxidation states, such as (III). "
+        + "If you mean the element, write it without brackets.",
+    }
+  }
 
   var tokens = List<Token>()
   spec var whole = Formula.nothing
@@ -46,6 +53,20 @@ pub fn parse(text: Str) -> List<Amount> {
 
   proof tally.names_its_elements(whole)
   molecule
+}
+
+fn has_oxidation_state(text: [u8]) -> Bool {
+  claim result == notation.has_oxidation_state(text)
+
+  for open, byte in text {
+    if byte != '(' { continue }
+    close = text.skip(open + 1, numerals_and_spaces)
+    if text.get(close) == ')' and text[open + 1..close].any(inside => not inside.is_space()) {
+      return true
+    }
+  }
+
+  false
 }
 
 // Reads one side of a hydrate's dot. A number in front multiplies all of it, so 5H2O is (H2O)5.

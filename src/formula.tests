@@ -40,6 +40,17 @@ test "iodine and vanadium are counted in any other brackets" {
   expect counted("Fe( )") == "The brackets are empty."
 }
 
+const isotope_reason =
+  "A formula can't start with a number. Leave out isotope masses, and write copies as in (H2O)2."
+
+test "a formula that starts with a number is refused" {
+  expect counted(each("13CH4", " 2H2O", "2CaSO4*H2O", "\t1 H")) == isotope_reason
+}
+
+test "a mass in the middle of a formula can't be told from a count" {
+  expect counted("H218O") == "H218 O1"
+}
+
 test "a blank formula has no atoms" { expect counted(each("", "  ")) == "" }
 
 test "brackets nest to any depth" {

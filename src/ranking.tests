@@ -11,6 +11,11 @@ test "water and benzene have their textbook sizes" {
   expect ranked(sample_library(), "(CH)6") == "STO-3G=36 6-31G=66 6-31G*=102 cc-pVDZ=114"
 }
 
+test "copies are written with brackets, or after a hydrate's dot" {
+  expect ranked(sample_library(), "(H2O)2") == "STO-3G=14 6-31G=26 6-31G*=38 cc-pVDZ=48"
+  expect ranked(sample_library(), "NH3*2H2O") == "STO-3G=22 6-31G=41 6-31G*=59"
+}
+
 test "a set that lacks an element is left out" {
   expect ranked(sample_library(), "NH3") == "STO-3G=8 6-31G=15 6-31G*=21"
   expect ranked(sample_library(), "(NH4)2SO4") == "STO-3G=47"

@@ -182,8 +182,12 @@ test "any formula that's written out is counted as it was built" (
   first: Part,
   others: List<(Dot, Part)>,
 ) {
-  text = first.text() + others.map(((dot, part)) => dot.written + part.text()).join("")
-  parts = [first] + others.map(((_, part)) => part)
+  rest = others.map(((dot, part)) => dot.written + part.text()).join("")
+  if first.copies is not :left_out { expect counted(first.text() + rest) == isotope_reason }
+
+  // The same formula is then tried with no number in front.
+  parts = [Part { ..first, copies: :left_out }] + others.map(((_, part)) => part)
+  text = parts[0].text() + rest
 
   var expected = List<(Int, i128)>()
   for element in 1..=118 {

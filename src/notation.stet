@@ -5,7 +5,7 @@ import ./tally { Amount, Formula, atoms_in }
 // Whether all of the text is a well-formed formula, and the molecule has exactly its atoms.
 pub spec fn describes(text: Str, molecule: [Amount]) -> Bool {
   if text.is_blank() { return molecule.is_empty() }
-  if has_oxidation_state(text) { return false }
+  if has_oxidation_state(text) or starts_with_number(text) { return false }
   any formula: Formula {
     is_compound(text.bytes.replace("·", "*").parts('*'), formula) and is_tally_of(formula, molecule)
   }
@@ -22,6 +22,11 @@ pub spec fn has_oxidation_state(text: [u8]) -> Bool {
 
 pub spec fn is_roman_numeral(text: [u8]) -> Bool {
   text.all(byte => byte is 'I' | 'V' or byte.is_space()) and text.any(byte => byte is 'I' | 'V')
+}
+
+// As in 13CH4, where the number may be an isotope's mass.
+pub spec fn starts_with_number(text: [u8]) -> Bool {
+  any at in 0..text.size { text[at] is '0'..='9' and text[..at].all(byte => byte.is_space()) }
 }
 
 pub spec fn is_tally_of(formula: Formula, molecule: [Amount]) -> Bool {

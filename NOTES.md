@@ -11,9 +11,6 @@
 - **Should a shell that's written twice be refused?** If an element's block is pasted into a set
   twice, both copies are counted and printed, with no warning. Refusing exact repeats would catch
   that, but one such slip would then keep the whole library from loading.
-- **Do students type isotopes or oxidation states?** A number in front multiplies, so `13CH4` is 13
-  methanes, and `Fe(III)Cl3` has three iodines. Only the table of atoms shows it. Both could be
-  refused, at the cost of `2H2O` for a dimer and of iodine that's written as `(I)`.
 - **Should `q` count as a success?** It exits with 0 and prints nothing, so a script that redirects
   the output goes on with an empty file. Another exit code would let the script stop.
 
@@ -33,6 +30,8 @@
 - Picks are kept when the formula changes. A new element has no set until one is picked for it.
 - A formula may use `()`, `[]` and `{}`, and each bracket is closed by its own kind.
 - A hydrate is joined by `*` or `·`. A full stop is refused, since it could be a decimal point.
+- A formula that starts with a number, after any spaces, is refused, since that may be an isotope's
+  mass. A number after a hydrate's `*` or `·` multiplies up to the next one.
 - Round brackets that hold only I and V, apart from spaces, are refused as an oxidation state, at
   any depth and whatever count follows. `[I]`, `(I3)` and `(VO)` are atoms.
 - Charges, isotope symbols such as D, and counts that start with 0 are refused.

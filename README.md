@@ -22,6 +22,10 @@ Type a formula such as `Fe4[Fe(CN)6]3` or `CuSO4*5H2O`, and press Enter. Then:
 | q, Ctrl-C | Quit without printing |
 | Tab | Go to the next panel |
 
+Leave out oxidation states and isotope masses. `Fe(III)Cl3` and `13CH4` are refused, and so are
+`(I)` for iodine and `2H2O` for a dimer, so write `I` and `(H2O)2`. Other ways of writing them can't
+be told from atoms: `FeIII` is still three iodines, and `H218O` has 218 hydrogens.
+
 ## The library
 
     # The number of functions in one shell of each type. There are no defaults.
@@ -46,8 +50,9 @@ of the rules in NOTES.md.
 
 Proved:
 - **The formula (2, 7).** If a formula is accepted, all of it is well formed, and the molecule has
-  exactly its atoms, through any brackets and hydrates. The molecule is always that of the text
-  that's typed now, and it's empty if that was refused. src/notation.stet says what a formula means.
+  exactly its atoms, through any brackets and hydrates. It doesn't start with a number, and has no
+  round brackets with only I and V in them. The molecule is always that of the text that's typed
+  now, and it's empty if that was refused. src/notation.stet says what a formula means.
 - **The library (3, 5, 7).** If a library is accepted, every line that isn't blank or a comment is
   accounted for. Each set has its own shells, under the right elements and in the file's order, and
   each row is its line, less its comment and the spaces at its end. A shell's count is the one that

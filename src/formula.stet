@@ -27,6 +27,13 @@ pub fn parse(text: Str) -> List<Amount> {
   claim if succeeds { notation.describes(text, result) }
 
   if text.is_blank() { return [] }
+  if text.trim_start()[0].is_digit() {
+    fail BadFormula {
+      message: "A formula can't start with a number. "
+        + "Leave out isotope masses, and write copies as in (H2O)2.",
+    }
+  }
+
   if has_oxidation_state(text) {
     fail BadFormula {
       message: "Leave out oxidation states, such as (III). "

@@ -17,9 +17,9 @@ test "brackets multiply all that's inside them" {
   expect counted(`[Co{(OH)2Co(NH3)4}3](SO4)3`) == "Co4 O18 H42 N12 S3"
 }
 
-test "a number in front multiplies up to the next dot" {
+test "a number after a dot multiplies up to the next one" {
   expect counted(each("CuSO4*5H2O", "CuSO4 · 5 H2O")) == "Cu1 S1 O9 H10"
-  expect counted("3CaO*Al2O3") == "Ca3 O6 Al2"
+  expect counted("SiO2*3CaO*Al2O3") == "Si1 O8 Ca3 Al2"
 }
 
 const oxidation_reason =
@@ -44,7 +44,8 @@ const isotope_reason =
   "A formula can't start with a number. Leave out isotope masses, and write copies as in (H2O)2."
 
 test "a formula that starts with a number is refused" {
-  expect counted(each("13CH4", " 2H2O", "2CaSO4*H2O", "\t1 H")) == isotope_reason
+  expect counted(each("13CH4", " 2H2O", "2CaSO4*H2O", "\t1 H", "3CaO*Al2O3", "0H", "5"))
+    == isotope_reason
 }
 
 test "a mass in the middle of a formula can't be told from a count" {
@@ -60,13 +61,13 @@ test "brackets nest to any depth" {
 test "a mistake is explained" {
   expect counted("Xx2") == "Xx isn't an element."
   expect counted("h2o") == "A symbol starts with a capital letter, and h isn't one."
-  expect counted(each("C02", "H0", "(H)0", "0H")).starts_with("A count can't start with 0.")
+  expect counted(each("C02", "H0", "(H)0", "H*0H")).starts_with("A count can't start with 0.")
   expect counted(each("H2 2", "(2H)")).starts_with("A count goes straight after")
   expect counted(each("Ca(OH", "(H*O)")) == "The ( isn't closed."
   expect counted("OH)2") == "The ) has no opening bracket."
   expect counted("[Fe(CN]6)") == "The ( can't be closed by ]."
   expect counted("H()2") == "The brackets are empty."
-  expect counted(each("5", "H2O*", "*H2O", "H*5")) == "An element is missing."
+  expect counted(each("H2O*", "*H2O", "H*5")) == "An element is missing."
   expect counted(each("Li1.5Al", "CuSO4.5H2O")).starts_with("Counts are whole numbers.")
   expect counted(each("NH4+", "SO4^2-")).starts_with("Leave out charges")
   expect counted("H₂O") == "A formula can't have ₂ in it."

@@ -26,7 +26,9 @@ pub spec fn is_roman_numeral(text: [u8]) -> Bool {
 
 // As in 13CH4, where the number may be an isotope's mass.
 pub spec fn starts_with_number(text: [u8]) -> Bool {
-  any at in 0..text.size { text[at] is '0'..='9' and text[..at].all(byte => byte.is_space()) }
+  any at in 0..text.size {
+    text[at] is '0'..='9' and text[..at].all(byte => byte.is_space())
+  }
 }
 
 pub spec fn is_tally_of(formula: Formula, molecule: [Amount]) -> Bool {

@@ -89,6 +89,30 @@ test "a mistake in a shell is refused with its line" {
   expect refusal_in_set("H S\n1 1\n2 1 1") == "5: expected 2 numbers, as in the shell's first row"
 }
 
+test "a shell that's written twice is refused with both of its lines" {
+  reason = "H already has this SP shell, on line 3"
+  again = each("H SP\n1.5 1 2\n.5 3 4", "H sp # again\n\n\t1.5  1\x0c2 # again\r\n .5 3 4 ")
+  expect refusal_in_set("H SP\n1.5 1 2\n.5 3 4\n{again}") == "6: {reason}"
+  expect refusal_in_set("H SP\n1.5 1 2\n.5 3 4\nH S\n1 1\nC S\n1 1\n{again}") == "10: {reason}"
+}
+
+test "shells that differ in any way are both kept" {
+  other = each(
+    "C S\n1 1 2\n3 4 5",
+    "H SP\n1 1 2\n3 4 5",
+    "H S\n1 1 2\n3 4 6",
+    "H S\n1 1 2\n3 4 5.0",
+    "H S\n3 4 5\n1 1 2",
+    "H S\n1 2 1\n3 5 4",
+    "H S\n1 1 2",
+    "H S\n1 1\n2 3\n4 5",
+    "H S\n1 12\n3 45",
+  )
+  expect refusal_in_set("H S\n1 1 2\n3 4 5\n{other}") == "accepted"
+  expect refusal_in_set("H S\n1e1 1\nH S\n1E1 1") == "accepted"
+  expect refusal_in_set("H S\n1 1\nEND\nBASIS B\nH S\n1 1") == "accepted"
+}
+
 test "only numbers can be in a row" {
   word = each("1,5", "nan", ".", "-", "1e", "1e+", "1.2.3", "--1", "1e5x", "0x10", "1\x1b[2J")
   expect refusal_in_set("H S\n1 1\n2 {word}") == "5: {word} isn't a number"

@@ -58,6 +58,34 @@ test "a mistake in the library is reported with its line, and no screen opens" {
     == ["basis-picker: line 2 of the library: no FUNCTIONS line states the count for S shells"]
 }
 
+fn pasted_library(eighth_line: Str) -> List<u8> {
+  text = """
+    FUNCTIONS S=1
+    BASIS a
+    H S
+      1.50 1.0
+    He S
+      1.50 1.0
+    H s
+      {eighth_line}
+    END
+    """
+  text.into_bytes()
+}
+
+test "a library with a shell that's pasted twice is refused, whatever the formula" {
+  Fs.files["group.basis"] = pasted_library("1.50     1.0  # pasted again")
+  Env.arguments = ["group.basis", each("H2", "He", "")]
+  expect main() == 1 and Stdout.out.is_empty()
+  expect Log.lines == ["basis-picker: line 7 of the library: H already has this S shell, on line 3"]
+}
+
+test "it loads once the two shells differ" {
+  Fs.files["group.basis"] = pasted_library("1.51 1.0")
+  Env.arguments = ["group.basis", "H2"]
+  expect exit_code_after("\r p") == 0 and Stdout.out.contains("# Functions for H2: 4\n\nBASIS a\n")
+}
+
 test "a comment needn't be UTF-8" {
   Fs.files["group.basis"] = concat(["# Universit".bytes, [0xe4], "t\n".bytes, sample_bytes])
   expect exit_code_after("\rq") == 0

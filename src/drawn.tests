@@ -64,7 +64,8 @@ pub fn DrawnShell.rows(self) -> List<Text> {
   List.filled_by(@primitives, at => "  {at}.50{coefficients}")
 }
 
-pub fn DrawnSet.shells(self) -> List<DrawnShell> { [@first] + @others }
+// A shell that's drawn twice is only written once, since the library would be refused.
+pub fn DrawnSet.shells(self) -> List<DrawnShell> { Set.of([@first] + @others).into_list() }
 
 pub fn DrawnSet.shells_of(self, symbol: Symbol) -> List<DrawnShell> {
   @shells().filter(shell => shell.symbol == symbol)

@@ -25,6 +25,9 @@ pub fn parse(text: Str) -> Library {
   claim if succeeds { format.describes(text, result) }
   claim if succeeds { result.size > 0 and result.all_distinct(set => set.name) }
 
+  // So no total can count the same shell twice for one atom.
+  claim if succeeds { result.all(set => format.has_no_repeats(set)) }
+
   lines = content_lines(text)
   var at: Size = 0, library = Library(), names = Set<Text>()
   counts = read_counts(lines, edit at)

@@ -179,6 +179,31 @@ test "a mistake on any line refuses the whole library, and names that line" (bui
   }
 }
 
+test "a shell that's pasted anywhere else in its set is refused, however it's laid out" (
+  built: DrawnLibrary,
+) {
+  lines = built.text().lines().map(line => copy line)
+  is_end = lines.map(line => line.upper_ascii().starts_with("END"))
+  positions = List.filled_by(lines.size, at => Int(at))
+  headers = positions.filter(at => drawn.is_shell_header(lines[at]))
+  start = sim.one_of(headers)
+
+  // These are the lines of the same set at which a shell can start, and so also where one ends.
+  in_set = positions.filter(at => not is_end[min(at, start)..max(at, start)].has(true))
+  places = in_set.filter(at => headers.has(at) or is_end[at])
+  end = places.first_where(at => at > start) else panic("the set has an END")
+  [symbol, kind, ..] = lines[start].words().list() else panic("it's a shell's first line")
+  (gap, ending) = (sim.one_of([" ", "\t", "   "]), sim.one_of(["", " ", " # 1 1"]))
+  pasted =
+    ["{symbol} {sim.one_of([kind.lower_ascii(), kind.upper_ascii()])}"] + lines[start + 1..end]
+
+  at = sim.one_of(places)
+  damaged = lines[..at] + pasted.map(line => line.trim().replace(" ", gap) + ending) + lines[at..]
+  (first, second) = if at <= start { (at, start + pasted.size) } else { (start, at) }
+  expect refusal(damaged.join("\n"))
+    == "{second + 1}: {symbol} already has this {kind.upper_ascii()} shell, on line {first + 1}"
+}
+
 // These were once read as one row of three shells, and as a library with no set B.
 test "a line that ends with CR alone can't join two rows, or hide a set in a comment" {
   reason = "a line ends with CR alone, so save the file with LF or CR LF line endings"

@@ -92,6 +92,17 @@ pub spec fn have_stated_counts(
   }
 }
 
+// No element has two shells of one type with the same numbers, in the same rows and order.
+pub spec fn has_no_repeats(set: BasisSet) -> Bool {
+  every _, shells in set.shells {
+    shells.all_distinct(shell => (shell.kind, numbers_of(shell)))
+  }
+}
+
+pub spec fn numbers_of(shell: Shell) -> List<List<List<u8>>> {
+  shell.rows.map(row => row.word_list())
+}
+
 // Each element has the shells that are written for it, in the file's order, and no others.
 pub spec fn are_filed_in(set: BasisSet, shells: [(Element, Shell)]) -> Bool {
   every element: Element {

@@ -8,11 +8,12 @@
   the library's own format, so that they can be redirected to a file or a printer.
 - **Does the group use core potentials (ECPs)?** The spec speaks only of shells. A library with an
   ECP block is refused, since a set that's printed without its potential would give wrong results.
-- **Should a shell that's written twice be refused?** If an element's block is pasted into a set
-  twice, both copies are counted and printed, with no warning. Refusing exact repeats would catch
-  that, but one such slip would then keep the whole library from loading.
 - **Should `q` count as a success?** It exits with 0 and prints nothing, so a script that redirects
   the output goes on with an empty file. Another exit code would let the script stop.
+- **Should a repeated column be refused too?** A shell is compared as it's written, with all of its
+  rows and columns. So a general contraction with two equal columns still loads and counts both, as
+  does one with a column that's also written as a shell of its own. Either basis is linearly
+  dependent, but the rule for a pasted shell speaks of whole rows, and of two shells on two lines.
 
 ## Rules that must always hold
 1. I'm never offered a set for the whole molecule if it lacks one of my elements, and no set that
@@ -24,6 +25,7 @@
 6. What I print has every element of my molecule once, from the set that I picked for it, and
    nothing else.
 7. A library or a formula that can't be read is refused with the reason, and never half used.
+8. A total never counts the same shell twice for one atom.
 
 ## Other rules that a user would notice
 - Sets of the same size stay in the library's order.
@@ -41,6 +43,10 @@
   count is from 1 to 65535.
 - An `L` shell whose stated count is 4 is an SP shell, and takes two columns.
 - An element's shells needn't be together in a set. They all count, in the file's order.
+- A library is refused if a set gives an element the same shell twice, next to each other or not,
+  and the reason has the line on which each begins. Two shells are the same if they have the same
+  type, in either case, and the same numbers, character for character, in the same rows and order.
+  Spacing and comments make no difference. So `1.5` isn't `1.50`, and an `L` shell isn't an `SP` one.
 - The library's lines end with LF or CR LF. One that ends with CR alone is refused.
 - A `#` starts a comment anywhere, even in a name, so a set written `6-31G#` is called `6-31G`.
 - A byte of a set's name that isn't UTF-8 is shown and printed as `�`.

@@ -43,6 +43,9 @@ Shells are laid out as in NWChem: an element and a type, and then a row for each
 exponent and its coefficients. A shell takes one column of coefficients for each letter of its type,
 and further columns count as further shells. What's printed is in the same format.
 
+A library is refused if a set gives an element the same shell twice, with the same type and the same
+rows of numbers. The columns of a shell aren't compared with each other, or with other shells'.
+
 ## What's proved, and what's tested
 
 The proofs are about calls that finish, so they don't rule out a crash. The numbers below are those
@@ -58,6 +61,8 @@ Proved:
   each row is its line, less its comment and the spaces at its end. A shell's count is the one that
   its set states, or else the file's, and it counts as many shells as its columns make. No two sets
   share a name. src/library_format.stet says what a library means.
+- **Repeated shells (8).** In a library that's accepted, no set gives an element two shells of one
+  type whose rows have the same numbers, character for character.
 - **What's offered (1, 3, 4).** The screen is given each set that has all of the elements in view
   once, and no other. The smallest is first, and ties are in the library's order. A total, for one
   set or for a mix, is the sum over every atom and shell of that shell's count.

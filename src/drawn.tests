@@ -64,8 +64,10 @@ pub fn DrawnShell.rows(self) -> List<Text> {
   List.filled_by(@primitives, at => "  {at}.50{coefficients}")
 }
 
-// A shell that's drawn twice is only written once, since the library would be refused.
-pub fn DrawnSet.shells(self) -> List<DrawnShell> { Set.of([@first] + @others).into_list() }
+// Shells that come out the same are only written once, since the library would be refused.
+pub fn DrawnSet.shells(self) -> List<DrawnShell> {
+  Map.of([@first] + @others, shell => ((shell.symbol, shell.kind, shell.rows()), shell)).values()
+}
 
 pub fn DrawnSet.shells_of(self, symbol: Symbol) -> List<DrawnShell> {
   @shells().filter(shell => shell.symbol == symbol)

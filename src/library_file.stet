@@ -12,6 +12,9 @@ pub data BadLibrary { line_number: Int, message: Text }
 type Line { number: Int, text: Str, words: List<Str> } where words.size > 0
   claim @words == @text.word_list()
 
+// What makes two shells of a set the same. The spacing of their rows doesn't count.
+type ShellKey { element: Element, kind: Text, numbers: List<List<Str>> }
+
 const digits = ascii_set("0123456789")
 
 fn Line.error(self, message: Str) -> BadLibrary { BadLibrary { line_number: @number, message } }
@@ -37,6 +40,7 @@ pub fn parse(text: Str) -> Library {
     invariant first <= at <= lines.size
       and format.are_sets(texts(lines)[first..at], counts, library)
     invariant library.all_distinct(set => set.name) and every set in library { names.has(set.name) }
+    invariant library.all(set => format.has_no_repeats(set))
 
     set = read_set(lines, edit at, counts)
     if names.has(set.name) { fail header.error("there's already a set named {set.name}") }
@@ -114,6 +118,8 @@ fn read_set(lines: [Line], edit at: Size, file_counts: Counts) -> BasisSet {
     old at < at <= lines.size and format.is_set(texts(lines)[old at..at], file_counts, result)
   }
 
+  claim if succeeds { format.has_no_repeats(result) }
+
   header = lines[at]
   var set = BasisSet { name: set_name(header), shells: Map() }
   at += 1
@@ -125,6 +131,7 @@ fn read_set(lines: [Line], edit at: Size, file_counts: Counts) -> BasisSet {
     counts.get(kind) == (own_counts.get(kind) else file_counts.get(kind))
   }
 
+  var first_lines = Map<ShellKey, Int>()
   spec first = at
   spec var shells: List<(Element, Shell)> = []
   while lines.get(at) is some(line) and not line.has_keyword("BASIS") {
@@ -132,6 +139,7 @@ fn read_set(lines: [Line], edit at: Size, file_counts: Counts) -> BasisSet {
     invariant format.have_stated_counts(shells, own_counts, file_counts)
     invariant format.are_filed_in(set, shells) and format.is_header(header.text, set.name)
     invariant if at == first { set.shells.is_empty() }
+    invariant format.has_no_repeats(set) and are_all_noted(set, first_lines)
 
     if line.has_keyword("END") {
       if line.words.size > 1 { fail line.error("END goes on a line of its own") }
@@ -144,8 +152,24 @@ fn read_set(lines: [Line], edit at: Size, file_counts: Counts) -> BasisSet {
       return set
     }
 
-    spec start = at
+    start = at
     (element, shell) = read_shell(lines, edit at, counts)
+    key = ShellKey {
+      element,
+      kind: shell.kind,
+      numbers: lines[start + 1..at].map(row => row.words),
+    }
+
+    prove key.numbers == format.numbers_of(shell)
+    prove if not first_lines.has(key) {
+      every other in (set.shells.get(element) else []) { not is_key_of(key, element, other) }
+    }
+
+    if first_lines.put(key, line.number) is some(earlier) {
+      symbol = elements.symbol(element)
+      fail line.error("{symbol} already has this {shell.kind} shell, on line {earlier}")
+    }
+
     spec shells = shells + [(element, shell)]
     set.shells.get_or_insert(element, []).push(shell)
     prove texts(lines)[first..at][..start - first] == texts(lines)[first..start]

@@ -69,7 +69,10 @@ type Copies = Int where 1 <= it <= 3
 type DrawnShell { symbol: Symbol, kind: Kind, copies: Copies, digits: u64, ending: Ending }
 type DrawnSet { is_cartesian: Bool, first: DrawnShell, others: List<DrawnShell> }
 
-fn DrawnSet.shells(self) -> List<DrawnShell> { [@first] + @others }
+// Shells that come out the same are only written once, since the library would be refused.
+fn DrawnSet.shells(self) -> List<DrawnShell> {
+  Map.of([@first] + @others, shell => (shell.text(), shell)).values()
+}
 
 fn DrawnShell.text(self) -> Text {
   coefficient = " -0.{@digits}{@ending.written}"

@@ -37,7 +37,8 @@ test "ties keep the library's order, however many sets there are" {
   count = each(3, 20, 21, 500)
   var text = "FUNCTIONS S=1\n"
   for at in 0..count {
-    text.add("BASIS {count - at}\n{"H S\n1 1\n".repeat(3 - at % 3)}END\n")
+    shells = List.filled_by(3 - at % 3, exponent => "H S\n{exponent + 1} 1\n")
+    text.add("BASIS {count - at}\n{shells.join("")}END\n")
   }
 
   var expected = List<Text>()

@@ -24,3 +24,15 @@ proof fn makes_a_set(
   require format.are_filed_in(set, shells)
   claim format.is_set(lines, file_counts, set)
 }
+
+spec fn is_key_of(key: ShellKey, element: Element, shell: Shell) -> Bool {
+  key.element == element and key.kind == shell.kind and key.numbers == format.numbers_of(shell)
+}
+
+spec fn are_all_noted(set: BasisSet, first_lines: Map<ShellKey, Int>) -> Bool {
+  every element, shells in set.shells {
+    every shell in shells {
+      any key, _ in first_lines { is_key_of(key, element, shell) }
+    }
+  }
+}

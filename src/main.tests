@@ -25,8 +25,12 @@ fn exit_code_after(keys: Str) -> u8 {
 }
 
 test "q quits, and the terminal is put back" {
-  expect exit_code_after("\rq") == 0 and Terminal.mode is :normal
+  expect exit_code_after("\rq") == 3 and Terminal.mode is :normal
   expect Stdout.out.contains("24 functions")
+}
+
+test "q isn't a success, even once a set is picked" {
+  expect exit_code_after("\r q") == 3 and Log.lines.is_empty()
 }
 
 test "Ctrl-C isn't a success" { expect exit_code_after("\x03") == 130 }
@@ -88,7 +92,7 @@ test "it loads once the two shells differ" {
 
 test "a comment needn't be UTF-8" {
   Fs.files["group.basis"] = concat(["# Universit".bytes, [0xe4], "t\n".bytes, sample_bytes])
-  expect exit_code_after("\rq") == 0
+  expect exit_code_after("\rq") == 3
 }
 
 test "p prints the definitions after the screen has closed" {

@@ -39,5 +39,5 @@ fn main() {
 
   // Read to the end, since it can't end while the terminal's buffer is full.
   while tasks.limit_waits(10s, () => terminal.next()) is not none {}
-  if not exec.wait_for_end(child) is :exited(0) { panic("it didn't end cleanly") }
+  if not exec.wait_for_end(child) is :exited(3) { panic("q didn't exit with 3") }
 }

@@ -84,6 +84,11 @@ fn run(options: Options) -> u8 {
 }
 
 fn main() -> u8 {
+  // Once the screen has opened, a script can take 0 to mean that it has the definitions.
+  claim result != 0
+    or run_on_screen never called
+    or any print_definitions(app) returned _ { app.printout is not none }
+
   options = cli.read<Options>("basis-picker") catch e { return cli.report(e) }
   run(options) catch failure { io.report(1, "basis-picker: {failure.message}") }
 }

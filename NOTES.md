@@ -8,8 +8,6 @@
   the library's own format, so that they can be redirected to a file or a printer.
 - **Does the group use core potentials (ECPs)?** The spec speaks only of shells. A library with an
   ECP block is refused, since a set that's printed without its potential would give wrong results.
-- **Should `q` count as a success?** It exits with 0 and prints nothing, so a script that redirects
-  the output goes on with an empty file. Another exit code would let the script stop.
 - **Should a repeated column be refused too?** A shell is compared as it's written, with all of its
   rows and columns. So a general contraction with two equal columns still loads and counts both, as
   does one with a column that's also written as a shell of its own. Either basis is linearly
@@ -26,6 +24,7 @@
    nothing else.
 7. A library or a formula that can't be read is refused with the reason, and never half used.
 8. A total never counts the same shell twice for one atom.
+9. Once its screen has opened, the picker exits with 0 only if my definitions were printed.
 
 ## Other rules that a user would notice
 - Sets of the same size stay in the library's order.
@@ -55,5 +54,5 @@
   count per atom. Below 20 lines the molecule's table shrinks, and below 15 it's left out.
 - In the list of sets, a long name wraps, and a long row wraps between its numbers. The molecule's
   table and the one-line messages end in `…` if they don't fit.
-- The exit code is 0 after `p` or `q`, 130 after Ctrl-C, 2 for a wrong command line, and 1 if the
-  library, the terminal or the output can't be used.
+- The exit code is 0 after `p`, 3 after `q`, 130 after Ctrl-C, 2 for a wrong command line, and 1 if
+  the library, the terminal or the output can't be used.

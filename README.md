@@ -19,7 +19,7 @@ Type a formula such as `Fe4[Fe(CN)6]3` or `CuSO4*5H2O`, and press Enter. Then:
 | n | Show the sets for the next element alone, and after the last, for the whole molecule |
 | f | Change the formula |
 | p | Quit, and print the picked definitions to standard output |
-| q, Ctrl-C | Quit without printing |
+| q, Ctrl-C | Quit without printing. The exit code is 3 after q, and 130 after Ctrl-C |
 | Tab | Go to the next panel |
 
 Leave out oxidation states and isotope masses. `Fe(III)Cl3` and `13CH4` are refused, and so are
@@ -73,6 +73,8 @@ Proved:
   its set's name and counts, with all of its shells and rows unchanged and in order, and nothing
   else. src/printout_format.stet gives the exact text. It's written to standard output unchanged,
   at most once, and only after the student has quit.
+- **The exit code (9).** Once the screen has opened, it's 0 only if there was a printout, and all of
+  it was written to standard output.
 
 Only tested:
 - That a good formula or library is accepted, and the reason that's given for a bad one. Generated
@@ -87,6 +89,7 @@ Only tested:
   in view. src/layout.tests tries windows from 40 columns and from 10 lines up.
 - That the screen starts with the library and formula on the command line, and that nothing but the
   printout lands in redirected output.
+- Which of the other exit codes is given.
 - That a printout can be read back as a library.
 - Size. A script runs the built program on a 55 MB library of 500 sets, with a formula that has all
   118 elements.

@@ -78,6 +78,7 @@ fn run(options: Options) -> u8 {
   var app = App.new(load(options.library.path()))
   if options.formula is some(typed) { app.set_formula(typed) }
   if run_on_screen(edit app) is :interrupted { return 130 }  // as a shell reports Ctrl-C
+  if app.printout is none { return 3 }                       // The student pressed q.
 
   print_definitions(app)
   0

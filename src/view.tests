@@ -169,6 +169,18 @@ test "a short screen still shows the sets, and the keys" {
   expect screen.contains("▸ STO-3G") and screen.contains("q quit")
 }
 
+test "the molecule's total is shown if its table is left out, or has scrolled" {
+  var app = App.new(sample_library()), session = ui.Session.new((40, each(10, 14, 15, 16)))
+  session.send_keys("H2O\rn{down} ")
+  expect not render(edit session, edit app).text().contains("total")
+
+  session.send_keys("n{down}{down} ")
+  frame = render(edit session, edit app)
+  expect frame.text().contains(" Formula (total: 18 functions) ")
+  expect frame.text().contains("Sets for O alone")
+  expect ui.highlighted_text(frame).contains("cc-pVDZ ✓")
+}
+
 test "a row that's separated by tabs wraps between its numbers" {
   row = "228.0" + "\t-0.1461234567D-03".repeat(6)
   library = library_file.parse("FUNCTIONS S=1\nBASIS A\nH S\n{row}\nEND")

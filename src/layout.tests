@@ -2,6 +2,7 @@
 import extra/term_ui as ui
 import extra/tui
 import ./app { App }
+import ./basis
 import ./drawn { Ending }
 import ./elements
 import ./library_file
@@ -143,12 +144,35 @@ type Lines = Int where 10 <= it <= 30
 type Window { columns: Columns, lines: Lines }
 type ElementCount = Int where 1 <= it <= 9
 
-type Move = down | last | open | next_element | resize(Window) | resize_from_above(Window)
+type Move = down | last | open | pick | next_element | resize(Window) | resize_from_above(Window)
 type Moves = List<Move> where it.size <= 20
 
 fn library_of(symbols: [Str]) -> Text {
   shells = symbols.map(symbol => "{symbol} S\n7.5 1\n").join("")
   "FUNCTIONS S=1\n" + List.filled_by(12, at => "BASIS set-{at}\n{shells}END\n").join("")
+}
+
+fn make(move: Move, edit session: ui.Session, edit app: App) -> tui.Frame {
+  keys = match move {
+    :down => down
+    :last => "\x1b[F"
+    :open => right
+    :pick => " "
+    :next_element => "n"
+    :resize(size) => {
+      session.resize((size.columns, size.lines))
+      ""
+    }
+    // The focus is in the panel above, which may not have room in the new window.
+    :resize_from_above(size) => {
+      _ = press("\x1b[Z", edit session, edit app)
+      session.resize((size.columns, size.lines))
+      _ = press("", edit session, edit app)
+      "\r"
+    }
+  }
+
+  press(keys, edit session, edit app)
 }
 
 test "the row that Space would pick is on the screen, and so are the keys" (
@@ -162,25 +186,7 @@ test "the row that Space would pick is on the screen, and so are the keys" (
   _ = press(symbols.join("") + "\r", edit session, edit app)
 
   for move in [Move.down] + moves {
-    keys = match move {
-      :down => down
-      :last => "\x1b[F"
-      :open => right
-      :next_element => "n"
-      :resize(size) => {
-        session.resize((size.columns, size.lines))
-        ""
-      }
-      // The focus is in the panel above, which may not have room in the new window.
-      :resize_from_above(size) => {
-        _ = press("\x1b[Z", edit session, edit app)
-        session.resize((size.columns, size.lines))
-        _ = press("", edit session, edit app)
-        "\r"
-      }
-    }
-
-    frame = press(keys, edit session, edit app)
+    frame = make(move, edit session, edit app)
     row = app.rows()[app.cursor]
     expect ui.highlighted_text(frame).contains(match row.place {
       :set => " {row.offer.set.name} "
@@ -191,4 +197,52 @@ test "the row that Space would pick is on the screen, and so are the keys" (
 
     expect frame.text().contains("quit")
   }
+}
+
+// Each element has a set of its own, so that no set's row has a mix's total.
+type Share { atoms: AnyAtoms, stated_count: basis.StatedCount }
+type AnyAtoms = Int where 1 <= it <= 1 << 56
+type OtherShares = List<Share> where it.size <= 8
+
+// Picks every element's set, and expects the total on the screen after each move.
+fn expect_total_in_view(shares: [Share], contractions: Size, window: Window, moves: [Move]) {
+  var library = "", typed = "", total: i128 = 0
+  for at, share in shares {
+    symbol = elements.symbol(at + 1)
+    library.add("BASIS {symbol}\nFUNCTIONS S={share.stated_count}\n")
+    library.add("{symbol} S\n7.5{" 1".repeat(contractions)}\nEND\n")
+    typed.add("{symbol}{share.atoms}")
+    total += i128(share.atoms) * share.stated_count * contractions
+  }
+
+  var app = App.new(library_file.parse(library))
+  var session = ui.Session.new((window.columns, window.lines))
+  _ = press(typed + "\r" + "n ".repeat(shares.size), edit session, edit app)
+  for move in [Move.down] + moves {
+    frame = make(move, edit session, edit app)
+    expect frame.text().replace(",", "").words().has("{total}")
+    expect app.rows().is_empty() or not ui.highlighted_text(frame).is_blank()
+    expect frame.text().contains("quit")
+  }
+}
+
+test "once every element has a set, the whole total is on the screen" (
+  first: Share,
+  others: OtherShares,
+  window: Window,
+  moves: Moves,
+) {
+  expect_total_in_view([first] + others, 1, window, moves)
+}
+
+test "a total of any length is whole in the smallest window" {
+  power = each(0..=21)
+  share = Share { atoms: 10.pow(min(power, 16)), stated_count: each(2, 65_535) }
+  window = Window { columns: 40, lines: 10 }
+  expect_total_in_view([share, share], 10.pow(max(power - 16, 0)), window, [])
+}
+
+test "a total is whole even if its commas don't fit" {
+  share = Share { atoms: 1 << 56, stated_count: 65_535 }
+  expect_total_in_view([share, share, share], 100_000, Window { columns: 40, lines: 10 }, [])
 }

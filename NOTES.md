@@ -52,6 +52,8 @@
 - Two sets of one name, a set with no shells and a library with no sets are refused.
 - The screen needs 40 columns and 10 lines. Below 74 columns it leaves out the bars and an element's
   count per atom. Below 20 lines the molecule's table shrinks, and below 15 it's left out.
+- Once every element has a set, the molecule's total is in the formula's title, in every window. One
+  that's too long for that goes under the formula, without its commas if they don't fit.
 - In the list of sets, a long name wraps, and a long row wraps between its numbers. The molecule's
   table and the one-line messages end in `…` if they don't fit.
 - The exit code is 0 after `p`, 3 after `q`, 130 after Ctrl-C, 2 for a wrong command line, and 1 if

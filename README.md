@@ -85,8 +85,9 @@ Only tested:
   key calls, and that no other key changes a pick. src/session.tests plays generated sessions on
   generated libraries against a separate model. It compares every row and total after each step, and
   the whole printout.
-- That names, totals and numbers in the list of sets are shown whole, and that the cursor's row is
-  in view. src/layout.tests tries windows from 40 columns and from 10 lines up.
+- That names, totals and numbers in the list of sets are shown whole, that the molecule's total is
+  too once every element has a set, and that the cursor's row is in view. src/layout.tests tries
+  windows from 40 columns and from 10 lines up.
 - That the screen starts with the library and formula on the command line, and that nothing but the
   printout lands in redirected output.
 - Which of the other exit codes is given.

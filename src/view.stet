@@ -15,6 +15,9 @@ const bar_style = Style { color: :cyan }
 const bar_columns = 20
 const other_spaces = ascii_set("\t\r\x0c")
 
+// The columns that a panel's borders and padding take.
+const panel_margins = 4
+
 // A narrower window leaves out the bars, so that the names have room.
 const min_columns_for_bars = 74
 
@@ -35,7 +38,7 @@ const molecule_columns = [
 // This runs again after every key, so the state only changes inside a handler.
 pub fn show(edit app: App) {
   ui.with_size((columns, lines) => {
-    formula_panel(edit app)
+    formula_panel(edit app, columns)
     table_rows = min(lines - lines_kept_from_table, max_molecule_rows)
     if app.molecule.size > 0 and table_rows > 0 { molecule_panel(edit app, table_rows) }
     sets_panel(edit app, is_wide: columns >= min_columns_for_bars)
@@ -84,14 +87,28 @@ fn print_refusal(app: App) -> Text {
   "Can't print yet: no set is picked for {any_of(app.picks.unpicked(app.molecule))}."
 }
 
-fn formula_panel(edit app: App) {
-  ui.panel("Formula", padding: (1, 0), () => {
+fn formula_panel(edit app: App, columns: Size) {
+  (title, long_total) = formula_heading(app, room: columns - panel_margins)
+  ui.panel(title, padding: (1, 0), () => {
     var typed = copy app.typed
     is_entered = ui.text_input("formula", edit typed, placeholder: "such as C6H4(OH)2")
     if typed != app.typed { app.set_formula(typed) }
     if is_entered and app.formula_problem is none { ui.focus("sets") }
     if app.formula_problem is some(problem) { ui.text(problem, style: warning) }
+    if long_total is some(total) { ui.text(total) }
   })
+}
+
+// The molecule's total goes in the title, which is always in view and takes no line from the sets.
+// If it doesn't fit there, it's returned separately, to go on one line of its own.
+fn formula_heading(app: App, room: Int) -> (Text, Text?) {
+  if app.molecule.is_empty() { return ("Formula", none) }
+  total = app.picks.total(app.molecule) else return ("Formula", none)
+  title = "Formula (total: {counted(total, "function")})"
+  if title.size <= room { return (title, none) }
+
+  grouped = with_commas(total)
+  ("Formula and total functions", if grouped.size <= room { grouped } else { total.text() })
 }
 
 // The molecule's table has a row for all of it, and then one for each element.

@@ -181,6 +181,12 @@ test "the molecule's total is shown if its table is left out, or has scrolled" {
   expect ui.highlighted_text(frame).contains("cc-pVDZ ✓")
 }
 
+test "the total follows the formula as it's edited, and goes if an element has no set" {
+  expect after("H2O\r f{left}O2C").frame.text().contains("╭ Formula ─")
+  expect after("H2O\r f{left}0O2").frame.text().contains(" Formula (total: 35 functions) ")
+  expect after("H2O\r f(").frame.text().contains("╭ Formula ─")
+}
+
 test "a row that's separated by tabs wraps between its numbers" {
   row = "228.0" + "\t-0.1461234567D-03".repeat(6)
   library = library_file.parse("FUNCTIONS S=1\nBASIS A\nH S\n{row}\nEND")

@@ -96,6 +96,14 @@ test "a shell that's written twice is refused with both of its lines" {
   expect refusal_in_set("H SP\n1.5 1 2\n.5 3 4\nH S\n1 1\nC S\n1 1\n{again}") == "10: {reason}"
 }
 
+test "a shell that's cut short by a bad line isn't taken for a repeat" {
+  expect refusal_in_set("H S\n1 1\nH S\n1 1\nO.5 1") == "7: O.5 isn't an element"
+}
+
+test "the first of several repeats is the one that's named" {
+  expect refusal_in_set("H S\n1 1\n".repeat(3)) == "5: H already has this S shell, on line 3"
+}
+
 test "shells that differ in any way are both kept" {
   other = each(
     "C S\n1 1 2\n3 4 5",

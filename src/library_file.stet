@@ -131,7 +131,9 @@ fn read_set(lines: [Line], edit at: Size, file_counts: Counts) -> BasisSet {
     counts.get(kind) == (own_counts.get(kind) else file_counts.get(kind))
   }
 
-  var first_lines = Map<ShellKey, Int>()
+  // A repeat is only reported at END, since a shell that's cut short by a bad line may look like
+  // one.
+  var first_lines = Map<ShellKey, Int>(), repeat: BadLibrary? = none
   spec first = at
   spec var shells: List<(Element, Shell)> = []
   while lines.get(at) is some(line) and not line.has_keyword("BASIS") {
@@ -139,11 +141,12 @@ fn read_set(lines: [Line], edit at: Size, file_counts: Counts) -> BasisSet {
     invariant format.have_stated_counts(shells, own_counts, file_counts)
     invariant format.are_filed_in(set, shells) and format.is_header(header.text, set.name)
     invariant if at == first { set.shells.is_empty() }
-    invariant format.has_no_repeats(set) and are_all_noted(set, first_lines)
+    invariant are_all_noted(set, first_lines) and if repeat is none { format.has_no_repeats(set) }
 
     if line.has_keyword("END") {
       if line.words.size > 1 { fail line.error("END goes on a line of its own") }
       if set.shells.is_empty() { fail header.error("{set.name} has no shells") }
+      if repeat is some(error) { fail error }
       spec whole = texts(lines)[old at..at + 1]
       prove whole[1..first - old at] == texts(lines)[old at + 1..first]
       prove whole[first - old at..whole.size - 1] == texts(lines)[first..at]
@@ -165,9 +168,9 @@ fn read_set(lines: [Line], edit at: Size, file_counts: Counts) -> BasisSet {
       every other in (set.shells.get(element) else []) { not is_key_of(key, element, other) }
     }
 
-    if first_lines.put(key, line.number) is some(earlier) {
+    if first_lines.put(key, line.number) is some(earlier) and repeat is none {
       symbol = elements.symbol(element)
-      fail line.error("{symbol} already has this {shell.kind} shell, on line {earlier}")
+      repeat = line.error("{symbol} already has this {shell.kind} shell, on line {earlier}")
     }
 
     spec shells = shells + [(element, shell)]

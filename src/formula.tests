@@ -73,6 +73,13 @@ test "a mistake is explained" {
   expect counted("H₂O") == "A formula can't have ₂ in it."
 }
 
+const whole_number_reason = "Counts are whole numbers. For a hydrate, use * as in CuSO4*5H2O."
+
+test "a half hydrate isn't taken for a slip of 0 for O" {
+  expect counted("CaSO4*0.5H2O") == whole_number_reason
+  expect counted(each("C02", "C02.H2O")) == "A count can't start with 0. Did you mean the letter O?"
+}
+
 test "a count that doesn't fit is refused, and never wraps" {
   expect counted("H72057594037927936") == "H72057594037927936"
   too_many = each("H72057594037927936H", "H99999999999999999999", "((H9999999)9999999)9999999")

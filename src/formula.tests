@@ -212,4 +212,13 @@ test "any formula that's written out is counted as it was built" (
   }
 }
 
+test "a fraction is explained wherever it's written" (whole: u8, fraction: u8, dot: Dot, gap: Gap) {
+  before = each("Li", "Ca(OH)", "CaSO4{dot.written}{gap.written}")
+  expect counted("{before}{whole}.{fraction}H2O") == whole_number_reason
+
+  // No count can stand in these places, but it's still the fraction that's explained.
+  misplaced = each("CaSO4 ", "CaSO4[", "Li0")
+  expect counted("{misplaced}0.{fraction}H2O") == whole_number_reason
+}
+
 test "any text is counted or refused" (text: Text) { _ = counted(text) }

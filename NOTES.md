@@ -35,7 +35,10 @@
   mass. A number after a hydrate's `*` or `·` multiplies up to the next one.
 - Round brackets that hold only I and V, apart from spaces, are refused as an oxidation state, at
   any depth and whatever count follows. `[I]`, `(I3)` and `(VO)` are atoms.
-- Charges, isotope symbols such as D, and counts that start with 0 are refused.
+- Charges, isotope symbols such as D, and counts that start with 0 are refused. A 0 that's followed
+  by a full stop gets the reason that counts are whole numbers, and not the hint about the letter O.
+- A formula gets one reason. A number at its start comes first, even in `0.5H2O`, then an oxidation
+  state, then a 0 before a full stop, and then any other mistake.
 - A formula with more than 2^56 atoms of one element is refused as too many to count.
 - Element symbols are case-sensitive everywhere. The library's keywords and shell types aren't.
 - The file's `FUNCTIONS` lines come before its first set, and a set's before its first shell. A

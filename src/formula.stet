@@ -41,6 +41,9 @@ pub fn parse(text: Str) -> List<Amount> {
     }
   }
 
+  // The 0 of 0.5 would otherwise be taken for a slip for the letter O.
+  if text.contains("0.") { fail BadFormula { message: explain_stray('.') } }
+
   var tokens = List<Token>()
   spec var whole = Formula.nothing
   parts = text.replace("·", "*")

@@ -44,7 +44,7 @@ const isotope_reason =
   "A formula can't start with a number. Leave out isotope masses, and write copies as in (H2O)2."
 
 test "a formula that starts with a number is refused" {
-  expect counted(each("13CH4", " 2H2O", "2CaSO4*H2O", "\t1 H", "3CaO*Al2O3", "0H", "5"))
+  expect counted(each("13CH4", " 2H2O", "2CaSO4*H2O", "\t1 H", "3CaO*Al2O3", "0H", "5", "0.5H2O"))
     == isotope_reason
 }
 

@@ -1,13 +1,6 @@
 # Notes
 
 ## Open questions about the spec
-- **What does the library file look like?** The spec gives no format, only that the file states a
-  count for each shell type. The picker reads NWChem's shell layout, with `FUNCTIONS` lines added
-  for the counts. If the group already has a file in another layout, the reader has to change.
-- **Where does "prints" send the definitions?** They go to standard output as the picker closes, in
-  the library's own format, so that they can be redirected to a file or a printer.
-- **Does the group use core potentials (ECPs)?** The spec speaks only of shells. A library with an
-  ECP block is refused, since a set that's printed without its potential would give wrong results.
 - **Should a repeated column be refused too?** A shell is compared as it's written, with all of its
   rows and columns. So a general contraction with two equal columns still loads and counts both, as
   does one with a column that's also written as a shell of its own. Either basis is linearly
@@ -52,6 +45,8 @@
 - The library's lines end with LF or CR LF. One that ends with CR alone is refused.
 - A `#` starts a comment anywhere, even in a name, so a set written `6-31G#` is called `6-31G`.
 - A byte of a set's name that isn't UTF-8 is shown and printed as `�`.
+- A library with an ECP block is refused, since a set that's printed without its potential would
+  give wrong results.
 - Two sets of one name, a set with no shells and a library with no sets are refused.
 - The screen needs 40 columns and 10 lines. Below 74 columns it leaves out the bars and an element's
   count per atom. Below 20 lines the molecule's table shrinks, and below 15 it's left out.

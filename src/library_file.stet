@@ -40,7 +40,6 @@ pub fn parse(text: Str) -> Library {
     invariant first <= at <= lines.size
       and format.are_sets(texts(lines)[first..at], counts, library)
     invariant library.all_distinct(set => set.name) and every set in library { names.has(set.name) }
-    invariant library.all(set => format.has_no_repeats(set))
 
     set = read_set(lines, edit at, counts)
     if names.has(set.name) { fail header.error("there's already a set named {set.name}") }

@@ -1,10 +1,7 @@
 # Notes
 
 ## Open questions about the spec
-- **Should a repeated column be refused too?** A shell is compared as it's written, with all of its
-  rows and columns. So a general contraction with two equal columns still loads and counts both, as
-  does one with a column that's also written as a shell of its own. Either basis is linearly
-  dependent, but the rule for a pasted shell speaks of whole rows, and of two shells on two lines.
+None.
 
 ## Rules that must always hold
 1. I'm never offered a set for the whole molecule if it lacks one of my elements, and no set that
@@ -12,12 +9,17 @@
 2. Every atom in my formula is counted, however deep in brackets it is.
 3. A total uses the counts that the library states for each shell type, and never a guess.
 4. The smallest set comes first.
-5. The numbers that I print have exactly the digits that they have in the library.
+5. The numbers that I print, a shell's or a potential's, have exactly the digits that they have in
+   the library.
 6. What I print has every element of my molecule once, from the set that I picked for it, and
    nothing else.
 7. A library or a formula that can't be read is refused with the reason, and never half used.
 8. A total never counts the same shell twice for one atom.
 9. Once its screen has opened, the picker exits with 0 only if my definitions were printed.
+10. An element is printed with the potential that its picked set has for it, and with no other. If
+    that set has none for it, none is printed.
+11. A count of replaced electrons covers every atom that it speaks of, however deep in brackets it
+    is.
 
 ## Other rules that a user would notice
 - Sets of the same size stay in the library's order.
@@ -45,13 +47,19 @@
 - The library's lines end with LF or CR LF. One that ends with CR alone is refused.
 - A `#` starts a comment anywhere, even in a name, so a set written `6-31G#` is called `6-31G`.
 - A byte of a set's name that isn't UTF-8 is shown and printed as `�`.
-- A library with an ECP block is refused, since a set that's printed without its potential would
-  give wrong results.
+- An ECP block is refused unless it comes straight after a set's END, and so is an empty block, a
+  potential with no channels and a channel with no rows. `ECP` and `END` have lines of their own.
+- A library is refused if a block has two potentials for one element, or one for an element that has
+  no shells in its set, or if a potential names a channel twice, in either case.
+- The number after `nelec` is in digits alone, and is printed as it's written, so `028` stays `028`.
+- A potential that replaces 0 electrons is still a potential. It's marked `ECP 0`, and it's printed.
 - Two sets of one name, a set with no shells and a library with no sets are refused.
 - The screen needs 40 columns and 10 lines. Below 74 columns it leaves out the bars and an element's
   count per atom. Below 20 lines the molecule's table shrinks, and below 15 it's left out.
 - Once every element has a set, the molecule's total is in the formula's title, in every window. One
   that's too long for that goes under the formula, without its commas if they don't fit.
+- A set's `ECP` mark comes before its total, or under it if the name would otherwise have to wrap.
+  Its number has commas on the screen, as a total does, and none in the printout.
 - In the list of sets, a long name wraps, and a long row wraps between its numbers. The molecule's
   table and the one-line messages end in `…` if they don't fit.
 - The exit code is 0 after `p`, 3 after `q`, 130 after Ctrl-C, 2 for a wrong command line, and 1 if

@@ -44,7 +44,9 @@ exponent and its coefficients. A shell takes one column of coefficients for each
 and further columns count as further shells. What's printed is in the same format.
 
 A library is refused if a set gives an element the same shell twice, with the same type and the same
-rows of numbers. The columns of a shell aren't compared with each other, or with other shells'.
+rows of numbers. Shells are compared whole. So a general contraction with two equal columns still
+loads and counts both, as does one with a column that's also written as a shell of its own, though
+either makes the basis linearly dependent.
 
 ## What's proved, and what's tested
 

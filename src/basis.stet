@@ -15,7 +15,27 @@ pub data Shell {
   rows: List<Text>,
 }
 
-pub data BasisSet { name: Text, shells: Map<Element, List<Shell>> }
+pub data Channel {
+  // This is ul, or one capital letter.
+  name: Text,
+  // A line of the library for each term, with a power of r, an exponent and a coefficient.
+  rows: List<Text>,
+}
+
+// A core potential (ECP), which stands in for an atom's inner electrons. It adds no functions.
+pub data Potential {
+  // How many electrons it replaces in each atom.
+  electrons: u8,
+  // The same number as the library writes it, with any leading zeros.
+  written_electrons: Text,
+  channels: List<Channel>,
+}
+
+pub data BasisSet {
+  name: Text,
+  shells: Map<Element, List<Shell>>,
+  potentials: Map<Element, Potential>,
+}
 
 // The sets are shared, so that the screen's state is cheap to copy at each key.
 pub type Library = List<Frozen<BasisSet>>

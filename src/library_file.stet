@@ -2,7 +2,7 @@
 part proofs/library_file
 
 import scan
-import ./basis { BasisSet, Library, Shell, StatedCount }
+import ./basis { BasisSet, Channel, Library, Potential, Shell, StatedCount }
 import ./elements { Element }
 import ./library_format as format { Counts }
 
@@ -23,6 +23,15 @@ fn Line.has_keyword(self, keyword: Str) -> Bool { @words[0].equals_no_case_ascii
 
 fn Line.is_row(self) -> Bool { @words[0].get(0) is some('0'..='9' | '+' | '-' | '.') }
 
+fn Line.starts_potential(self) -> Bool {
+  @words.get(1) is some(word) and word.equals_no_case_ascii("nelec")
+}
+
+// BASIS or ECP inside an ECP block means that the block's END was left out.
+fn Line.is_past_potentials(self) -> Bool {
+  @has_keyword("END") or @has_keyword("BASIS") or @has_keyword("ECP")
+}
+
 pub fn parse(text: Str) -> Library {
   // Nothing in the file is dropped, changed, added to or filed in the wrong place.
   claim if succeeds { format.describes(text, result) }
@@ -41,8 +50,12 @@ pub fn parse(text: Str) -> Library {
       and format.are_sets(texts(lines)[first..at], counts, library)
     invariant library.all_distinct(set => set.name) and every set in library { names.has(set.name) }
 
-    set = read_set(lines, edit at, counts)
+    var set = read_set(lines, edit at, counts)
     if names.has(set.name) { fail header.error("there's already a set named {set.name}") }
+    if lines.get(at) is some(line) and line.has_keyword("ECP") {
+      set.potentials = read_ecp_block(lines, edit at, set)
+    }
+
     names.add(set.name)
     library.push(Frozen.of(set))
   }
@@ -120,7 +133,7 @@ fn read_set(lines: [Line], edit at: Size, file_counts: Counts) -> BasisSet {
   claim if succeeds { format.has_no_repeats(result) }
 
   header = lines[at]
-  var set = BasisSet { name: set_name(header), shells: Map() }
+  var set = BasisSet { name: set_name(header), shells: Map(), potentials: Map() }
   at += 1
 
   own_counts = read_counts(lines, edit at)
@@ -184,7 +197,10 @@ fn read_set(lines: [Line], edit at: Size, file_counts: Counts) -> BasisSet {
 fn set_name(header: Line) -> Text {
   claim if succeeds { format.is_header(header.text, result) }
 
-  if header.has_keyword("ECP") { fail header.error("core potentials (ECP) aren't supported") }
+  if header.has_keyword("ECP") {
+    fail header.error("an ECP block goes straight after a set's END, and a set has at most one")
+  }
+
   if not header.has_keyword("BASIS") or header.words.size < 2 {
     fail header.error("expected BASIS and the name of a set")
   }
@@ -257,6 +273,107 @@ fn count_contractions(rows: [Line], kind: Str, per_shell: Size) -> Size {
   }
 
   columns / per_shell
+}
+
+// Reads from an ECP line to its END.
+fn read_ecp_block(lines: [Line], edit at: Size, set: BasisSet) -> Map<Element, Potential> {
+  header = lines[at]
+  if header.words.size > 1 { fail header.error("ECP goes on a line of its own") }
+  at += 1
+
+  var potentials = Map<Element, Potential>()
+  while lines.get(at) is some(line) and not line.is_past_potentials() {
+    element = potential_element(line)
+    symbol = elements.symbol(element)
+    if not set.defines(element) { fail line.error("{symbol} has no shells in {set.name}") }
+    if potentials.has(element) {
+      fail line.error("{symbol} already has a potential in this block")
+    }
+
+    potentials[element] = read_potential(lines, edit at, element)
+  }
+
+  end = lines.get(at) else fail header.error("the ECP block has no END")
+  if not end.has_keyword("END") { fail header.error("the ECP block has no END") }
+  if end.words.size > 1 { fail end.error("END goes on a line of its own") }
+  if potentials.is_empty() { fail header.error("the ECP block has no potentials") }
+  at += 1
+  potentials
+}
+
+fn potential_element(header: Line) -> Element {
+  if not header.starts_potential() or header.words.size != 3 {
+    fail header.error("expected an element, nelec and a number of electrons, such as I nelec 28")
+  }
+
+  elements.from_symbol(header.words[0]) else fail header.error("{header.words[0]} isn't an element")
+}
+
+// Reads a line such as "I nelec 28", and the channels below it.
+fn read_potential(lines: [Line], edit at: Size, element: Element) -> Potential {
+  header = lines[at]
+  (symbol, written) = (elements.symbol(element), header.words[2])
+  electrons = core_electrons(written, element) else fail header.error(
+    "expected a number of electrons from 0 to {element - 1} for {symbol}, not {written}"
+  )
+  at += 1
+
+  var channels = List<Channel>()
+  while lines.get(at) is some(line)
+      and not line.starts_potential()
+      and not line.is_past_potentials() {
+    name = channel_name(line, symbol)
+    if channels.any(channel => channel.name == name) {
+      fail line.error("the potential for {symbol} already has a channel named {name}")
+    }
+
+    channels.push(Channel { name, rows: read_terms(lines, edit at) })
+  }
+
+  if channels.is_empty() { fail header.error("the potential has no channels") }
+  Potential { electrons, written_electrons: written, channels }
+}
+
+// A potential leaves an atom at least one electron.
+fn core_electrons(word: Str, element: Element) -> u8? {
+  electrons = try word.parse_digits(10)
+  if electrons < element { u8(electrons) } else { none }
+}
+
+fn channel_name(header: Line, symbol: Str) -> Text {
+  if header.words is [written_symbol, name] and written_symbol == symbol {
+    if name.equals_no_case_ascii("ul") { return "ul" }
+    if name.size == 1 and name[0].is_letter() { return name.upper_ascii() }
+  }
+
+  fail header.error(
+    "expected a channel such as {symbol} ul or {symbol} S, or else a line with nelec, or END"
+  )
+}
+
+// Steps past a channel's first line, and reads the rows below it.
+fn read_terms(lines: [Line], edit at: Size) -> List<Text> {
+  header = lines[at]
+  at += 1
+  first = at
+  while lines.get(at) is some(line) and line.is_row() { at += 1 }
+  rows = lines[first..at]
+  if rows.is_empty() { fail header.error("the channel has no rows") }
+
+  for row in rows { check_term(row) }
+  rows.map(row => copy row.text)
+}
+
+fn check_term(row: Line) {
+  [power, exponent, coefficient] =
+    row.words else fail row.error("expected 3 numbers: a power of r, an exponent and a coefficient")
+
+  if not power.bytes.all(byte => byte.is_digit()) {
+    fail row.error("expected a power of r in digits alone, not {power}")
+  }
+
+  if not is_number(exponent) { fail row.error("{exponent} isn't a number") }
+  if not is_number(coefficient) { fail row.error("{coefficient} isn't a number") }
 }
 
 // Fortran's D is allowed in place of E, as in 0.15D+01.

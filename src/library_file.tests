@@ -1,5 +1,6 @@
 import sim
 import ./drawn { DrawnLibrary }
+import ./samples { heavy_text }
 
 const two_sets = """
   # The counts for the whole file.
@@ -134,7 +135,7 @@ test "a mistake in a set is refused with its line" {
   expect refusal(good + "BASIS B\nEND") == "6: B has no shells"
   expect refusal(good + "BASIS B\nH S\n1 1" + each("", "\nBASIS C")) == "6: B has no END"
   expect refusal(good + "BASIS B\x1b[2J") == "6: the name has a control character"
-  expect refusal(good + "ECP\nI nelec 28") == "6: core potentials (ECP) aren't supported"
+  expect refusal(good + "ECP\nI nelec 28") == "7: I has no shells in A"
 }
 
 test "a file that's cut short never gives part of a set" {
@@ -219,4 +220,85 @@ test "a line that ends with CR alone can't join two rows, or hide a set in a com
   expect refusal("FUNCTIONS S=1\nBASIS A\nH S\n1 1\nEND\n# Old\rBASIS B\rH S\r1 1\rEND\r")
     == "6: {reason}"
   expect parse(two_sets.replace("\n", "\r\r\n")) == parse(two_sets)
+}
+
+fn heavy_lines() -> List<Text> { heavy_text.lines().map(line => copy line) }
+
+// Each change has a line's number and its new text.
+fn refusal_with(changes: [(Int, Str)]) -> Text {
+  var lines = heavy_lines()
+  for (number, text) in changes { lines[number - 1] = text }
+  refusal(lines.join("\n"))
+}
+
+test "a block's potentials belong to the set before it, and to no other" {
+  library = parse(heavy_text)
+  expect library.map(set => set.potentials.map((element, held) => (element, Int(held.electrons))))
+    == [[], [(53, 28), (79, 60)], [(53, 46)]]
+  expect library[1].potentials[53].channels == [
+    Channel { name: "ul", rows: ["  2 19.45860 -21.8420"] },
+    Channel { name: "S", rows: ["  2 40.0158 0.49990D+02", "  0 1.00 -0.000"] },
+  ]
+}
+
+test "a potential replaces from none of an atom's electrons to all but one" {
+  expect refusal_with([(25, "I nelec " + each("0", "52", "028"))]) == "accepted"
+  count = each("53", "284", "-1", "+28", "28.0", "2e1", "many", "9".repeat(30))
+  expect refusal_with([(25, "I nelec {count}")])
+    == "25: expected a number of electrons from 0 to 52 for I, not {count}"
+}
+
+test "a mistake in a potential's first line is refused with that line" {
+  expect refusal_with([(25, each("I nelec", "I nelec 28 2", "I 28", "I ul", "2 1 1"))])
+    == "25: expected an element, nelec and a number of electrons, such as I nelec 28"
+  expect refusal_with([(25, "i nelec 28")]) == "25: i isn't an element"
+  expect refusal_with([(31, "I nelec 28")]) == "31: I already has a potential in this block"
+  expect refusal_with([(41, "Au nelec 46"), (42, "Au ul")]) == "41: Au has no shells in large core"
+}
+
+test "a channel is named once, by ul or any one letter, for its potential's element" {
+  expect refusal_with([(28, each("I u", "I L", "I z"))]) == "accepted"
+  expect refusal_with([(28, "I ul")]) == "28: the potential for I already has a channel named ul"
+  expect refusal_with([(26, "I S")]) == "28: the potential for I already has a channel named S"
+  number = each(26, 28)
+  line = each("Au S", "i S", "I SP", "I 1", "I é", "I", "I S 3", "FUNCTIONS S=1")
+  expect refusal_with([(number, line)]).starts_with("{number}: expected a channel such as I ul")
+}
+
+test "a channel's row is a power in digits, and two numbers" {
+  expect refusal_with([(27, each("02 +1. -.5d-1", "9".repeat(30) + " 1 1"))]) == "accepted"
+  power = each("2.0", "2.", "+2", "-1", "2e0")
+  expect refusal_with([(27, "{power} 19.45860 -21.8420")])
+    == "27: expected a power of r in digits alone, not {power}"
+  expect refusal_with([(27, each("2 19.45860", "2", "2 1 1 1"))])
+    == "27: expected 3 numbers: a power of r, an exponent and a coefficient"
+  expect refusal_with([(30, each("0 1,0 1", "0 1 1,0"))]) == "30: 1,0 isn't a number"
+}
+
+test "no block, potential or channel can be empty" {
+  expect refusal_with([(27, "")]) == "26: the channel has no rows"
+  expect refusal_with([(43, "")]) == "42: the channel has no rows"
+  expect refusal_with([(26, "I nelec 28")]) == "25: the potential has no channels"
+  expect refusal_with([(42, ""), (43, "")]) == "41: the potential has no channels"
+  expect refusal_with([(41, ""), (42, ""), (43, "")]) == "40: the ECP block has no potentials"
+}
+
+test "a block runs from a line ECP to a line END" {
+  expect refusal_with([(24, "ECP small")]) == "24: ECP goes on a line of its own"
+  expect refusal_with([(34, "END ECP")]) == "34: END goes on a line of its own"
+  expect refusal_with([(34, each("", "ECP"))]) == "24: the ECP block has no END"
+  expect refusal_with([(44, "")]) == "40: the ECP block has no END"
+  expect refusal_with([(23, "")]).starts_with("24: expected an element and a shell type")
+}
+
+test "a block can't come before the first set, or after another block" {
+  (lines, after) = (heavy_lines(), each(1, 34))
+  expect refusal((lines[..after] + lines[39..] + lines[after..39]).join("\n"))
+    == "{after + 1}: an ECP block goes straight after a set's END, and a set has at most one"
+}
+
+test "a file that's cut short inside a block never gives part of it" {
+  start = heavy_text.find_bytes("\necp") else panic("it has a block")
+  end = heavy_text.find_bytes("\nBASIS large") else panic("it has the set")
+  for size in start + 2..end { expect parse(heavy_text[..size]) fails BadLibrary { .. } }
 }

@@ -2,7 +2,7 @@
 import sockets { FakeSignals }
 import system { FakeDisk, FakeEnv, FakeLog, FakeStdin, FakeStdout }
 import unix { FakeTerminal }
-import ./samples { sample_bytes }
+import ./samples { heavy_text, sample_bytes }
 
 fn disk_with_library() -> FakeDisk {
   var disk = FakeDisk.new()
@@ -88,6 +88,25 @@ test "it loads once the two shells differ" {
   Fs.files["group.basis"] = pasted_library("1.51 1.0")
   Env.arguments = ["group.basis", "H2"]
   expect exit_code_after("\r p") == 0 and Stdout.out.contains("# Functions for H2: 4\n\nBASIS a\n")
+}
+
+test "a mistake in an ECP block is refused with its line, whatever the formula" {
+  (number, changed) = each(
+    (25, "I nelec 53"),
+    (27, "2.0 19.45860 -21.8420"),
+    (27, "2 19.45860"),
+    (28, "I ul"),
+    (28, "Au S"),
+    (31, "I nelec 28"),
+    (41, "Au nelec 46\nAu ul"),
+  )
+  lines = heavy_text.lines()
+  damaged = lines[..number - 1] + [changed] + lines[number - 1 + changed.lines().size..]
+  Fs.files["group.basis"] = damaged.join("\n").into_bytes()
+  Env.arguments = ["group.basis", each("I2", "H2", "")]
+  expect main() == 1 and Stdout.out.is_empty()
+  expect Log.lines is [reason]
+    and reason.starts_with("basis-picker: line {number} of the library: ")
 }
 
 test "a comment needn't be UTF-8" {

@@ -1,5 +1,5 @@
 // The set that's been picked for each element.
-import ./basis { BasisSet }
+import ./basis { BasisSet, Potential }
 import ./elements { Element }
 import ./printout_format { set_names }
 import ./ranking { covers, stated_total, total_functions }
@@ -45,6 +45,12 @@ pub fn Picks.total(self, amounts: [Amount]) -> i128? {
 
   if not @unpicked(amounts).is_empty() { return none }
   amounts.sum(amount => total_functions(@sets[amount.element], [amount]))
+}
+
+// An element's potential only ever comes from the set that gives it its shells.
+pub fn Picks.potential(self, element: Element) -> read Potential? {
+  set = try @sets.get(element)
+  set.potentials.get(element)
 }
 
 // Returns the names of the sets that these elements use, each of them once.

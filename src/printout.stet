@@ -1,5 +1,5 @@
 // Writes the picked definitions in the library's own format.
-import ./basis { Shell }
+import ./basis { Potential, Shell }
 import ./elements { Element, symbol }
 import ./picks { Picks }
 import ./printout_format as format
@@ -20,6 +20,10 @@ fn printed_lines(formula: Str, molecule: [Amount], picks: Picks) -> List<Text> {
 
   // A line break in the formula would end the comment.
   var lines: List<Text> = ["# Functions for {formula.words().list().join(" ")}: {total}"]
+  if core_electrons(molecule, picks) is some(electrons) {
+    lines.push("# Electrons in core potentials: {electrons}")
+  }
+
   names = picks.names_for(molecule)
   prove names == format.set_names(molecule, picks)
   spec heading = lines
@@ -36,6 +40,12 @@ fn printed_lines(formula: Str, molecule: [Amount], picks: Picks) -> List<Text> {
   lines
 }
 
+// Returns none if no potential is printed, which differs from potentials that replace 0.
+fn core_electrons(molecule: [Amount], picks: Picks) -> i128? {
+  if molecule.all(amount => picks.potential(amount.element) is none) { return none }
+  molecule.sum(amount => i128(amount.atoms) * (picks.potential(amount.element)?.electrons else 0))
+}
+
 fn set_lines(name: Str, amounts: [Amount], picks: Picks) -> List<Text> {
   claim result == format.set_lines(name, amounts, picks)
 
@@ -48,6 +58,7 @@ fn set_lines(name: Str, amounts: [Amount], picks: Picks) -> List<Text> {
   }
 
   lines.push("END")
+  lines.append(ecp_block(amounts, picks))
   lines
 }
 
@@ -81,6 +92,30 @@ fn element_lines(element: Element, shells: [Shell]) -> List<Text> {
   for shell in shells {
     lines.push("{symbol(element)} {shell.kind}")
     lines.extend(shell.rows)
+  }
+
+  lines
+}
+
+fn ecp_block(amounts: [Amount], picks: Picks) -> List<Text> {
+  var lines = List<Text>()
+  for amount in amounts {
+    if picks.potential(amount.element) is some(potential) {
+      lines.append(potential_lines(amount.element, potential))
+    }
+  }
+
+  if lines.is_empty() { return lines }
+  lines.insert(0, "ECP")
+  lines.push("END")
+  lines
+}
+
+fn potential_lines(element: Element, potential: Potential) -> List<Text> {
+  var lines: List<Text> = ["{symbol(element)} nelec {potential.written_electrons}"]
+  for channel in potential.channels {
+    lines.push("{symbol(element)} {channel.name}")
+    lines.extend(channel.rows)
   }
 
   lines

@@ -1,6 +1,7 @@
 import ./formula
 import ./library_file
 import ./ranking
+import ./samples { heavy_text }
 
 const library_text = """
   FUNCTIONS S=1 D=5
@@ -44,6 +45,126 @@ test "each element is printed from its own set, digit for digit" {
     END
 
     """
+}
+
+// Each pick has a set's name and the elements that it's picked for.
+fn printed_from(text: Str, typed: Str, chosen: [(Str, Str)]) -> Text {
+  library = library_file.parse(text)
+  var picks = Picks.new()
+  for (name, symbols) in chosen {
+    set = library.first_where(set => set.name == name) else panic("the library has it")
+    picks.pick(set, formula.parse(symbols))
+  }
+
+  write(typed, formula.parse(typed), picks)
+}
+
+test "potentials come after their set, in the order of its shells, and read back" {
+  printed = printed_from(heavy_text, "H[AuI4]", [("small", "HAuI")])
+  expect printed == """
+    # Functions for H[AuI4]: 21
+    # Electrons in core potentials: 172
+
+    BASIS small
+    FUNCTIONS S=1 P=3
+    H S
+      0.60 1.0
+    H P
+      0.70 1.0
+    Au S
+      0.10 1.0
+    I S
+      0.30 1.0
+    I P
+      0.20 1.0
+    END
+    ECP
+    Au nelec 60
+    Au ul
+      2 4.7890 30.490
+    I nelec 28
+    I ul
+      2 19.45860 -21.8420
+    I S
+      2 40.0158 0.49990D+02
+      0 1.00 -0.000
+    END
+
+    """
+  expect printed_from(printed, "H[AuI4]", [("small", "HAuI")]) == printed
+}
+
+const small_for_gold = """
+  BASIS small
+  FUNCTIONS S=1 P=3
+  H S
+    0.60 1.0
+  H P
+    0.70 1.0
+  Au S
+    0.10 1.0
+  END
+  ECP
+  Au nelec 60
+  Au ul
+    2 4.7890 30.490
+  END
+  """
+
+test "each element is printed with its own set's potential" {
+  expect printed_from(heavy_text, "H[AuI4]", [("small", "HAuI"), ("large core", "I")]) == """
+    # Functions for H[AuI4]: 9
+    # Electrons in core potentials: 244
+
+    {small_for_gold}
+
+    BASIS large core
+    FUNCTIONS S=1
+    I S
+      0.40 1.0
+    END
+    ECP
+    I nelec 46
+    I ul
+      1 1.50 -2.50
+    END
+
+    """
+}
+
+test "an element whose set has no potential doesn't get another set's" {
+  expect printed_from(heavy_text, "H[AuI4]", [("small", "HAuI"), ("full", "I")]) == """
+    # Functions for H[AuI4]: 37
+    # Electrons in core potentials: 60
+
+    {small_for_gold}
+
+    BASIS full
+    FUNCTIONS S=1 P=3
+    I S
+      900.0 1.0 0.0
+      9.000 0.0 1.0
+    I P
+      80.0 1.0 0.0
+      0.80 0.0 1.0
+    END
+
+    """
+}
+
+// Gold's pick is left over from an earlier formula.
+test "a printout with no potential says nothing about them" {
+  printed = printed_from(heavy_text, "HI", [("small", each("HI", "HIAu")), ("full", "I")])
+  expect printed.starts_with("# Functions for HI: 12\n\nBASIS small\n")
+  expect ["Electrons", "ECP", "nelec"].all(word => not printed.contains(word))
+}
+
+test "a potential's electrons are printed as they're written, even if there are none" {
+  (written, total) = each(("0", 0), ("046", 92))
+  text = heavy_text.replace("nelec 46", "nelec {written}")
+  printed = printed_from(text, "I2", [("large core", "I")])
+  expect printed.lines()[1] == "# Electrons in core potentials: {total}"
+  expect printed.ends_with("END\nECP\nI nelec {written}\nI ul\n  1 1.50 -2.50\nEND\n")
 }
 
 table Symbol | written: Str {

@@ -32,6 +32,8 @@ fn Line.is_past_potentials(self) -> Bool {
   @has_keyword("END") or @has_keyword("BASIS") or @has_keyword("ECP")
 }
 
+fn Line.ends_potential(self) -> Bool { @starts_potential() or @is_past_potentials() }
+
 pub fn parse(text: Str) -> Library {
   // Nothing in the file is dropped, changed, added to or filed in the wrong place.
   claim if succeeds { format.describes(text, result) }
@@ -319,9 +321,7 @@ fn read_potential(lines: [Line], edit at: Size, element: Element) -> Potential {
   at += 1
 
   var channels = List<Channel>()
-  while lines.get(at) is some(line)
-      and not line.starts_potential()
-      and not line.is_past_potentials() {
+  while lines.get(at) is some(line) and not line.ends_potential() {
     name = channel_name(line, symbol)
     if channels.any(channel => channel.name == name) {
       fail line.error("the potential for {symbol} already has a channel named {name}")
@@ -358,7 +358,14 @@ fn read_terms(lines: [Line], edit at: Size) -> List<Text> {
   first = at
   while lines.get(at) is some(line) and line.is_row() { at += 1 }
   rows = lines[first..at]
-  if rows.is_empty() { fail header.error("the channel has no rows") }
+  if rows.is_empty() {
+    // If the first row starts with a letter, that's the line to mend.
+    if lines.get(at) is some(line) and line.words.size == 3 and not line.ends_potential() {
+      check_term(line)
+    }
+
+    fail header.error("the channel has no rows")
+  }
 
   for row in rows { check_term(row) }
   rows.map(row => copy row.text)

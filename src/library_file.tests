@@ -267,7 +267,7 @@ test "a channel is named once, by ul or any one letter, for its potential's elem
 
 test "a channel's row is a power in digits, and two numbers" {
   expect refusal_with([(27, each("02 +1. -.5d-1", "9".repeat(30) + " 1 1"))]) == "accepted"
-  power = each("2.0", "2.", "+2", "-1", "2e0")
+  power = each("2.0", "2.", "+2", "-1", "2e0", "l")
   expect refusal_with([(27, "{power} 19.45860 -21.8420")])
     == "27: expected a power of r in digits alone, not {power}"
   expect refusal_with([(27, each("2 19.45860", "2", "2 1 1 1"))])

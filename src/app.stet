@@ -151,6 +151,7 @@ spec fn App.is_under(self, place: Place, element: Element) -> Bool {
   match place {
     :set => if @scope is :element(at) { @molecule[at].element == element } else { true }
     :element(owner) | :shell(owner, _) | :primitive(owner, _, _) => owner == element
+    :potential(owner) | :channel(owner, _) | :term(owner, _, _) => owner == element
   }
 }
 

@@ -81,6 +81,21 @@ test "each number of a row is on the screen in one piece, however it's written" 
     == numbers.map(number => number.text()).join(" ")
 }
 
+test "each number of a potential's row is on the screen in one piece too" (
+  power: u64,
+  exponent: Number,
+  coefficient: Number,
+  columns: Columns,
+) {
+  numbers = [exponent, coefficient]
+  row = "{power}" + numbers.map(number => number.gap.written + number.text()).join("")
+  library = "FUNCTIONS S=1\nBASIS A\nH S\n1 1\nEND\nECP\nH nelec 0\nH ul\n{row}\nEND"
+  keys = "H\r{right}{down}{right}{down}{down}{right}{down}{right}"
+  shown = set_lines(screen_after(keys, library, (columns, 80))).join(" ")
+  expect shown.words().list().last_items(3).join(" ")
+    == "{power} {exponent.text()} {coefficient.text()}"
+}
+
 table NamePart | written: Str {
   pople        | "6-311++G(3df,3pd)"
   dunning      | "aug-cc-pVTZ"
@@ -140,6 +155,34 @@ test "each row's title, tick and size are on the screen in full" (
   expect is_whole(rows[3], "▸ {names[1]}2", "{(5 * atoms).with_commas()} functions")
 }
 
+// A set for oganesson with the fewest functions and the most electrons, so the mark is at its
+// widest.
+fn marked_set(name: Str) -> Text {
+  "BASIS {name}\nFUNCTIONS S=1\nOg S\n1 1\nEND\nECP\nOg nelec 117\nOg ul\n2 1 1\nEND\n"
+}
+
+test "a set's mark is on the screen in full, and so are its name, tick and size" (
+  parts: Name,
+  atoms: Atoms,
+  columns: Columns,
+  is_scrolling: Bool,
+) {
+  name = "def2" + parts.map(part => part.written).join("")
+  others = List.filled_by(if is_scrolling { 30 } else { 0 }, at => marked_set("{at}"))
+  rows = tree_rows(screen_after("Og{atoms}\r ", marked_set(name) + others.join(""), (columns, 30)))
+
+  (before, some(after)) = rows[0].cut_text(" ECP {(117 * atoms).with_commas()} ")
+    else panic("there's no mark in {rows[0]}")
+  expect is_whole("{before} {after}", "▸ {name} ✓", "{atoms.with_commas()} functions")
+}
+
+test "a mark of any length is whole in the narrowest window, however short" {
+  atoms = 10.pow(each(0..=16))
+  screen =
+    screen_after("Og{atoms}\r" + each("", " "), marked_set("def2-TZVPP"), (40, each(10..=20)))
+  expect set_lines(screen).any(line => line.contains(" ECP {(117 * atoms).with_commas()} "))
+}
+
 type Lines = Int where 10 <= it <= 30
 type Window { columns: Columns, lines: Lines }
 type ElementCount = Int where 1 <= it <= 9
@@ -149,7 +192,10 @@ type Moves = List<Move> where it.size <= 20
 
 fn library_of(symbols: [Str]) -> Text {
   shells = symbols.map(symbol => "{symbol} S\n7.5 1\n").join("")
-  "FUNCTIONS S=1\n" + List.filled_by(12, at => "BASIS set-{at}\n{shells}END\n").join("")
+  potentials = symbols.map(symbol => "{symbol} nelec 0\n{symbol} ul\n2 8.5 1\n").join("")
+  blocks = ["", "ECP\n{potentials}END\n"]
+  "FUNCTIONS S=1\n"
+    + List.filled_by(12, at => "BASIS set-{at}\n{shells}END\n{blocks[at % 2]}").join("")
 }
 
 fn make(move: Move, edit session: ui.Session, edit app: App) -> tui.Frame {
@@ -193,6 +239,9 @@ test "the row that Space would pick is on the screen, and so are the keys" (
       :element(element) => " {elements.symbol(element)}: "
       :shell(_, _) => " S shell "
       :primitive(_, _, _) => "7.5 1"
+      :potential(_) => " ECP: 0 electrons "
+      :channel(_, _) => " ul channel "
+      :term(_, _, _) => "2 8.5 1"
     })
 
     expect frame.text().contains("quit")

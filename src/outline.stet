@@ -1,10 +1,19 @@
-// The offered sets as a tree, which opens down to elements, shells and primitives.
+// The offered sets as a tree, which opens down to elements, and then to shells and their
+// primitives, or to a potential, its channels and their terms.
 import ./elements { Element }
 import ./ranking { Offer }
 import ./tally { Amount }
 
-// A place in one set. The numbers are positions among an element's shells and a shell's rows.
-pub type Place = set | element(Element) | shell(Element, Size) | primitive(Element, Size, Size)
+// A place in one set. The numbers are positions among an element's shells or its potential's
+// channels, and then among their rows.
+pub type Place =
+  | set
+  | element(Element)
+  | shell(Element, Size)
+  | primitive(Element, Size, Size)
+  | potential(Element)
+  | channel(Element, Size)
+  | term(Element, Size, Size)
 
 pub data Row { offer: Offer, place: Place }
 
@@ -15,6 +24,7 @@ pub fn Place.owner(self) -> Element? {
   match self {
     :set => none
     :element(element) | :shell(element, _) | :primitive(element, _, _) => element
+    :potential(element) | :channel(element, _) | :term(element, _, _) => element
   }
 }
 
@@ -22,8 +32,9 @@ pub fn Place.depth(self) -> Size {
   match self {
     :set => 0
     :element(_) => 1
-    :shell(_, _) => 2
-    :primitive(_, _, _) => 3
+    :shell(_, _) | :potential(_) => 2
+    :primitive(_, _, _) | :channel(_, _) => 3
+    :term(_, _, _) => 4
   }
 }
 
@@ -32,7 +43,9 @@ pub fn Outline.new() -> Outline { Outline { opened: Set() } }
 pub fn Outline.is_open(self, row: Row) -> Bool { @opened.has((row.offer.set.name, row.place)) }
 
 pub fn Outline.open(edit self, row: Row) {
-  if row.place is not :primitive(_, _, _) { @opened.add((row.offer.set.name, row.place)) }
+  if row.place is not :primitive(_, _, _) | :term(_, _, _) {
+    @opened.add((row.offer.set.name, row.place))
+  }
 }
 
 pub fn Outline.close(edit self, row: Row) {
@@ -70,13 +83,25 @@ fn children(row: Row, amounts: [Amount]) -> List<Place> {
   claim every place in result { place is not :set }
 
   shells = row.offer.set.shells
+  potentials = row.offer.set.potentials
   match row.place {
     :set => amounts.map(amount => Place.element(amount.element))
-    :element(element) => List.filled_by(shells[element].size, at => Place.shell(element, at))
+    :element(element) => {
+      var places = List.filled_by(shells[element].size, at => Place.shell(element, at))
+      if potentials.has(element) { places.push(:potential(element)) }
+      places
+    }
     :shell(element, shell) => {
       List.filled_by(shells[element][shell].rows.size, at => Place.primitive(element, shell, at))
     }
-    :primitive(_, _, _) => []
+    :potential(element) => {
+      List.filled_by(potentials[element].channels.size, at => Place.channel(element, at))
+    }
+    :channel(element, channel) => {
+      terms = potentials[element].channels[channel].rows.size
+      List.filled_by(terms, at => Place.term(element, channel, at))
+    }
+    :primitive(_, _, _) | :term(_, _, _) => []
   }
 }
 

@@ -2,7 +2,12 @@
 import ./basis { BasisSet }
 import ./tally { Amount }
 
-pub data Offer { set: Frozen<BasisSet>, functions: i128 }
+pub data Offer {
+  set: Frozen<BasisSet>,
+  functions: i128,
+  // The electrons that its potentials replace, or none if it has no potential for these atoms.
+  core_electrons: i128?,
+}
 
 // All that's asked of the list that the student chooses from.
 pub spec fn is_ranking(offered: [Offer], library: [Frozen<BasisSet>], molecule: [Amount]) -> Bool {
@@ -41,7 +46,11 @@ pub fn offers(library: [Frozen<BasisSet>], molecule: [Amount]) -> List<Offer> {
   var found = List<Offer>()
   for set in library {
     if covers(set, molecule) {
-      found.push(Offer { set, functions: total_functions(set, molecule) })
+      found.push(Offer {
+        set,
+        functions: total_functions(set, molecule),
+        core_electrons: core_electrons(set, molecule),
+      })
     }
   }
 
@@ -58,6 +67,14 @@ pub fn total_functions(set: BasisSet, molecule: [Amount]) -> i128 {
   claim result == stated_total(set, molecule)
 
   molecule.sum(amount => amount.atoms * set.functions_per_atom(amount.element))
+}
+
+// Returns none if no element has a potential, which differs from potentials that replace 0.
+pub fn core_electrons(set: BasisSet, molecule: [Amount]) -> i128? {
+  if not molecule.any(amount => set.potentials.has(amount.element)) { return none }
+  molecule.sum(
+    amount => i128(amount.atoms) * (set.potentials.get(amount.element)?.electrons else 0)
+  )
 }
 
 // Every atom has every shell of its element, and each shell has the count that the library states.

@@ -1,22 +1,29 @@
 // What the screen shows, and what each key does.
+import unicode
 import extra/term_ui as ui
 import extra/tui { Style }
 import ./app { App, Scope }
 import ./basis { Shell }
 import ./elements { symbol }
 import ./outline { Row }
-import ./ranking
+import ./ranking { Offer }
 import ./tally { Amount }
 
 const warning = Style { color: :yellow }
 const muted = Style { dim: true }
 const picked = Style { color: :green, bold: true }
 const bar_style = Style { color: :cyan }
+const mark_style = Style { color: :magenta }
 const bar_columns = 20
 const other_spaces = ascii_set("\t\r\x0c")
 
 // The columns that a panel's borders and padding take.
 const panel_margins = 4
+
+// The columns before a set's name, between the parts of a row, and for the list's scroll bar.
+const arrow_columns = 2
+const gap_columns = 2
+const scroll_bar_columns = 1
 
 // A narrower window leaves out the bars, so that the names have room.
 const min_columns_for_bars = 74
@@ -27,6 +34,9 @@ const max_molecule_rows = 6
 // What the molecule's table has to leave: 3 lines for the formula, 3 for its own borders and
 // heading, 6 for a panel with three sets in it, and 2 for the keys.
 const lines_kept_from_table = 14
+
+// The shortest window that the screen is made for.
+const min_lines = 10
 
 const molecule_columns = [
   ui.TableColumn { title: "Element", width: :fit },
@@ -41,7 +51,7 @@ pub fn show(edit app: App) {
     formula_panel(edit app, columns)
     table_rows = min(lines - lines_kept_from_table, max_molecule_rows)
     if app.molecule.size > 0 and table_rows > 0 { molecule_panel(edit app, table_rows) }
-    sets_panel(edit app, is_wide: columns >= min_columns_for_bars)
+    sets_panel(edit app, columns, lines)
     shortcuts(edit app)
     status_line(edit app)
   })
@@ -154,13 +164,22 @@ fn picked_names(app: App, amounts: [Amount]) -> Text {
   app.picks.names_for(amounts).join(" + ")
 }
 
-fn sets_panel(edit app: App, is_wide: Bool) {
+fn sets_panel(edit app: App, columns: Size, lines: Size) {
   rows = app.rows()
   largest = rows.last()?.offer.functions else 0
+
+  // In the shortest window, a long total leaves the list one line, and a mark may need two.
+  is_summary_left_out = lines <= min_lines
+    and formula_heading(app, room: columns - panel_margins).1 is not none
+    and rows.any(row => row.offer.core_electrons is not none)
+
   ui.panel("Sets for {scope_name(app)}", height: :fill, padding: (1, 0), () => {
-    ui.label(coverage(app, rows.count(row => row.place is :set)), style: muted)
+    if not is_summary_left_out {
+      ui.label(coverage(app, rows.count(row => row.place is :set)), style: muted)
+    }
+
     app.move_cursor(
-      ui.list("sets", rows.size, app.cursor, at => tree_row(app, rows[at], largest, is_wide))
+      ui.list("sets", rows.size, app.cursor, at => tree_row(app, rows[at], largest, columns))
     )
     if ui.is_pressed(:right, help: "open") { app.open_at_cursor() }
     if ui.is_pressed(:left, help: "close") { app.close_at_cursor() }
@@ -199,7 +218,8 @@ fn any_of(amounts: [Amount]) -> Text {
   "{symbols[..symbols.size - 1].join(", ")} or {symbols[symbols.size - 1]}"
 }
 
-fn tree_row(app: App, row: Row, largest: i128, is_wide: Bool) {
+fn tree_row(app: App, row: Row, largest: i128, columns: Size) {
+  is_wide = columns >= min_columns_for_bars
   set = row.offer.set
   amounts = app.amounts_under(row.place)
   is_picked = app.picks.is_picked(set, amounts)
@@ -207,7 +227,7 @@ fn tree_row(app: App, row: Row, largest: i128, is_wide: Bool) {
 
   match row.place {
     :set => titled_row(lead, set.name, is_picked, () => {
-      ui.label(counted(row.offer.functions, "function"))
+      offer_sizes(row.offer, room: room_after(ticked(set.name, is_picked), columns, is_wide))
       if is_wide { detail(bar(row.offer.functions, largest)) }
     })
     :element(element) => {
@@ -227,14 +247,62 @@ fn tree_row(app: App, row: Row, largest: i128, is_wide: Bool) {
       })
     }
     :primitive(element, shell, at) => numbers_row(set.shells[element][shell].rows[at])
+    :potential(element) => {
+      electrons = counted(set.potentials[element].electrons, "electron")
+      titled_row(lead, "ECP: {electrons} per atom", false, () => {})
+    }
+    :channel(element, at) => {
+      channel = set.potentials[element].channels[at]
+      titled_row(
+        lead,
+        "{channel.name} channel of {counted(channel.rows.size, "row")}",
+        false,
+        () => {},
+      )
+    }
+    :term(element, channel, at) => term_row(set.potentials[element].channels[channel].rows[at])
   }
+}
+
+// Returns the columns that a set's row has for its sizes, if its title is to stay on one line.
+fn room_after(title: Str, columns: Size, is_wide: Bool) -> Int {
+  margins = panel_margins + scroll_bar_columns + arrow_columns + gap_columns
+  columns
+    - margins
+    - unicode.display_width(title)
+    - if is_wide { gap_columns + bar_columns } else { 0 }
+}
+
+// Where there's no room beside the total, the mark goes under it. It's never the wider of the two,
+// so there it takes no room from the name.
+fn offer_sizes(offer: Offer, room: Int) {
+  total = counted(offer.functions, "function")
+  electrons = offer.core_electrons else return ui.label(total)
+  mark = "ECP {with_commas(electrons)}"
+  if mark.size + gap_columns + total.size <= room {
+    ui.label(mark, style: mark_style)
+    ui.label(total)
+  } else {
+    ui.column(() => {
+      ui.label(total)
+      ui.label(mark, style: mark_style, align: :right)
+    })
+  }
+}
+
+fn numbers_row(row: Str) { ui.column(padding: (4, 0), () => numbers(row)) }
+
+// This is a level deeper than a shell's row, and has no margin on the right to make up for it.
+fn term_row(row: Str) {
+  ui.row(() => {
+    ui.label("", width: :fixed(6))
+    ui.column(width: :fill, () => numbers(row))
+  })
 }
 
 // This wraps, since a label would cut digits off a long row. It has to be given plain spaces, or it
 // may wrap inside a number.
-fn numbers_row(row: Str) {
-  ui.column(padding: (4, 0), () => { ui.text(row.split_in(other_spaces).list().join("  ")) })
-}
+fn numbers(row: Str) { ui.text(row.split_in(other_spaces).list().join("  ")) }
 
 fn shell_title(shell: Shell) -> Text {
   primitives = shell.rows.size.with_noun("primitive", "primitives")
@@ -245,14 +313,18 @@ fn shell_title(shell: Shell) -> Text {
 // The title wraps in the room that the sizes leave, since names often differ only at their ends.
 fn titled_row(lead: Str, title: Str, is_picked: Bool, sizes: fn()) {
   style = if is_picked { picked } else { Style {} }
-  ui.row(gap: 2, () => {
+  ui.row(gap: gap_columns, () => {
     ui.row(width: :fill, style: style, () => {
       ui.label("{lead} ")
-      ui.text(if is_picked { "{title} ✓" } else { title }, width: :fill)
+      ui.text(ticked(title, is_picked), width: :fill)
     })
 
     sizes()
   })
+}
+
+fn ticked(title: Str, is_picked: Bool) -> Text {
+  if is_picked { "{title} ✓" } else { title }
 }
 
 fn detail(text: Str) { ui.label(text, style: bar_style, width: :fixed(bar_columns)) }

@@ -1,6 +1,6 @@
 // A Session runs the view with no terminal.
 import ./library_file
-import ./samples { sample_library }
+import ./samples { heavy_library, heavy_text, sample_library }
 
 const down = "\x1b[B"
 const right = "\x1b[C"
@@ -13,16 +13,18 @@ fn render(edit session: ui.Session, edit app: App) -> tui.Frame {
   session.render((edit provider) => with ui.View = edit provider { show(edit app) })
 }
 
-fn after(keys: Str) -> Outcome {
-  var app = App.new(sample_library()), session = ui.Session.new((80, 24))
+fn after(keys: Str) -> Outcome { after_in(sample_library(), keys) }
+
+fn after_in(library: basis.Library, keys: Str, columns: Int = 80) -> Outcome {
+  var app = App.new(library), session = ui.Session.new((columns, 24))
   session.send_keys(keys)
   frame = render(edit session, edit app)
   Outcome { app, frame, has_quit: session.has_quit() }
 }
 
-// Drops the borders, the bars and the spaces that line things up.
+// Drops the borders, the scroll bar, the bars and the spaces that line things up.
 fn tidy(line: Str) -> Text {
-  line.replace("│", " ").replace("■", "").words().list().join(" ")
+  line.replace("│", " ").replace("┃", " ").replace("■", "").words().list().join(" ")
 }
 
 // Returns whether these lines are on the screen, one straight after another.
@@ -212,6 +214,78 @@ test "the key after a refusal dismisses it, and still works" {
   expect after("H2\rp ").shows(["All 2 STO-3G 2"])
   expect not after("H2\rp ").frame.text().contains("Can't print")
   expect after("H2\rp p").has_quit
+}
+
+test "a set with a potential shows the electrons that it replaces, in the usual order" {
+  expect after_in(heavy_library(), "I2", each(40, 80))
+    .shows(["▸ large core ECP 92 2 functions", "▸ small ECP 56 8 functions", "▸ full 16 functions"])
+}
+
+test "a set has no mark unless an element in view has a potential" {
+  expect after_in(heavy_library(), each("H2", "H2I\rn"))
+    .shows(["▸ full 2 functions", "▸ small 8 functions", ""])
+}
+
+test "the mark counts every atom in view, however deep in brackets" {
+  columns = each(40, 80)
+  expect after_in(heavy_library(), "[Au(HI2)2]3", columns)
+    .shows(["▸ small ECP 516 75 functions", ""])
+  expect after_in(heavy_library(), "[Au(HI2)2]3\rnnn", columns).shows([
+    "▸ large core ECP 552 12 functions",
+    "▸ small ECP 336 48 functions",
+    "▸ full 96 functions",
+  ])
+}
+
+test "a potential that replaces no electrons is still marked" {
+  library = library_file.parse(heavy_text.replace("nelec 46", "nelec 0"))
+  expect after_in(library, "I2").shows(["▸ large core ECP 0 2 functions"])
+}
+
+test "the mark goes under the total if it would crowd the name" {
+  expect after_in(heavy_library(), "I100", 40).shows([
+    "▸ large core 100 functions",
+    "ECP 4,600",
+    "▸ small ECP 2,800 400 functions",
+    "▸ full 800 functions",
+  ])
+}
+
+test "a printout is offered at the same size, with the same mark" {
+  printed = after_in(heavy_library(), "H[AuI4]\r p").app.printout else panic("it was printed")
+  expect after_in(library_file.parse(printed), "H[AuI4]")
+    .shows(["▸ small ECP 172 21 functions", ""])
+}
+
+// These open small and then I for HI, and go down to the potential.
+const to_potential = "HI\r{right}{down}{down}{right}{down}{down}{down}"
+
+test "a potential comes after the shells, and opens to its channels and their rows" {
+  outcome =
+    after_in(heavy_library(), "{to_potential}{right}{down}{down}{right}{down}{down}", each(40, 80))
+  expect outcome.shows([
+    "▾ ECP: 28 electrons per atom",
+    "▸ ul channel of 1 row",
+    "▾ S channel of 2 rows",
+    "2 40.0158 0.49990D+02",
+    "0 1.00 -0.000",
+  ])
+}
+
+test "Space anywhere in a potential picks the set for that element alone" {
+  keys = each("", "{right}{down}", "{right}{down}{down}{right}{down}")
+  expect after_in(heavy_library(), "{to_potential}{keys} ")
+    .shows(["All 2 none yet for H", "H 1 none yet", "I 1 small 4"])
+}
+
+test "Left on a channel's row closes the channel, and then the potential" {
+  keys = "{to_potential}{right}{down}{right}{down}{right}{left}"
+  expect after_in(heavy_library(), keys).shows(["▸ ul channel of 1 row", "▸ S channel of 2 rows"])
+  expect after_in(heavy_library(), keys + left).shows([
+    "▸ P shell of 1 primitive 3 per atom",
+    "▸ ECP: 28 electrons per atom",
+    "▸ full 9 functions",
+  ])
 }
 
 const formulas: List<Text> = ["", "H2O", "NH3", "(NH4)2SO4", "FeO", "C("]

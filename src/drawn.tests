@@ -46,8 +46,26 @@ pub data DrawnShell {
   ending: Ending,
 }
 
+pub table ChannelName | written: Str {
+  local               | "ul"
+  s                   | "S"
+  u                   | "U"
+}
+
+pub data DrawnChannel { name: ChannelName, terms: Few, digits: u64, ending: Ending }
+pub type OtherChannels = List<DrawnChannel> where it.size <= 2
+
+pub data DrawnPotential {
+  symbol: Symbol,
+  core: u8,
+  has_leading_zero: Bool,
+  first: DrawnChannel,
+  others: OtherChannels,
+}
+
+pub type Potentials = List<DrawnPotential> where it.size <= 4
 pub type OtherShells = List<DrawnShell> where it.size <= 6
-pub data DrawnSet { own_count: Unusual?, first: DrawnShell, others: OtherShells }
+pub data DrawnSet { own_count: Unusual?, first: DrawnShell, others: OtherShells, cores: Potentials }
 
 pub type OtherSets = List<DrawnSet> where it.size <= 5
 
@@ -73,6 +91,33 @@ pub fn DrawnSet.shells_of(self, symbol: Symbol) -> List<DrawnShell> {
   @shells().filter(shell => shell.symbol == symbol)
 }
 
+pub fn DrawnChannel.rows(self) -> List<Text> {
+  List.filled_by(@terms, at => "  {at} 1.50 -0.{@digits}{@ending.written}")
+}
+
+pub fn DrawnPotential.electrons(self) -> Int { @core % @symbol.element }
+
+pub fn DrawnPotential.written_electrons(self) -> Text {
+  "{if @has_leading_zero { "0" } else { "" }}{@electrons()}"
+}
+
+// A channel is only named once, since the library would be refused.
+pub fn DrawnPotential.channels(self) -> List<DrawnChannel> {
+  Map.of([@first] + @others, channel => (channel.name, channel)).values()
+}
+
+// For the same reason, there's at most one for each element that has shells.
+pub fn DrawnSet.potentials(self) -> List<DrawnPotential> {
+  Map
+    .of(@cores, potential => (potential.symbol, potential))
+    .values()
+    .filter(potential => @shells_of(potential.symbol).size > 0)
+}
+
+pub fn DrawnSet.potential_of(self, symbol: Symbol) -> DrawnPotential? {
+  @potentials().first_where(potential => potential.symbol == symbol)
+}
+
 pub fn DrawnLibrary.sets(self) -> List<DrawnSet> { [@first] + @others }
 
 // The names run against the library's order, so that sorting by name would show.
@@ -91,6 +136,20 @@ fn DrawnLibrary.cased(self, word: Str) -> Text {
   if @is_lower_case { word.lower_ascii() } else { word }
 }
 
+fn DrawnLibrary.ecp_block(self, set: DrawnSet) -> List<Text> {
+  var lines: List<Text> = [@cased("ECP")]
+  for potential in set.potentials() {
+    symbol = potential.symbol.written
+    lines.push("{symbol} {@cased("NELEC")} {potential.written_electrons()}")
+    for channel in potential.channels() {
+      lines.push("{symbol} {@cased(channel.name.written.upper_ascii())}")
+      lines.append(channel.rows())
+    }
+  }
+
+  lines + [@cased("END")]
+}
+
 pub fn DrawnLibrary.text(self) -> Text {
   var lines = Kind.all.map(kind => @cased("FUNCTIONS {kind.written}={@count_in_file(kind)}"))
   for at, set in @sets() {
@@ -105,11 +164,19 @@ pub fn DrawnLibrary.text(self) -> Text {
     }
 
     lines.push(@cased("END"))
+    if set.potentials().size > 0 { lines.append(@ecp_block(set)) }
   }
 
   lines.join(@line_break.written)
 }
 
-pub fn is_shell_header(line: Str) -> Bool {
+// Whether a line that's put in before line `at` would be inside an ECP block.
+pub fn is_in_ecp_block(lines: [Text], at: Size) -> Bool {
+  keywords = lines[..at].map(line => line.first_bytes(3).upper_ascii())
+  keywords.last_where(word => word == "ECP" or word == "END") == "ECP"
+}
+
+// This is the first line of a shell, a potential or a channel.
+pub fn starts_with_symbol(line: Str) -> Bool {
   Symbol.all.any(symbol => line.starts_with("{symbol.written} "))
 }

@@ -153,6 +153,15 @@ test "every way of writing a number is accepted" {
     == ["{number} {number}"]
 }
 
+fn as_read(potential: drawn.DrawnPotential) -> Potential {
+  Potential {
+    electrons: u8(potential.electrons()),
+    written_electrons: potential.written_electrons(),
+    channels: potential.channels()
+      .map(channel => Channel { name: channel.name.written, rows: channel.rows() }),
+  }
+}
+
 // The claim on `parse` covers what's accepted. This also checks that a good library is accepted.
 test "any library that's written out is read as it was built" (built: DrawnLibrary) {
   library = parse(built.text())
@@ -169,6 +178,7 @@ test "any library that's written out is read as it was built" (built: DrawnLibra
       })
 
       expect (library[at].shells.get(symbol.element) else []) == expected
+      expect library[at].potentials.get(symbol.element) == set.potential_of(symbol).map(as_read)
     }
   }
 }
@@ -179,10 +189,18 @@ test "a mistake on any line refuses the whole library, and names that line" (bui
   damaged = lines[..at] + ["?"] + lines[at..]
   reason = refusal(damaged.join("\n"))
 
-  // Straight after a shell's first line, it's that shell which is reported as having no rows.
+  // Straight after a shell's first line, it's that shell which is reported as having no rows, and
+  // likewise for a channel.
   last_content = lines[..at].find_last_where(line => not line.cut('#').0.is_blank())
-  if last_content is some(header) and drawn.is_shell_header(lines[header]) {
-    expect reason == "{header + 1}: the shell has no exponents or coefficients"
+  if last_content is some(header)
+      and drawn.starts_with_symbol(lines[header])
+      and not lines[header].lower_ascii().contains("nelec") {
+    expect reason
+      == if drawn.is_in_ecp_block(lines, at) {
+        "{header + 1}: the channel has no rows"
+      } else {
+        "{header + 1}: the shell has no exponents or coefficients"
+      }
   } else {
     expect reason.starts_with("{at + 1}: expected ")
   }
@@ -194,7 +212,9 @@ test "a shell that's pasted anywhere else in its set is refused, however it's la
   lines = built.text().lines().map(line => copy line)
   is_end = lines.map(line => line.upper_ascii().starts_with("END"))
   positions = List.filled_by(lines.size, at => Int(at))
-  headers = positions.filter(at => drawn.is_shell_header(lines[at]))
+  headers = positions.filter(
+    at => drawn.starts_with_symbol(lines[at]) and not drawn.is_in_ecp_block(lines, at)
+  )
   start = sim.one_of(headers)
 
   // These are the lines of the same set at which a shell can start, and so also where one ends.

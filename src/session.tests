@@ -1,7 +1,7 @@
 // Plays whole sessions on drawn libraries, against a model that calls none of the program's code.
 import extra/term_ui as ui
 import ./app { App }
-import ./drawn { DrawnLibrary, DrawnSet, DrawnShell, Few, Symbol }
+import ./drawn { DrawnLibrary, DrawnPotential, DrawnSet, DrawnShell, Few, Symbol }
 import ./library_file
 import ./view
 
@@ -21,6 +21,7 @@ type Step =
   | click(u8)
   | open
   | open_and_enter(Few)
+  | enter_potential(u8, Few)
   | close
   | toggle
   | pick
@@ -30,8 +31,17 @@ type Step =
 type Steps = List<Step> where it.size <= 30
 
 // A row of the sets' panel. The path is a set's position in the library, and then an element's in
-// `Symbol.all`, a shell's and a primitive's, as far as the row goes.
+// `Symbol.all`, a shell's and a primitive's, as far as the row goes. A potential has `core` in
+// place of a shell's position, and then a channel's and a term's.
 type TreePath = List<Int>
+
+const core = -1
+
+fn is_in_potential(path: TreePath) -> Bool { path.get(2) == core }
+
+fn is_row_of_numbers(path: TreePath) -> Bool {
+  path.size == if is_in_potential(path) { 5 } else { 4 }
+}
 
 type Model {
   library: DrawnLibrary,
@@ -80,6 +90,22 @@ fn Model.picked_size(self, symbols: [Symbol]) -> Int {
   symbols.sum(symbol => @size(@picks[symbol], [symbol]))
 }
 
+fn Model.potential(self, set: Int, symbol: Symbol) -> DrawnPotential? {
+  @library.sets()[set].potential_of(symbol)
+}
+
+fn Model.potential_at(self, path: TreePath) -> DrawnPotential {
+  @potential(path[0], Symbol.all[path[1]]) else panic("the row is in a potential")
+}
+
+fn Model.replaced(self, potentials: [DrawnPotential]) -> Int {
+  potentials.sum(potential => @atoms(potential.symbol) * potential.electrons())
+}
+
+fn Model.picked_potentials(self, symbols: [Symbol]) -> List<DrawnPotential> {
+  symbols.filter_map(symbol => @potential(@picks[symbol], symbol))
+}
+
 fn Model.rows(self) -> List<TreePath> {
   symbols = @in_view()
   var offered = List<(Int, Int)>()
@@ -96,7 +122,15 @@ fn Model.rows_from(self, path: TreePath) -> List<TreePath> {
   if not @opened.has(path) { return [path] }
   children = match path {
     [_] => @in_view().map(symbol => Int(symbol))
-    [set, symbol] => List.filled_by(@shells(set, Symbol.all[symbol]).size, at => Int(at))
+    [set, symbol] => {
+      var inside = List.filled_by(@shells(set, Symbol.all[symbol]).size, at => Int(at))
+      if @potential(set, Symbol.all[symbol]) is not none { inside.push(core) }
+      inside
+    }
+    [_, _, _] if is_in_potential(path) =>
+      List.filled_by(@potential_at(path).channels().size, at => Int(at))
+    [_, _, _, channel] =>
+      List.filled_by(@potential_at(path).channels()[channel].terms, at => Int(at))
     else => List.filled_by(@shell_at(path).primitives, at => Int(at))
   }
 
@@ -114,7 +148,9 @@ fn Model.symbols_under(self, path: TreePath) -> List<Symbol> {
 fn Model.move_to(edit self, row: Int) { @cursor = max(min(row, @rows().size - 1), 0) }
 
 fn Model.open(edit self) {
-  if @rows().get(@cursor) is some(path) and path.size < 4 { @opened.push_unique(path) }
+  if @rows().get(@cursor) is some(path) and not is_row_of_numbers(path) {
+    @opened.push_unique(path)
+  }
 }
 
 fn Model.is_on_open_row(self) -> Bool { @rows().get(@cursor) is some(path) and @opened.has(path) }
@@ -140,6 +176,21 @@ fn Model.retype(edit self, typed: Str, groups: [Group]) {
 const down = "\x1b[B"
 const right = "\x1b[C"
 const clear_formula = "f\x05\x15"
+
+// Opens each row on the way to this one, and returns the keys.
+fn Model.go_to(edit self, path: [Int]) -> Text {
+  var keys = ""
+  for depth in 1..=path.size {
+    @cursor = @rows().find(copy path[..depth]) else panic("its parent is open")
+    keys.add("\x1b[H{down.repeat(@cursor)}")
+    if depth < path.size {
+      @open()
+      keys.add(right)
+    }
+  }
+
+  keys
+}
 
 // Takes the step, and returns its keys. The focus is on the sets before and after.
 fn Model.take_step(edit self, step: Step, screen: [Str]) -> Text {
@@ -176,7 +227,7 @@ fn Model.take_step(edit self, step: Step, screen: [Str]) -> Text {
       // The first row is two below the title, and a row that wraps would move those after it.
       rows = @rows()
       if rows.is_empty() { return "" }
-      @cursor = choice % (rows.find_where(path => path.size == 4) else rows.size)
+      @cursor = choice % (rows.find_where(is_row_of_numbers) else rows.size)
       line = title_line(screen, "Sets for") + 2 + @cursor
       "\x1b[<0;10;{line + 1}M\x1b[<0;10;{line + 1}m"
     }
@@ -191,6 +242,19 @@ fn Model.take_step(edit self, step: Step, screen: [Str]) -> Text {
       }
 
       (right + down).repeat(levels)
+    }
+    :enter_potential(choice, levels) => {
+      var paths = List<TreePath>()
+      for set in @rows().filter(path => path.size == 1) {
+        for symbol in @in_view() {
+          if @potential(set[0], symbol) is not none {
+            paths.push([set[0], Int(symbol), core, 0, 0])
+          }
+        }
+      }
+
+      if paths.is_empty() { return "" }
+      @go_to(paths[choice % paths.size][..2 + levels])
     }
     :close => {
       @close()
@@ -233,13 +297,19 @@ fn Model.row_text(self, path: TreePath) -> Text {
   tick = if symbols.all(symbol => @picks.get(symbol) == set) { " ✓" } else { "" }
   size = @size(set, symbols)
   functions = "{size.with_commas()} {if size == 1 { "function" } else { "functions" }}"
-  if path.size == 1 { return "{arrow} {@library.name(set)}{tick} {functions}" }
+  if path.size == 1 {
+    potentials = symbols.filter_map(symbol => @potential(set, symbol))
+    mark = if potentials.is_empty() { "" } else { " ECP {@replaced(potentials).with_commas()}" }
+    return "{arrow} {@library.name(set)}{tick}{mark} {functions}"
+  }
+
   if path.size == 2 {
     shells = @shells(set, symbols[0]).sum(shell => shell.contractions).with_noun("shell", "shells")
     per_atom = @per_atom(set, symbols[0]).with_commas()
     return "{arrow} {symbols[0].written}: {shells}{tick} {functions} {per_atom} per atom"
   }
 
+  if is_in_potential(path) { return potential_text(@potential_at(path), path[3..], arrow) }
   shell = @shell_at(path)
   if path.size == 4 { return shell.rows()[path[3]].trim() }
   kind = shell.kind.written
@@ -253,20 +323,48 @@ fn Model.row_text(self, path: TreePath) -> Text {
   "{arrow} {title} {shell.primitives.with_noun("primitive", "primitives")} {per_atom} per atom"
 }
 
+fn potential_text(potential: DrawnPotential, path: [Int], arrow: Str) -> Text {
+  if path.is_empty() {
+    return "{arrow} ECP: {potential.electrons().with_noun("electron", "electrons")} per atom"
+  }
+
+  channel = potential.channels()[path[0]]
+  if path.size == 2 { return channel.rows()[path[1]].trim() }
+  "{arrow} {channel.name.written} channel of {channel.terms.with_noun("row", "rows")}"
+}
+
+fn printed_block(potentials: [DrawnPotential]) -> Text {
+  if potentials.is_empty() { return "" }
+  var text = "ECP\n"
+  for potential in potentials {
+    symbol = potential.symbol.written
+    text.add("{symbol} nelec {potential.written_electrons()}\n")
+    for channel in potential.channels() {
+      text.add("{symbol} {channel.name.written}\n{channel.rows().join("\n")}\n")
+    }
+  }
+
+  text + "END\n"
+}
+
 fn Model.printout(self) -> Text? {
   symbols = @symbols()
   if symbols.is_empty() or not symbols.all(symbol => @picks.has(symbol)) { return none }
   var text = "# Functions for {@typed}: {@picked_size(symbols)}\n"
+  if @picked_potentials(symbols).size > 0 {
+    text.add("# Electrons in core potentials: {@replaced(@picked_potentials(symbols))}\n")
+  }
+
   for set in unique_items(symbols.map(symbol => @picks[symbol])) {
-    shells =
-      symbols.filter(symbol => @picks[symbol] == set).flat_map(symbol => @shells(set, symbol))
+    users = symbols.filter(symbol => @picks[symbol] == set)
+    shells = users.flat_map(symbol => @shells(set, symbol))
     counts = unique_items(shells.map(shell => "{shell.kind.written}={@count(set, shell)}"))
     text.add("\nBASIS {@library.name(set)}\nFUNCTIONS {counts.join(" ")}\n")
     for shell in shells {
       text.add("{shell.symbol.written} {shell.kind.written}\n{shell.rows().join("\n")}\n")
     }
 
-    text.add("END\n")
+    text.add("END\n" + printed_block(@picked_potentials(users)))
   }
 
   text
@@ -289,6 +387,17 @@ fn press(keys: Str, edit session: ui.Session, edit app: App) -> Text {
   session.render((edit provider) => with ui.View = edit provider { view.show(edit app) }).text()
 }
 
+// As a library, a printout gives each element just what it was picked with.
+fn expect_to_read_back(printout: Str, app: App) {
+  library = library_file.parse(printout)
+  for amount in app.molecule {
+    (element, picked) = (amount.element, app.picks.sets[amount.element])
+    [set] = library.filter(set => set.defines(element)) else panic("it's printed under one set")
+    expect set.shells[element] == picked.shells[element]
+    expect set.potentials.get(element) == picked.potentials.get(element)
+  }
+}
+
 test "the screen's totals and the printout follow what was typed and last picked" (
   library: DrawnLibrary,
   formula: DrawnFormula,
@@ -302,7 +411,10 @@ test "the screen's totals and the printout follow what was typed and last picked
     screen = press(keys, edit session, edit app)
     expect app.printout == if step is :print { model.printout() } else { none }
     expect session.has_quit() == (app.printout is not none)
-    if session.has_quit() { return }
+    if app.printout is some(text) {
+      expect_to_read_back(text, app)
+      return
+    }
 
     // A long row of numbers wraps, so this compares the words. The first line is a summary.
     lines = screen.lines()

@@ -27,6 +27,18 @@ def shells(number):
     )
 
 
+def potentials(number):
+    """Every third set has one for each element from Rb on, which replaces 28 electrons."""
+    if number % 3 != SMALLEST % 3:
+        return ""
+    rows = f"  2  {number}.00D+00  -0.1000000000000000000010\n" * 3
+    block = "".join(
+        f"{symbol} nelec 28\n" + "".join(f"{symbol} {name}\n{rows}" for name in ["ul", "S", "P", "D"])
+        for symbol in (SYMBOLS[36:-1] if number == LACKING else SYMBOLS[36:])
+    )
+    return f"ECP\n{block}END\n"
+
+
 def wait_for(text):
     seen, start = b"", time.monotonic()
     while text.encode() not in seen:
@@ -42,7 +54,7 @@ def own_the_terminal():
 with open("large.basis", "w") as library:
     library.write("FUNCTIONS S=1 P=3 D=5\n")
     for number in range(SETS):
-        library.write(f"BASIS set-{number}\n{shells(number)}END\n")
+        library.write(f"BASIS set-{number}\n{shells(number)}END\n{potentials(number)}")
 
 formula = "[(" + "".join(SYMBOLS) + ")2]5"
 keyboard, terminal = pty.openpty()
@@ -74,6 +86,8 @@ finally:
 
 with open("picked.basis") as output:
     assert output.read() == (
-        f"# Functions for {formula}: {118 * 10 * 14}\n\n"
+        f"# Functions for {formula}: {118 * 10 * 14}\n"
+        f"# Electrons in core potentials: {82 * 10 * 28}\n\n"
         f"BASIS set-{SMALLEST}\nFUNCTIONS S=1 P=3 D=5\n{shells(SMALLEST)}END\n"
+        + potentials(SMALLEST)
     )

@@ -172,6 +172,7 @@ pub fn App.pick_at_cursor(edit self) {
 
   rows = @rows()
   row = rows.get(@cursor) else return
+  prove @library.has(row.offer.set)
   @printout = none
   @picks.pick(row.offer.set, @amounts_under(row.place))
 }

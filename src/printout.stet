@@ -42,6 +42,11 @@ fn printed_lines(formula: Str, molecule: [Amount], picks: Picks) -> List<Text> {
 
 // Returns none if no potential is printed, which differs from potentials that replace 0.
 fn core_electrons(molecule: [Amount], picks: Picks) -> i128? {
+  claim (result is not none) == format.has_potentials(molecule, picks)
+  claim if result is some(total) {
+    total == molecule.sum(amount => format.electrons_of(amount, picks))
+  }
+
   if molecule.all(amount => picks.potential(amount.element) is none) { return none }
   molecule.sum(amount => i128(amount.atoms) * (picks.potential(amount.element)?.electrons else 0))
 }
@@ -98,8 +103,13 @@ fn element_lines(element: Element, shells: [Shell]) -> List<Text> {
 }
 
 fn ecp_block(amounts: [Amount], picks: Picks) -> List<Text> {
+  claim result == format.ecp_block(amounts, picks)
+
   var lines = List<Text>()
-  for amount in amounts {
+  for at, amount in amounts {
+    invariant lines == format.potentials_lines(amounts[..at], picks)
+    invariant (lines.size > 0) == format.has_potentials(amounts[..at], picks)
+
     if picks.potential(amount.element) is some(potential) {
       lines.append(potential_lines(amount.element, potential))
     }
@@ -112,6 +122,8 @@ fn ecp_block(amounts: [Amount], picks: Picks) -> List<Text> {
 }
 
 fn potential_lines(element: Element, potential: Potential) -> List<Text> {
+  claim result == format.potential_lines(element, potential)
+
   var lines: List<Text> = ["{symbol(element)} nelec {potential.written_electrons}"]
   for channel in potential.channels {
     lines.push("{symbol(element)} {channel.name}")

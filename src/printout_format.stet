@@ -1,8 +1,8 @@
 // Exactly what a printout has in it, for the claims. None of this runs.
-import ./basis { Shell }
+import ./basis { Channel, Potential, Shell }
 import ./elements { Element, symbol }
 import ./picks { Picks }
-import ./ranking { stated_total }
+import ./ranking { replaced_in, stated_total }
 import ./tally { Amount }
 
 pub spec fn is_printout(text: [u8], formula: Str, molecule: [Amount], picks: Picks) -> Bool {
@@ -10,11 +10,19 @@ pub spec fn is_printout(text: [u8], formula: Str, molecule: [Amount], picks: Pic
     and text == all_lines(formula, molecule, picks).join("\n") + "\n"
 }
 
-// A comment with the total, and then each picked set once, with the elements it was picked for.
+// Comments with the totals, and then each picked set once, with the elements it was picked for.
 pub spec fn all_lines(formula: Str, molecule: [Amount], picks: Picks) -> [List<u8>] {
   total = molecule.sum(amount => functions_of(amount, picks))
   ["# Functions for ".bytes + formula.word_list().join(" ") + ": " + signed_decimal(total)]
+    + electrons_lines(molecule, picks)
     + sets_lines(set_names(molecule, picks), molecule, picks)
+}
+
+// This line is there just if a potential is printed, even one that replaces no electrons.
+pub spec fn electrons_lines(molecule: [Amount], picks: Picks) -> List<List<u8>> {
+  if not has_potentials(molecule, picks) { return [] }
+  total = molecule.sum(amount => electrons_of(amount, picks))
+  ["# Electrons in core potentials: ".bytes + signed_decimal(total)]
 }
 
 pub spec fn sets_lines(names: [List<u8>], molecule: [Amount], picks: Picks) -> List<List<u8>> {
@@ -29,6 +37,34 @@ pub spec fn set_lines(name: List<u8>, amounts: [Amount], picks: Picks) -> List<L
   ]
     + definitions(amounts, picks)
     + ["END".bytes]
+    + ecp_block(amounts, picks)
+}
+
+pub spec fn ecp_block(amounts: [Amount], picks: Picks) -> List<List<u8>> {
+  if not has_potentials(amounts, picks) { return [] }
+  ["ECP".bytes] + potentials_lines(amounts, picks) + ["END".bytes]
+}
+
+pub spec fn has_potentials(amounts: [Amount], picks: Picks) -> Bool {
+  amounts.any(amount => potential_of(amount, picks) is not none)
+}
+
+pub spec fn potentials_lines(amounts: [Amount], picks: Picks) -> List<List<u8>> {
+  amounts.flat_map(amount => picked_potential_lines(amount, picks))
+}
+
+pub spec fn picked_potential_lines(amount: Amount, picks: Picks) -> List<List<u8>> {
+  potential = potential_of(amount, picks) else return []
+  potential_lines(amount.element, potential)
+}
+
+pub spec fn potential_lines(element: Element, potential: Potential) -> List<List<u8>> {
+  [symbol(element).bytes + " nelec " + potential.written_electrons]
+    + potential.channels.flat_map(channel => channel_lines(element, channel))
+}
+
+pub spec fn channel_lines(element: Element, channel: Channel) -> List<List<u8>> {
+  [symbol(element).bytes + " " + channel.name] + channel.rows
 }
 
 pub spec fn definitions(amounts: [Amount], picks: Picks) -> List<List<u8>> {
@@ -66,6 +102,16 @@ pub spec fn set_name(amount: Amount, picks: Picks) -> List<u8> {
 pub spec fn shells_of(amount: Amount, picks: Picks) -> [Shell] {
   set = picks.sets.get(amount.element) else return []
   set.shells.get(amount.element) else []
+}
+
+// This is from the same set as `shells_of`.
+pub spec fn potential_of(amount: Amount, picks: Picks) -> Potential? {
+  set = picks.sets.get(amount.element) else return none
+  set.potentials.get(amount.element)
+}
+
+pub spec fn electrons_of(amount: Amount, picks: Picks) -> Int {
+  if picks.sets.get(amount.element) is some(set) { replaced_in(set, amount) } else { 0 }
 }
 
 spec fn functions_of(amount: Amount, picks: Picks) -> Int {

@@ -15,9 +15,28 @@ pub spec fn is_ranking(offered: [Offer], library: [Frozen<BasisSet>], molecule: 
   covering = library.filter(set => molecule.all(amount => set.defines(amount.element)))
   if not is_permutation(offered.map(offer => offer.set), covering) { return false }
   if not offered.all(offer => offer.functions == stated_total(offer.set, molecule)) { return false }
+  if not offered.all(offer => is_mark_of(offer.core_electrons, offer.set, molecule)) {
+    return false
+  }
 
   every later in 0..offered.size {
     every earlier in 0..later { may_come_before(offered[earlier], offered[later], library) }
+  }
+}
+
+// A set is marked just if it has a potential for one of the elements, and then all atoms count.
+spec fn is_mark_of(mark: i128?, set: BasisSet, molecule: [Amount]) -> Bool {
+  (mark is not none) == molecule.any(amount => set.potentials.has(amount.element))
+    and if mark is some(electrons) {
+      electrons == molecule.sum(amount => replaced_in(set, amount))
+    }
+}
+
+pub spec fn replaced_in(set: BasisSet, amount: Amount) -> Int {
+  if set.potentials.get(amount.element) is some(potential) {
+    amount.atoms * potential.electrons
+  } else {
+    0
   }
 }
 
@@ -70,7 +89,9 @@ pub fn total_functions(set: BasisSet, molecule: [Amount]) -> i128 {
 }
 
 // Returns none if no element has a potential, which differs from potentials that replace 0.
-pub fn core_electrons(set: BasisSet, molecule: [Amount]) -> i128? {
+fn core_electrons(set: BasisSet, molecule: [Amount]) -> i128? {
+  claim is_mark_of(result, set, molecule)
+
   if not molecule.any(amount => set.potentials.has(amount.element)) { return none }
   molecule.sum(
     amount => i128(amount.atoms) * (set.potentials.get(amount.element)?.electrons else 0)

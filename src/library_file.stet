@@ -42,6 +42,11 @@ pub fn parse(text: Str) -> Library {
   // So no total can count the same shell twice for one atom.
   claim if succeeds { result.all(set => format.has_no_repeats(set)) }
 
+  // A potential never comes without the shells that were made for it.
+  claim if succeeds {
+    result.all(set => set.potentials.all((element, _) => set.defines(element)))
+  }
+
   lines = content_lines(text)
   var at: Size = 0, library = Library(), names = Set<Text>()
   counts = read_counts(lines, edit at)
@@ -52,12 +57,17 @@ pub fn parse(text: Str) -> Library {
       and format.are_sets(texts(lines)[first..at], counts, library)
     invariant library.all_distinct(set => set.name) and every set in library { names.has(set.name) }
 
-    var set = read_set(lines, edit at, counts)
+    spec start = at
+    var set = read_basis_block(lines, edit at, counts)
+    spec middle = at
     if names.has(set.name) { fail header.error("there's already a set named {set.name}") }
     if lines.get(at) is some(line) and line.has_keyword("ECP") {
       set.potentials = read_ecp_block(lines, edit at, set)
     }
 
+    prove texts(lines)[start..at][..middle - start] == texts(lines)[start..middle]
+    prove texts(lines)[start..at][middle - start..] == texts(lines)[middle..at]
+    prove format.is_set(texts(lines)[start..at], counts, set)
     names.add(set.name)
     library.push(Frozen.of(set))
   }
@@ -127,12 +137,15 @@ fn parse_count(word: Str) -> (Text, StatedCount)? {
 }
 
 // Reads from a BASIS line to its END.
-fn read_set(lines: [Line], edit at: Size, file_counts: Counts) -> BasisSet {
+fn read_basis_block(lines: [Line], edit at: Size, file_counts: Counts) -> BasisSet {
   claim if succeeds {
-    old at < at <= lines.size and format.is_set(texts(lines)[old at..at], file_counts, result)
+    old at < at <= lines.size
+      and format.is_basis_block(texts(lines)[old at..at], file_counts, result.name, result.shells)
   }
 
-  claim if succeeds { format.has_no_repeats(result) }
+  claim if succeeds {
+    format.has_no_repeats(result) and result.potentials.is_empty()
+  }
 
   header = lines[at]
   var set = BasisSet { name: set_name(header), shells: Map(), potentials: Map() }
@@ -153,7 +166,7 @@ fn read_set(lines: [Line], edit at: Size, file_counts: Counts) -> BasisSet {
   while lines.get(at) is some(line) and not line.has_keyword("BASIS") {
     invariant first <= at <= lines.size and format.are_shells(texts(lines)[first..at], shells)
     invariant format.have_stated_counts(shells, own_counts, file_counts)
-    invariant format.are_filed_in(set, shells) and format.is_header(header.text, set.name)
+    invariant format.are_filed_in(set.shells, shells) and format.is_header(header.text, set.name)
     invariant if at == first { set.shells.is_empty() }
     invariant are_all_noted(set, first_lines) and if repeat is none { format.has_no_repeats(set) }
 
@@ -164,7 +177,7 @@ fn read_set(lines: [Line], edit at: Size, file_counts: Counts) -> BasisSet {
       spec whole = texts(lines)[old at..at + 1]
       prove whole[1..first - old at] == texts(lines)[old at + 1..first]
       prove whole[first - old at..whole.size - 1] == texts(lines)[first..at]
-      proof makes_a_set(whole, first - old at, own_counts, file_counts, shells, set)
+      proof makes_a_basis_block(whole, first - old at, own_counts, file_counts, shells, set)
       at += 1
       return set
     }
@@ -279,12 +292,25 @@ fn count_contractions(rows: [Line], kind: Str, per_shell: Size) -> Size {
 
 // Reads from an ECP line to its END.
 fn read_ecp_block(lines: [Line], edit at: Size, set: BasisSet) -> Map<Element, Potential> {
+  require at < lines.size, lines[at].has_keyword("ECP")
+  claim if succeeds {
+    old at < at <= lines.size and format.is_ecp_block(texts(lines)[old at..at], result)
+  }
+
+  claim if succeeds {
+    result.size > 0 and result.all((element, _) => set.defines(element))
+  }
+
   header = lines[at]
   if header.words.size > 1 { fail header.error("ECP goes on a line of its own") }
   at += 1
 
   var potentials = Map<Element, Potential>()
   while lines.get(at) is some(line) and not line.is_past_potentials() {
+    invariant old at < at <= lines.size
+      and format.are_potentials(texts(lines)[old at + 1..at], potentials.entry_list())
+    invariant potentials.all((element, _) => set.defines(element))
+
     element = potential_element(line)
     symbol = elements.symbol(element)
     if not set.defines(element) { fail line.error("{symbol} has no shells in {set.name}") }
@@ -304,6 +330,8 @@ fn read_ecp_block(lines: [Line], edit at: Size, set: BasisSet) -> Map<Element, P
 }
 
 fn potential_element(header: Line) -> Element {
+  claim if succeeds { header.opens_potential_for(result) }
+
   if not header.starts_potential() or header.words.size != 3 {
     fail header.error("expected an element, nelec and a number of electrons, such as I nelec 28")
   }
@@ -313,6 +341,11 @@ fn potential_element(header: Line) -> Element {
 
 // Reads a line such as "I nelec 28", and the channels below it.
 fn read_potential(lines: [Line], edit at: Size, element: Element) -> Potential {
+  proved require at < lines.size and lines[at].opens_potential_for(element)
+  claim if succeeds {
+    old at < at <= lines.size and format.is_potential(texts(lines)[old at..at], element, result)
+  }
+
   header = lines[at]
   (symbol, written) = (elements.symbol(element), header.words[2])
   electrons = core_electrons(written, element) else fail header.error(
@@ -322,6 +355,10 @@ fn read_potential(lines: [Line], edit at: Size, element: Element) -> Potential {
 
   var channels = List<Channel>()
   while lines.get(at) is some(line) and not line.ends_potential() {
+    invariant old at < at <= lines.size
+      and format.are_channels(texts(lines)[old at + 1..at], element, channels)
+    invariant channels.all_distinct(channel => channel.name)
+
     name = channel_name(line, symbol)
     if channels.any(channel => channel.name == name) {
       fail line.error("the potential for {symbol} already has a channel named {name}")
@@ -341,6 +378,8 @@ fn core_electrons(word: Str, element: Element) -> u8? {
 }
 
 fn channel_name(header: Line, symbol: Str) -> Text {
+  claim if succeeds { format.names_channel(header.text, symbol, result) }
+
   if header.words is [written_symbol, name] and written_symbol == symbol {
     if name.equals_no_case_ascii("ul") { return "ul" }
     if name.size == 1 and name[0].is_letter() { return name.upper_ascii() }
@@ -353,6 +392,10 @@ fn channel_name(header: Line, symbol: Str) -> Text {
 
 // Steps past a channel's first line, and reads the rows below it.
 fn read_terms(lines: [Line], edit at: Size) -> List<Text> {
+  claim if succeeds {
+    old at + 1 < at <= lines.size and format.are_terms(texts(lines)[old at + 1..at], result)
+  }
+
   header = lines[at]
   at += 1
   first = at
@@ -372,6 +415,8 @@ fn read_terms(lines: [Line], edit at: Size) -> List<Text> {
 }
 
 fn check_term(row: Line) {
+  claim if succeeds { format.is_term(row.text) }
+
   [power, exponent, coefficient] =
     row.words else fail row.error("expected 3 numbers: a power of r, an exponent and a coefficient")
 

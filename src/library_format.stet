@@ -1,8 +1,9 @@
 // What the text of a library means, for the claims. None of this runs.
-import ./basis { BasisSet, Shell, StatedCount }
+import ./basis { BasisSet, Channel, Potential, Shell, StatedCount }
 import ./elements { Element, symbol }
 
 pub type Counts = Map<Text, StatedCount>
+pub type FiledShells = Map<Element, List<Shell>>
 
 // Whether the text has these sets, in this order, with no line left over.
 pub spec fn describes(text: Str, library: [Frozen<BasisSet>]) -> Bool {
@@ -30,15 +31,32 @@ pub spec fn are_sets(lines: [List<u8>], file_counts: Counts, sets: [Frozen<Basis
   }
 }
 
-// A set is its BASIS line, any counts of its own, its shells, and END.
+// A set is a BASIS block, and then the ECP block that has all of its potentials, if it has any.
 pub spec fn is_set(lines: [List<u8>], file_counts: Counts, set: BasisSet) -> Bool {
+  any at in 0..=lines.size {
+    is_basis_block(lines[..at], file_counts, set.name, set.shells)
+      and if set.potentials.is_empty() {
+        at == lines.size
+      } else {
+        is_ecp_block(lines[at..], set.potentials)
+      }
+  }
+}
+
+// This is a BASIS line, any counts of the set's own, its shells, and END.
+pub spec fn is_basis_block(
+  lines: [List<u8>],
+  file_counts: Counts,
+  name: Str,
+  filed: FiledShells,
+) -> Bool {
   end = lines.size - 1
-  end > 0 and is_header(lines[0], set.name) and is_end(lines[end]) and any at in 1..end {
+  end > 0 and is_header(lines[0], name) and is_end(lines[end]) and any at in 1..end {
     any own_counts: Counts {
       are_counts(lines[1..at], own_counts) and any shells: List<(Element, Shell)> {
         are_shells(lines[at..end], shells)
           and have_stated_counts(shells, own_counts, file_counts)
-          and are_filed_in(set, shells)
+          and are_filed_in(filed, shells)
       }
     }
   }
@@ -104,10 +122,9 @@ pub spec fn numbers_of(shell: Shell) -> List<List<List<u8>>> {
 }
 
 // Each element has the shells that are written for it, in the file's order, and no others.
-pub spec fn are_filed_in(set: BasisSet, shells: [(Element, Shell)]) -> Bool {
+pub spec fn are_filed_in(filed: FiledShells, shells: [(Element, Shell)]) -> Bool {
   every element: Element {
-    (set.shells.get(element) else [])
-      == shells.filter(entry => entry.0 == element).map(entry => entry.1)
+    (filed.get(element) else []) == shells.filter(entry => entry.0 == element).map(entry => entry.1)
   }
 }
 
@@ -137,6 +154,75 @@ pub spec fn is_row_of(row: [u8], shell: Shell) -> Bool {
   letters = if shell.kind == "L" and shell.stated_count == 4 { "SP" } else { shell.kind }
   words = row.word_list()
   words.size == 1 + letters.size * shell.contractions and words.all(word => is_numeral(word))
+}
+
+// Each potential is filed under its own element, so no element has two.
+pub spec fn is_ecp_block(lines: [List<u8>], potentials: Map<Element, Potential>) -> Bool {
+  end = lines.size - 1
+  end > 0
+    and begins_with(lines[0], "ECP")
+    and lines[0].word_list().size == 1
+    and are_potentials(lines[1..end], potentials.entry_list())
+    and is_end(lines[end])
+}
+
+pub spec fn are_potentials(lines: [List<u8>], entries: [MapEntry<Element, Potential>]) -> Bool {
+  last = entries.last() else return lines.is_empty()
+  any at in 0..lines.size {
+    are_potentials(lines[..at], entries[..entries.size - 1])
+      and is_potential(lines[at..], last.key, last.value)
+  }
+}
+
+// A potential is a line such as "I nelec 28", and then its channels, each named once.
+pub spec fn is_potential(lines: [List<u8>], element: Element, potential: Potential) -> Bool {
+  lines.size > 0
+    and lines[0].word_list() is [written_symbol, keyword, number]
+    and written_symbol == symbol(element)
+    and keyword.equals_no_case_ascii("nelec")
+    and number == potential.written_electrons
+    and number.parse_digits(10) == Int(potential.electrons)
+    and potential.electrons < element
+    and potential.channels.size > 0
+    and potential.channels.all_distinct(channel => channel.name)
+    and are_channels(lines[1..], element, potential.channels)
+}
+
+pub spec fn are_channels(lines: [List<u8>], element: Element, channels: [Channel]) -> Bool {
+  last = channels.last() else return lines.is_empty()
+  at = lines.size - 1 - last.rows.size
+  at >= 0
+    and are_channels(lines[..at], element, channels[..channels.size - 1])
+    and is_channel(lines[at..], element, last)
+}
+
+// A channel is a line such as "I ul", and then its rows, character for character.
+pub spec fn is_channel(lines: [List<u8>], element: Element, channel: Channel) -> Bool {
+  lines.size >= 2
+    and names_channel(lines[0], symbol(element), channel.name)
+    and are_terms(lines[1..], channel.rows)
+}
+
+pub spec fn names_channel(line: [u8], element_symbol: Str, name: Str) -> Bool {
+  line.word_list() is [written_symbol, written]
+    and written_symbol == element_symbol
+    and if name == "ul" {
+      written.equals_no_case_ascii("ul")
+    } else {
+      name.size == 1 and name[0] is 'A'..='Z' and is_kind(written, name)
+    }
+}
+
+pub spec fn are_terms(lines: [List<u8>], rows: [Text]) -> Bool {
+  rows.size == lines.size
+    and every at in 0..rows.size { rows[at] == lines[at] and is_term(rows[at]) }
+}
+
+pub spec fn is_term(row: [u8]) -> Bool {
+  row.word_list() is [power, exponent, coefficient]
+    and are_digits(power)
+    and is_numeral(exponent)
+    and is_numeral(coefficient)
 }
 
 // As in 15, -.5 or 0.15D+01.

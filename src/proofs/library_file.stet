@@ -7,8 +7,8 @@ spec fn texts(lines: [Line]) -> [List<u8>] {
   lines.map(line => line.text.bytes)
 }
 
-// Names the values that `is_set` says exist. The shells start at line `first`.
-proof fn makes_a_set(
+// Names the values that `is_basis_block` says exist. The shells start at line `first`.
+proof fn makes_a_basis_block(
   lines: [List<u8>],
   first: Int,
   own_counts: Counts,
@@ -21,8 +21,8 @@ proof fn makes_a_set(
   require format.are_counts(lines[1..first], own_counts)
   require format.are_shells(lines[first..lines.size - 1], shells)
   require format.have_stated_counts(shells, own_counts, file_counts)
-  require format.are_filed_in(set, shells)
-  claim format.is_set(lines, file_counts, set)
+  require format.are_filed_in(set.shells, shells)
+  claim format.is_basis_block(lines, file_counts, set.name, set.shells)
 }
 
 spec fn is_key_of(key: ShellKey, element: Element, shell: Shell) -> Bool {
@@ -35,4 +35,8 @@ spec fn are_all_noted(set: BasisSet, first_lines: Map<ShellKey, Int>) -> Bool {
       any key, _ in first_lines { is_key_of(key, element, shell) }
     }
   }
+}
+
+spec fn Line.opens_potential_for(self, element: Element) -> Bool {
+  @words.size == 3 and @words[0] == elements.symbol(element) and @starts_potential()
 }

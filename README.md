@@ -14,7 +14,7 @@ Type a formula such as `Fe4[Fe(CN)6]3` or `CuSO4*5H2O`, and press Enter. Then:
 | Key | What it does |
 |-|-|
 | Up, Down | Move through the sets |
-| Right, Left, Enter | Open or close a set, an element or a shell |
+| Right, Left, Enter | Open or close a set, an element, a shell, a potential or a channel |
 | Space | Pick the set. On a row inside a set, pick it for that element alone |
 | n | Show the sets for the next element alone, and after the last, for the whole molecule |
 | f | Change the formula |
@@ -48,6 +48,38 @@ rows of numbers. Shells are compared whole. So a general contraction with two eq
 loads and counts both, as does one with a column that's also written as a shell of its own, though
 either makes the basis linearly dependent.
 
+### Core potentials
+
+A set's END may be followed by one ECP block, which belongs to that set alone.
+
+    FUNCTIONS S=1 P=3
+
+    BASIS Small core
+    H S
+      0.60  1.0
+    I S
+      0.30  1.0
+    I P
+      0.20  1.0
+    END
+    ECP
+    I nelec 28   # The electrons that are replaced in each atom.
+    I ul
+      2  19.45860  -21.8420
+    I S
+      2  40.0158    49.990
+      0   1.00      -0.500
+    END
+
+Potentials are laid out as in NWChem, and each is for an element that has shells in the set. A
+channel is named by `ul` or one letter, and needs no FUNCTIONS count. Each of its rows has a power
+of r, an exponent and a coefficient.
+
+A potential adds no functions. If a set has one for an element in view, its row shows the electrons
+that are replaced in all of the atoms in view, so this set is marked `ECP 56` for `I2`. An element's
+potential is printed in an ECP block after the set that was picked for it, and the printout's second
+line then gives the electrons that are replaced in the whole molecule.
+
 ## What's proved, and what's tested
 
 The proofs are about calls that finish, so they don't rule out a crash. The numbers below are those
@@ -63,18 +95,26 @@ Proved:
   each row is its line, less its comment and the spaces at its end. A shell's count is the one that
   its set states, or else the file's, and it counts as many shells as its columns make. No two sets
   share a name. src/library_format.stet says what a library means.
+- **Core potentials (5, 7).** In a library that's accepted, a set has just the potentials of the
+  block after its END, under the right elements, with their channels in the file's order and their
+  numbers unchanged. Each replaces fewer electrons than its atom has, names no channel twice, and is
+  for an element that has shells in that set.
 - **Repeated shells (8).** In a library that's accepted, no set gives an element two shells of one
   type whose rows have the same numbers, character for character.
 - **What's offered (1, 3, 4).** The screen is given each set that has all of the elements in view
   once, and no other. The smallest is first, and ties are in the library's order. A total, for one
   set or for a mix, is the sum over every atom and shell of that shell's count.
+- **The mark (11).** Each offer comes with a count of replaced electrons just if its set has a
+  potential for an element in view, and that count is the sum over every atom in view.
 - **Picks (6).** A pick gives the set under the cursor to the elements that its row stands for, and
   changes no others. No element is given a set that lacks it, which is also checked on every pick.
-- **Printing (5, 6).** A printout can be made just when there's a molecule and each of its elements
+- **Printing (5, 6, 10, 11).** A printout can be made just when there's a molecule and each of its elements
   has a set. It's for the present formula and picks. It has the total, and each element once, under
-  its set's name and counts, with all of its shells and rows unchanged and in order, and nothing
-  else. src/printout_format.stet gives the exact text. It's written to standard output unchanged,
-  at most once, and only after the student has quit.
+  its set's name and counts, with all of its shells and rows unchanged and in order. An element that
+  has a potential in its picked set has that too, unchanged, in the block after that set. If any
+  does, the second line has the electrons replaced in every atom. There's nothing else in it, and
+  src/printout_format.stet gives the exact text. It's written to standard output unchanged, at most
+  once, and only after the student has quit.
 - **The exit code (9).** Once the screen has opened, it's 0 only if there was a printout, and all of
   it was written to standard output.
 
@@ -83,16 +123,16 @@ Only tested:
   tests write formulas and libraries in many layouts, and expect each to be read.
 - The refusals that the proofs don't need, such as empty brackets or a line that ends in CR alone.
 - The table of element symbols, which the claims share with the code.
-- The screen: what it draws from those offers and totals, which rows open inside a set, what each
-  key calls, and that no other key changes a pick. src/session.tests plays generated sessions on
-  generated libraries against a separate model. It compares every row and total after each step, and
-  the whole printout.
-- That names, totals and numbers in the list of sets are shown whole, that the molecule's total is
-  too once every element has a set, and that the cursor's row is in view. src/layout.tests tries
-  windows from 40 columns and from 10 lines up.
+- The screen: what it draws from those offers, totals and counts, which rows open inside a set, what
+  each key calls, and that no other key changes a pick. src/session.tests plays generated sessions
+  on generated libraries against a separate model. It compares every row and total after each step,
+  and the whole printout.
+- That names, totals, marks and numbers in the list of sets are shown whole, that the molecule's
+  total is too once every element has a set, and that the cursor's row is in view. src/layout.tests
+  tries windows from 40 columns and from 10 lines up.
 - That the screen starts with the library and formula on the command line, and that nothing but the
   printout lands in redirected output.
 - Which of the other exit codes is given.
 - That a printout can be read back as a library.
-- Size. A script runs the built program on a 55 MB library of 500 sets, with a formula that has all
-  118 elements.
+- Size. A script runs the built program on a 62 MB library of 500 sets, a third of them with
+  potentials, and a formula that has all 118 elements.

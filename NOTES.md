@@ -60,7 +60,8 @@ None.
   that's too long for that goes under the formula, without its commas if they don't fit.
 - A set's `ECP` mark comes before its total, or under it if the name would otherwise have to wrap.
   Its number has commas on the screen, as a total does, and none in the printout. In a window of 10
-  lines, if the molecule's total needs a line of its own, the line above the sets makes way for marks.
+  lines, if the molecule's total needs a line of its own, the line above the sets is left out to
+  make room for marks.
 - In the list of sets, a long name wraps, and a long row wraps between its numbers. The molecule's
   table and the one-line messages end in `…` if they don't fit.
 - The exit code is 0 after `p`, 3 after `q`, 130 after Ctrl-C, 2 for a wrong command line, and 1 if

@@ -1,7 +1,10 @@
 # Notes
 
 ## Open questions about the spec
-None.
+- Should `w` print core potentials? Its ticket lists the lines to print, and no potential is among
+  them. But rule 10 asks for them, and without one NWChem would put all of an atom's electrons in
+  shells that were made for the outer ones. So if an element's picked set has a potential for it,
+  `w` adds one ECP block after the END. It doesn't add `p`'s comment about the electrons replaced.
 
 ## Rules that must always hold
 1. I'm never offered a set for the whole molecule if it lacks one of my elements, and no set that
@@ -20,6 +23,7 @@ None.
     that set has none for it, none is printed.
 11. A count of replaced electrons covers every atom that it speaks of, however deep in brackets it
     is.
+12. The heading that `w` prints agrees with the stated count of every shell under it.
 
 ## Other rules that a user would notice
 - Sets of the same size stay in the library's order.
@@ -53,6 +57,8 @@ None.
   no shells in its set, or if a potential names a channel twice, in either case.
 - The number after `nelec` is in digits alone, and is printed as it's written, so `028` stays `028`.
 - A potential that replaces 0 electrons is still a potential. It's marked `ECP 0`, and it's printed.
+- Only the shells that are printed decide `w`'s heading, and not a set's other elements, a count
+  that no shell uses or a potential's channels. A general contraction goes by its stated count.
 - Two sets of one name, a set with no shells and a library with no sets are refused.
 - The screen needs 40 columns and 10 lines. Below 74 columns it leaves out the bars and an element's
   count per atom. Below 20 lines the molecule's table shrinks, and below 15 it's left out.
@@ -64,5 +70,5 @@ None.
   make room for marks.
 - In the list of sets, a long name wraps, and a long row wraps between its numbers. The molecule's
   table and the one-line messages end in `…` if they don't fit.
-- The exit code is 0 after `p`, 3 after `q`, 130 after Ctrl-C, 2 for a wrong command line, and 1 if
-  the library, the terminal or the output can't be used.
+- The exit code is 0 after `p` or `w`, 3 after `q`, 130 after Ctrl-C, 2 for a wrong command line,
+  and 1 if the library, the terminal or the output can't be used.

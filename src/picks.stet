@@ -1,5 +1,5 @@
 // The set that's been picked for each element.
-import ./basis { BasisSet, Potential }
+import ./basis { BasisSet, Potential, Shell }
 import ./elements { Element }
 import ./printout_format { set_names }
 import ./ranking { covers, stated_total, total_functions }
@@ -46,6 +46,9 @@ pub fn Picks.total(self, amounts: [Amount]) -> i128? {
   if not @unpicked(amounts).is_empty() { return none }
   amounts.sum(amount => total_functions(@sets[amount.element], [amount]))
 }
+
+// The element has to have a pick.
+pub fn Picks.shells(self, element: Element) -> [Shell] { @sets[element].shells[element] }
 
 // An element's potential only ever comes from the set that gives it its shells.
 pub fn Picks.potential(self, element: Element) -> read Potential? {

@@ -59,15 +59,13 @@ fn set_lines(name: Str, amounts: [Amount], picks: Picks) -> List<Text> {
   for at, amount in amounts {
     invariant lines == heading + format.definitions(amounts[..at], picks)
 
-    lines.append(element_lines(amount.element, picked_shells(picks, amount.element)))
+    lines.append(element_lines(amount.element, picks.shells(amount.element)))
   }
 
   lines.push("END")
   lines.append(ecp_block(amounts, picks))
   lines
 }
-
-fn picked_shells(picks: Picks, element: Element) -> [Shell] { picks.sets[element].shells[element] }
 
 // Each set states its own counts, since two sets may disagree about a type.
 fn counts_line(amounts: [Amount], picks: Picks) -> Text {
@@ -77,7 +75,7 @@ fn counts_line(amounts: [Amount], picks: Picks) -> Text {
   for done, amount in amounts {
     invariant counts == format.without_repeats(format.counts_of(amounts[..done], picks))
 
-    for at, shell in picked_shells(picks, amount.element) {
+    for at, shell in picks.shells(amount.element) {
       invariant counts == format.without_repeats(
         format.counts_of(amounts[..done], picks)
           + format.shells_of(amount, picks)[..at].map(format.count_of)

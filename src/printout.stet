@@ -1,6 +1,7 @@
-// Writes the picked definitions in the library's own format.
+// Writes the picked definitions in the library's own format, or as input for NWChem.
 import ./basis { Potential, Shell }
 import ./elements { Element, symbol }
+import ./nwchem { Heading }
 import ./picks { Picks }
 import ./printout_format as format
 import ./tally { Amount }
@@ -12,14 +13,17 @@ pub fn write(formula: Str, molecule: [Amount], picks: Picks) -> Text {
   printed_lines(formula, molecule, picks).join("\n") + "\n"
 }
 
+// Returns none if NWChem can't take the counts. Every element has to have a pick.
+pub fn write_for_nwchem(formula: Str, molecule: [Amount], picks: Picks) -> Text? {
+  heading = try nwchem.heading_for(molecule, picks)
+  nwchem_lines(heading, formula, molecule, picks).join("\n") + "\n"
+}
+
 fn printed_lines(formula: Str, molecule: [Amount], picks: Picks) -> List<Text> {
   claim result == format.all_lines(formula, molecule, picks)
   claim molecule.all(amount => picks.sets.has(amount.element))
 
-  total = picks.total(molecule) else panic("every element has a pick")
-
-  // A line break in the formula would end the comment.
-  var lines: List<Text> = ["# Functions for {formula.words().list().join(" ")}: {total}"]
+  var lines: List<Text> = [total_line(formula, molecule, picks)]
   if core_electrons(molecule, picks) is some(electrons) {
     lines.push("# Electrons in core potentials: {electrons}")
   }
@@ -38,6 +42,30 @@ fn printed_lines(formula: Str, molecule: [Amount], picks: Picks) -> List<Text> {
   }
 
   lines
+}
+
+fn nwchem_lines(heading: Heading, formula: Str, molecule: [Amount], picks: Picks) -> List<Text> {
+  var lines: List<Text> = [
+    total_line(formula, molecule, picks),
+    "BASIS \"ao basis\" {heading.keyword}",
+  ]
+  for amount in molecule {
+    lines.push("# {symbol(amount.element)}: {picks.sets[amount.element].name}")
+    lines.append(element_lines(amount.element, picks.shells(amount.element)))
+  }
+
+  lines.push("END")
+
+  // Without its potential, an atom would have all of its electrons in shells for the outer ones.
+  lines.append(ecp_block(molecule, picks))
+  lines
+}
+
+fn total_line(formula: Str, molecule: [Amount], picks: Picks) -> Text {
+  total = picks.total(molecule) else panic("every element has a pick")
+
+  // A line break in the formula would end the comment.
+  "# Functions for {formula.words().list().join(" ")}: {total}"
 }
 
 // Returns none if no potential is printed, which differs from potentials that replace 0.

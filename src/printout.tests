@@ -1,7 +1,7 @@
 import ./formula
 import ./library_file
 import ./ranking
-import ./samples { heavy_text }
+import ./samples { heavy_text, mixed_text }
 
 const library_text = """
   FUNCTIONS S=1 D=5
@@ -48,7 +48,7 @@ test "each element is printed from its own set, digit for digit" {
 }
 
 // Each pick has a set's name and the elements that it's picked for.
-fn printed_from(text: Str, typed: Str, chosen: [(Str, Str)]) -> Text {
+fn picks_from(text: Str, chosen: [(Str, Str)]) -> Picks {
   library = library_file.parse(text)
   var picks = Picks.new()
   for (name, symbols) in chosen {
@@ -56,7 +56,11 @@ fn printed_from(text: Str, typed: Str, chosen: [(Str, Str)]) -> Text {
     picks.pick(set, formula.parse(symbols))
   }
 
-  write(typed, formula.parse(typed), picks)
+  picks
+}
+
+fn printed_from(text: Str, typed: Str, chosen: [(Str, Str)]) -> Text {
+  write(typed, formula.parse(typed), picks_from(text, chosen))
 }
 
 test "potentials come after their set, in the order of its shells, and read back" {
@@ -165,6 +169,66 @@ test "a potential's electrons are printed as they're written, even if there are 
   printed = printed_from(text, "I2", [("large core", "I")])
   expect printed.lines()[1] == "# Electrons in core potentials: {total}"
   expect printed.ends_with("END\nECP\nI nelec {written}\nI ul\n  1 1.50 -2.50\nEND\n")
+}
+
+fn block_from(text: Str, typed: Str, chosen: [(Str, Str)]) -> Text? {
+  write_for_nwchem(typed, formula.parse(typed), picks_from(text, chosen))
+}
+
+test "NWChem's block has the elements in the formula's order, whatever their sets" {
+  expect block_from(mixed_text, "HCOOH", [("round", "HCO"), ("six d", "C")]) == """
+    # Functions for HCOOH: 10
+    BASIS "ao basis" CARTESIAN
+    # H: round
+    H S
+      0.50 1.0
+    # C: six d
+    C D
+      0.80 1.0
+    # O: round
+    O S
+      0.30D+00 1.000
+    END
+
+    """
+}
+
+test "there's no block if its sets disagree about a type" {
+  expect block_from(mixed_text, "CO", [("round", "C"), ("six d", "O")]) is none
+}
+
+test "the potentials of all of the sets follow NWChem's block, in one of their own" {
+  expect block_from(heavy_text, "H[AuI4]", [("small", "HAuI"), ("large core", "I")]) == """
+    # Functions for H[AuI4]: 9
+    BASIS "ao basis" SPHERICAL
+    # H: small
+    H S
+      0.60 1.0
+    H P
+      0.70 1.0
+    # Au: small
+    Au S
+      0.10 1.0
+    # I: large core
+    I S
+      0.40 1.0
+    END
+    ECP
+    Au nelec 60
+    Au ul
+      2 4.7890 30.490
+    I nelec 46
+    I ul
+      1 1.50 -2.50
+    END
+
+    """
+}
+
+test "NWChem isn't given a potential from another set, or for an element that's left over" {
+  expect block_from(heavy_text, "HI", [("small", "HIAu"), ("full", "I")]) is some(block)
+    and block.ends_with("I P\n  80.0 1.0 0.0\n  0.80 0.0 1.0\nEND\n")
+    and not block.contains("nelec")
 }
 
 table Symbol | written: Str {

@@ -62,6 +62,7 @@
 - Two sets of one name, a set with no shells and a library with no sets are refused.
 - The screen needs 40 columns and 10 lines. Below 74 columns it leaves out the bars and an element's
   count per atom. Below 20 lines the molecule's table shrinks, and below 15 it's left out.
+- Below 45 columns the key help says `n next` and `f edit`, so that every key fits on two lines.
 - Once every element has a set, the molecule's total is in the formula's title, in every window. One
   that's too long for that goes under the formula, without its commas if they don't fit.
 - A set's `ECP` mark comes before its total, or under it if the name would otherwise have to wrap.

@@ -13,6 +13,9 @@ import ./tally { Amount }
 // What sets are being offered for. An element is given by its position in the molecule.
 pub type Scope = whole_molecule | element(Size)
 
+// Whether the picks are printed as a library, or as a block to paste into NWChem's input.
+pub type Format = library | nwchem
+
 pub type App {
   pub readonly library: Library,
   pub readonly typed: Text = "",
@@ -26,7 +29,7 @@ pub type App {
   pub readonly cursor: Size = 0,
   // The definitions to print once the screen has closed.
   pub readonly printout: Text? = none,
-  // Whether the last key asked for a printout too early.
+  // Whether the last key asked for a printout that can't be made.
   pub is_print_refused: Bool = false,
 }
   claim if @scope is :element(at) { at < @molecule.size }
@@ -177,13 +180,18 @@ pub fn App.pick_at_cursor(edit self) {
   @picks.pick(row.offer.set, @amounts_under(row.place))
 }
 
-// Returns false, and prepares nothing, unless every element has a set.
-pub fn App.prepare_printout(edit self) -> Bool {
+// Returns false, and prepares nothing, unless every element has a set and the format can state
+// their counts.
+pub fn App.prepare_printout(edit self, format: Format) -> Bool {
   claim result == (@molecule.size > 0 and @molecule.all(amount => @picks.sets.has(amount.element)))
   claim result == (@printout is not none)
   claim identical(self, App { ..old self, printout: @printout })
 
   if @molecule.is_empty() or not @picks.unpicked(@molecule).is_empty() { return false }
-  @printout = printout.write(@typed, @molecule, @picks)
-  true
+  @printout = match format {
+    :library => printout.write(@typed, @molecule, @picks)
+    :nwchem => printout.write_for_nwchem(@typed, @molecule, @picks)
+  }
+
+  @printout is not none
 }

@@ -248,6 +248,17 @@ test "the row that Space would pick is on the screen, and so are the keys" (
   }
 }
 
+// The panels are laid out for that, and the shortest window has no line to spare.
+test "the key help lists every key, on two lines at most" {
+  screen = screen_after("H\r", library_of(["H"]), (each(40..=90), 10))
+  help = screen.lines().filter(line => not ["╭", "│", "╰"].any(edge => line.starts_with(edge)))
+  words = help.join(" ").words().list().join(" ")
+  expect help.size <= 2
+  expect [
+    "right open", "left close", "space pick", "n next", " f ", "p print", "w NWChem", "q quit",
+  ].all(key => words.contains(key))
+}
+
 // Each element has a set of its own, so that no set's row has a mix's total.
 type Share { atoms: AnyAtoms, stated_count: basis.StatedCount }
 type AnyAtoms = Int where 1 <= it <= 1 << 56

@@ -2,7 +2,7 @@
 import sockets { FakeSignals }
 import system { FakeDisk, FakeEnv, FakeLog, FakeStdin, FakeStdout }
 import unix { FakeTerminal }
-import ./samples { heavy_text, sample_bytes }
+import ./samples { heavy_text, mixed_text, sample_bytes }
 
 fn disk_with_library() -> FakeDisk {
   var disk = FakeDisk.new()
@@ -119,6 +119,19 @@ test "p prints the definitions after the screen has closed" {
   expect Stdout.out.ends_with("0.3803890    0.70011547    0.39195739\nEND\n")
 }
 
+test "w prints NWChem's block after the screen has closed" {
+  expect exit_code_after("\r w" + each("", "p")) == 0 and Terminal.mode is :normal
+  expect Stdout.out.contains("# Functions for H2O: 7\nBASIS \"ao basis\" SPHERICAL\n# H: STO-3G\n")
+  expect Stdout.out.ends_with("0.3803890    0.70011547    0.39195739\nEND\n")
+  expect Stdout.out.utf8_lossy().count("BASIS") == 1
+}
+
+test "q isn't a success after w has been refused" {
+  Fs.files["group.basis"] = copy mixed_text.bytes
+  Env.arguments = ["group.basis", each("Fe", "LiH")]
+  expect exit_code_after("\r wq") == 3 and not Stdout.out.contains("BASIS")
+}
+
 test "quitting prints no definitions" {
   _ = exit_code_after(each("\r q", "\r \x03", "\r "))
   expect Stdout.out.contains("STO-3G") and not Stdout.out.contains("BASIS")
@@ -134,7 +147,7 @@ test "output that's lost is reported" {
   var app = App.new(load("group.basis"))
   app.set_formula("H2")
   app.pick_at_cursor()
-  expect app.prepare_printout()
+  expect app.prepare_printout(:library)
   Stdout.lost = true
   expect print_definitions(app) fails Failure { .. }
 }

@@ -2,7 +2,7 @@
 import unicode
 import extra/term_ui as ui
 import extra/tui { Style }
-import ./app { App, Scope }
+import ./app { App, Format, Scope }
 import ./basis { Shell }
 import ./elements { symbol }
 import ./outline { Row }
@@ -28,6 +28,9 @@ const scroll_bar_columns = 1
 // A narrower window leaves out the bars, so that the names have room.
 const min_columns_for_bars = 74
 
+// A narrower window shortens the keys' help, which would otherwise take a third line.
+const min_columns_for_full_help = 45
+
 // The molecule's table scrolls if it has more, which leaves room for the sets.
 const max_molecule_rows = 6
 
@@ -52,22 +55,30 @@ pub fn show(edit app: App) {
     table_rows = min(lines - lines_kept_from_table, max_molecule_rows)
     if app.molecule.size > 0 and table_rows > 0 { molecule_panel(edit app, table_rows) }
     sets_panel(edit app, columns, lines)
-    shortcuts(edit app)
+    shortcuts(edit app, columns)
     status_line(edit app)
   })
 }
 
-fn shortcuts(edit app: App) {
-  if app.molecule.size > 0 and ui.is_pressed(:char('n'), help: "next element") {
+fn shortcuts(edit app: App, columns: Size) {
+  (next_help, formula_help) = if columns < min_columns_for_full_help {
+    ("next", "edit")
+  } else {
+    ("next element", "formula")
+  }
+
+  if app.molecule.size > 0 and ui.is_pressed(:char('n'), help: next_help) {
     app.set_scope(scope_at((row_of(app.scope) + 1) % (app.molecule.size + 1)))
   }
 
-  if ui.is_pressed(:char('f'), help: "formula") { ui.focus("formula") }
-  if ui.is_pressed(:char('p'), help: "print") {
-    if app.prepare_printout() { ui.quit() } else { app.is_print_refused = true }
-  }
-
+  if ui.is_pressed(:char('f'), help: formula_help) { ui.focus("formula") }
+  if ui.is_pressed(:char('p'), help: "print") { quit_and_print(edit app, :library) }
+  if ui.is_pressed(:char('w'), help: "NWChem") { quit_and_print(edit app, :nwchem) }
   if ui.is_pressed(:char('q'), help: "quit") { ui.quit() }
+}
+
+fn quit_and_print(edit app: App, format: Format) {
+  if app.prepare_printout(format) { ui.quit() } else { app.is_print_refused = true }
 }
 
 fn status_line(edit app: App) {
@@ -94,7 +105,12 @@ fn print_refusal(app: App) -> Text {
     return "There's nothing to print. Press f, and type a formula."
   }
 
-  "Can't print yet: no set is picked for {any_of(app.picks.unpicked(app.molecule))}."
+  unpicked = app.picks.unpicked(app.molecule)
+  if unpicked.size > 0 {
+    return "Can't print yet: no set is picked for {any_of(unpicked)}."
+  }
+
+  "NWChem can't take these counts: they fit neither SPHERICAL nor CARTESIAN."
 }
 
 fn formula_panel(edit app: App, columns: Size) {

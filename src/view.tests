@@ -1,6 +1,6 @@
 // A Session runs the view with no terminal.
 import ./library_file
-import ./samples { heavy_library, heavy_text, sample_library }
+import ./samples { heavy_library, heavy_text, mixed_text, sample_library }
 
 const down = "\x1b[B"
 const right = "\x1b[C"
@@ -214,6 +214,66 @@ test "the key after a refusal dismisses it, and still works" {
   expect after("H2\rp ").shows(["All 2 STO-3G 2"])
   expect not after("H2\rp ").frame.text().contains("Can't print")
   expect after("H2\rp p").has_quit
+}
+
+// Expects that the keys quit, with a block that begins with this total and heading.
+fn Outcome.expect_block(self, total: Int, keyword: Str) {
+  expect @has_quit
+    and @app.printout is some(text)
+    and text.starts_with("# Functions for {@app.typed}: {total}\nBASIS \"ao basis\" {keyword}\n")
+}
+
+fn after_in_mixed(keys: Str, columns: Int = 80) -> Outcome {
+  after_in(library_file.parse(mixed_text), keys, columns)
+}
+
+test "w prepares NWChem's block and quits" {
+  after("H2O\r{down.repeat(3)} w").expect_block(24, "SPHERICAL")
+  after("H2O\r{down}{down} w").expect_block(19, "CARTESIAN")
+  after("H2O\r " + each("w", "\x1b[Zw")).expect_block(7, "SPHERICAL")
+  after("H2O\r{down}{down} n{down.repeat(3)} w").expect_block(25, "CARTESIAN")
+}
+
+test "a set's count for D only matters where a D shell is printed from it" {
+  after_in_mixed("HCOOH\r nn{down} w").expect_block(10, "CARTESIAN")
+  after_in_mixed("HCOOH\r n{down} w").expect_block(9, "SPHERICAL")
+  after_in_mixed("H2\r{down} w").expect_block(2, "SPHERICAL")
+}
+
+const round_carbon_and_six_d_oxygen = "CO\r nn{down} "
+
+test "w is refused if no heading fits, and the picks are kept" {
+  keys = each(round_carbon_and_six_d_oxygen, "Fe\r ", "LiH\r ")
+  outcome = after_in_mixed(keys + "w")
+  expect not outcome.has_quit and outcome.app.printout is none
+  expect outcome.app.picks.sets == after_in_mixed(keys).app.picks.sets
+  expect outcome.shows([
+    "NWChem can't take these counts: they fit neither SPHERICAL nor CARTESIAN.",
+  ])
+  expect after_in_mixed(keys + "w", 40).frame.text().contains("NWChem can't take these counts")
+}
+
+test "after w is refused, p still prints, and so does w once the counts agree" {
+  keys = round_carbon_and_six_d_oxygen
+  outcome = after_in_mixed(keys + "wp")
+  expect outcome.has_quit and outcome.app.printout == after_in_mixed(keys + "p").app.printout
+  expect outcome.app.printout is some(text)
+    and text.starts_with("# Functions for CO: 11\n\nBASIS round\n")
+    and text.contains("\nBASIS six d\n")
+  after_in_mixed(keys + "wnn{down} w").expect_block(12, "CARTESIAN")
+}
+
+test "w needs the same picks as p" {
+  outcome = after("H2O\rn w")
+  expect not outcome.has_quit and outcome.app.printout is none
+  expect outcome.shows(["Can't print yet: no set is picked for O."])
+  expect after(each("\rw", "H\r f(\tw"))
+    .shows(["There's nothing to print. Press f, and type a formula."])
+}
+
+test "w is a letter in the formula's box" {
+  outcome = after("H2O\r fw")
+  expect not outcome.has_quit and outcome.app.typed == "H2Ow"
 }
 
 test "a set with a potential shows the electrons that it replaces, in the usual order" {

@@ -65,7 +65,10 @@ pub data DrawnPotential {
 
 pub type Potentials = List<DrawnPotential> where it.size <= 4
 pub type OtherShells = List<DrawnShell> where it.size <= 6
-pub data DrawnSet { own_count: Unusual?, first: DrawnShell, others: OtherShells, cores: Potentials }
+
+// D=6 has a case of its own, since a count that's drawn freely would seldom be that.
+pub type OwnCount = unstated | six_d | unusual(Unusual)
+pub data DrawnSet { own_count: OwnCount, first: DrawnShell, others: OtherShells, cores: Potentials }
 
 pub type OtherSets = List<DrawnSet> where it.size <= 5
 
@@ -85,6 +88,14 @@ pub fn DrawnShell.rows(self) -> List<Text> {
 // Shells that come out the same are only written once, since the library would be refused.
 pub fn DrawnSet.shells(self) -> List<DrawnShell> {
   Map.of([@first] + @others, shell => ((shell.symbol, shell.kind, shell.rows()), shell)).values()
+}
+
+fn DrawnSet.stated(self) -> Unusual? {
+  match @own_count {
+    :unstated => none
+    :six_d => Unusual { kind: :d, count: 6 }
+    :unusual(stated) => stated
+  }
 }
 
 pub fn DrawnSet.shells_of(self, symbol: Symbol) -> List<DrawnShell> {
@@ -128,7 +139,7 @@ fn DrawnLibrary.count_in_file(self, kind: Kind) -> Int {
 }
 
 pub fn DrawnLibrary.count(self, set: DrawnSet, kind: Kind) -> Int {
-  if set.own_count is some(stated) and stated.kind == kind { return stated.count }
+  if set.stated() is some(stated) and stated.kind == kind { return stated.count }
   @count_in_file(kind)
 }
 
@@ -154,7 +165,7 @@ pub fn DrawnLibrary.text(self) -> Text {
   var lines = Kind.all.map(kind => @cased("FUNCTIONS {kind.written}={@count_in_file(kind)}"))
   for at, set in @sets() {
     lines.push("{@cased("BASIS")} {@name(at)}")
-    if set.own_count is some(stated) {
+    if set.stated() is some(stated) {
       lines.push(@cased("FUNCTIONS {stated.kind.written}={stated.count}"))
     }
 

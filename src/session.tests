@@ -27,6 +27,7 @@ type Step =
   | pick
   | pick_row(u8)
   | print
+  | print_for_nwchem
 
 type Steps = List<Step> where it.size <= 30
 
@@ -274,6 +275,7 @@ fn Model.take_step(edit self, step: Step, screen: [Str]) -> Text {
       "\x1b[H{down.repeat(@cursor)} "
     }
     :print => "p"
+    :print_for_nwchem => "w"
   }
 }
 
@@ -333,6 +335,12 @@ fn potential_text(potential: DrawnPotential, path: [Int], arrow: Str) -> Text {
   "{arrow} {channel.name.written} channel of {channel.terms.with_noun("row", "rows")}"
 }
 
+fn printed_shells(shells: [DrawnShell]) -> Text {
+  shells
+    .map(shell => "{shell.symbol.written} {shell.kind.written}\n{shell.rows().join("\n")}\n")
+    .join("")
+}
+
 fn printed_block(potentials: [DrawnPotential]) -> Text {
   if potentials.is_empty() { return "" }
   var text = "ECP\n"
@@ -347,9 +355,13 @@ fn printed_block(potentials: [DrawnPotential]) -> Text {
   text + "END\n"
 }
 
+fn Model.has_every_pick(self) -> Bool {
+  @groups.size > 0 and @symbols().all(symbol => @picks.has(symbol))
+}
+
 fn Model.printout(self) -> Text? {
+  if not @has_every_pick() { return none }
   symbols = @symbols()
-  if symbols.is_empty() or not symbols.all(symbol => @picks.has(symbol)) { return none }
   var text = "# Functions for {@typed}: {@picked_size(symbols)}\n"
   if @picked_potentials(symbols).size > 0 {
     text.add("# Electrons in core potentials: {@replaced(@picked_potentials(symbols))}\n")
@@ -360,14 +372,37 @@ fn Model.printout(self) -> Text? {
     shells = users.flat_map(symbol => @shells(set, symbol))
     counts = unique_items(shells.map(shell => "{shell.kind.written}={@count(set, shell)}"))
     text.add("\nBASIS {@library.name(set)}\nFUNCTIONS {counts.join(" ")}\n")
-    for shell in shells {
-      text.add("{shell.symbol.written} {shell.kind.written}\n{shell.rows().join("\n")}\n")
-    }
-
-    text.add("END\n" + printed_block(@picked_potentials(users)))
+    text.add(printed_shells(shells) + "END\n" + printed_block(@picked_potentials(users)))
   }
 
   text
+}
+
+fn Model.has_only(self, counts: [Str]) -> Bool {
+  @symbols().all(symbol => {
+    set = @picks[symbol]
+    @shells(set, symbol).all(shell => counts.has("{shell.kind.written}={@count(set, shell)}"))
+  })
+}
+
+fn Model.nwchem_block(self) -> Text? {
+  if not @has_every_pick() { return none }
+  keyword = if @has_only(["S=1", "SP=4", "D=5"]) {
+    "SPHERICAL"
+  } else if @has_only(["S=1", "SP=4", "D=6"]) {
+    "CARTESIAN"
+  } else {
+    return none
+  }
+
+  symbols = @symbols()
+  var text = "# Functions for {@typed}: {@picked_size(symbols)}\nBASIS \"ao basis\" {keyword}\n"
+  for symbol in symbols {
+    text.add("# {symbol.written}: {@library.name(@picks[symbol])}\n")
+    text.add(printed_shells(@shells(@picks[symbol], symbol)))
+  }
+
+  text + "END\n" + printed_block(@picked_potentials(symbols))
 }
 
 fn title_line(screen: [Str], title: Str) -> Int {
@@ -402,18 +437,34 @@ test "the screen's totals and the printout follow what was typed and last picked
   library: DrawnLibrary,
   formula: DrawnFormula,
   steps: Steps,
+  tries_nwchem: Bool,
 ) {
   set_time_limit(120s)
   var app = App.new(library_file.parse(library.text())), session = ui.Session.new((80, 120))
   var model = Model { library }, screen = press("\r", edit session, edit app)
-  for step in [Step.type_formula(formula)] + steps + [Step.pick, Step.print] {
+  ending: List<Step> = if tries_nwchem {
+    [:pick, :print_for_nwchem, :print]
+  } else {
+    [:pick, :print]
+  }
+
+  for step in [Step.type_formula(formula)] + steps + ending {
     keys = model.take_step(step, screen.lines())
     screen = press(keys, edit session, edit app)
-    expect app.printout == if step is :print { model.printout() } else { none }
+    expect app.printout == match step {
+      :print => model.printout()
+      :print_for_nwchem => model.nwchem_block()
+      else => none
+    }
+
     expect session.has_quit() == (app.printout is not none)
     if app.printout is some(text) {
-      expect_to_read_back(text, app)
+      if step is :print { expect_to_read_back(text, app) }
       return
+    }
+
+    if step is :print_for_nwchem {
+      expect screen.contains("NWChem can't take these counts") == model.has_every_pick()
     }
 
     // A long row of numbers wraps, so this compares the words. The first line is a summary.

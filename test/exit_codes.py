@@ -54,3 +54,6 @@ with open(SAMPLE) as sample, open("group.basis", "w") as library:
 assert (run(b"\r q"), printed()) == (3, "")
 assert (run(b"\r \x03"), printed()) == (130, "")
 assert run(b"\r p") == 0 and printed().startswith("# Functions for H2O: 7\n")
+assert (run(b"\rwq"), printed()) == (3, "")
+assert run(b"\r w") == 0
+assert printed().startswith('# Functions for H2O: 7\nBASIS "ao basis" SPHERICAL\n# H: STO-3G\n')

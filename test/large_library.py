@@ -13,18 +13,23 @@ SYMBOLS = """H He Li Be B C N O F Ne Na Mg Al Si P S Cl Ar K Ca Sc Ti V Cr Mn Fe
 Se Br Kr Rb Sr Y Zr Nb Mo Tc Ru Rh Pd Ag Cd In Sn Sb Te I Xe Cs Ba La Ce Pr Nd Pm Sm Eu Gd Tb Dy Ho
 Er Tm Yb Lu Hf Ta W Re Os Ir Pt Au Hg Tl Pb Bi Po At Rn Fr Ra Ac Th Pa U Np Pu Am Cm Bk Cf Es Fm Md
 No Lr Rf Db Sg Bh Hs Mt Ds Rg Cn Nh Fl Mc Lv Ts Og""".split()
+FORMULA = "[(" + "".join(SYMBOLS) + ")2]5"
 SETS = 500
 SMALLEST = 321  # This set has one shell fewer than the rest.
 LACKING = 123  # This one would be smaller still, but it has no oganesson.
 
 
-def shells(number):
+def shells_of(number, at):
     kinds = {SMALLEST: "SSSPPD", LACKING: "S"}.get(number, "SSSPPDD")
     return "".join(
-        f"{symbol} {kind}\n" + f"  {number}.{at:03}00D+02  -0.{shell}000000000000000000010\n" * 3
-        for at, symbol in enumerate(SYMBOLS[:-1] if number == LACKING else SYMBOLS)
+        f"{SYMBOLS[at]} {kind}\n"
+        + f"  {number}.{at:03}00D+02  -0.{shell}000000000000000000010\n" * 3
         for shell, kind in enumerate(kinds)
     )
+
+
+def shells(number):
+    return "".join(shells_of(number, at) for at in range(117 if number == LACKING else 118))
 
 
 def potentials(number):
@@ -39,7 +44,7 @@ def potentials(number):
     return f"ECP\n{block}END\n"
 
 
-def wait_for(text):
+def wait_for(keyboard, text):
     seen, start = b"", time.monotonic()
     while text.encode() not in seen:
         assert select.select([keyboard], [], [], 60)[0], f"it didn't show {text}: {seen}"
@@ -51,43 +56,54 @@ def own_the_terminal():
     fcntl.ioctl(0, termios.TIOCSCTTY, 0)
 
 
+def printed_after(key):
+    """Picks the smallest set, presses the key, and returns what's printed."""
+    keyboard, terminal = pty.openpty()
+    fcntl.ioctl(terminal, termios.TIOCSWINSZ, struct.pack("4H", 24, 80, 0, 0))
+    with open("picked.basis", "w") as output:
+        program = subprocess.Popen(
+            [os.environ["PROGRAM"], "large.basis", FORMULA],
+            stdin=terminal,
+            stdout=output,
+            stderr=terminal,
+            start_new_session=True,
+            preexec_fn=own_the_terminal,
+        )
+    os.close(terminal)
+
+    try:
+        wait_for(keyboard, "499 of 500 sets")
+        os.write(keyboard, b"\r \r")
+        wait_for(keyboard, "He: 6 shells")
+        os.write(keyboard, key)
+        try:
+            while select.select([keyboard], [], [], 60)[0] and os.read(keyboard, 65536):
+                pass
+        except OSError:
+            pass  # On Linux, this is how a read says that the program has closed the terminal.
+        assert program.wait(10) == 0
+    finally:
+        program.kill()
+        os.close(keyboard)
+
+    with open("picked.basis") as output:
+        return output.read()
+
+
 with open("large.basis", "w") as library:
     library.write("FUNCTIONS S=1 P=3 D=5\n")
     for number in range(SETS):
         library.write(f"BASIS set-{number}\n{shells(number)}END\n{potentials(number)}")
 
-formula = "[(" + "".join(SYMBOLS) + ")2]5"
-keyboard, terminal = pty.openpty()
-fcntl.ioctl(terminal, termios.TIOCSWINSZ, struct.pack("4H", 24, 80, 0, 0))
-with open("picked.basis", "w") as output:
-    program = subprocess.Popen(
-        [os.environ["PROGRAM"], "large.basis", formula],
-        stdin=terminal,
-        stdout=output,
-        stderr=terminal,
-        start_new_session=True,
-        preexec_fn=own_the_terminal,
-    )
-os.close(terminal)
-
-try:
-    wait_for("499 of 500 sets")
-    os.write(keyboard, b"\r \r")
-    wait_for("He: 6 shells")
-    os.write(keyboard, b"p")
-    try:
-        while select.select([keyboard], [], [], 60)[0] and os.read(keyboard, 65536):
-            pass
-    except OSError:
-        pass  # On Linux, this is how a read says that the program has closed the terminal.
-    assert program.wait(10) == 0
-finally:
-    program.kill()
-
-with open("picked.basis") as output:
-    assert output.read() == (
-        f"# Functions for {formula}: {118 * 10 * 14}\n"
-        f"# Electrons in core potentials: {82 * 10 * 28}\n\n"
-        f"BASIS set-{SMALLEST}\nFUNCTIONS S=1 P=3 D=5\n{shells(SMALLEST)}END\n"
-        + potentials(SMALLEST)
-    )
+assert printed_after(b"p") == (
+    f"# Functions for {FORMULA}: {118 * 10 * 14}\n"
+    f"# Electrons in core potentials: {82 * 10 * 28}\n\n"
+    f"BASIS set-{SMALLEST}\nFUNCTIONS S=1 P=3 D=5\n{shells(SMALLEST)}END\n"
+    + potentials(SMALLEST)
+)
+assert printed_after(b"w") == (
+    f'# Functions for {FORMULA}: {118 * 10 * 14}\nBASIS "ao basis" SPHERICAL\n'
+    + "".join(f"# {SYMBOLS[at]}: set-{SMALLEST}\n{shells_of(SMALLEST, at)}" for at in range(118))
+    + "END\n"
+    + potentials(SMALLEST)
+)

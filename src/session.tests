@@ -486,3 +486,20 @@ test "the screen's totals and the printout follow what was typed and last picked
     }
   }
 }
+
+// Few sessions get as far as a mix of sets with D shells or potentials, so this starts with one.
+test "w prints the model's block for any mix of sets" (library: DrawnLibrary, choices: [u8; 3]) {
+  var app = App.new(library_file.parse(library.text())), session = ui.Session.new((80, 24))
+  var model = Model { library }
+  groups = Symbol.all
+    .filter(symbol => library.sets().any(set => set.shells_of(symbol).size > 0))
+    .map(symbol => Group { symbol, inside: 2, outside: 3 })
+  var steps: List<Step> = [:type_formula(DrawnFormula { first: groups[0], others: groups[1..] })]
+  for at in 0..groups.size { steps.extend([:next_element, :pick_row(choices[at])]) }
+  steps.push(:print_for_nwchem)
+
+  var keys = "\r"
+  for step in steps { keys.add(model.take_step(step, [])) }
+  _ = press(keys, edit session, edit app)
+  expect model.has_every_pick() and app.printout == model.nwchem_block()
+}

@@ -3,6 +3,7 @@ import ./basis { Library }
 import ./elements { Element }
 import ./formula
 import ./notation
+import ./nwchem_format
 import ./outline { Outline, Place, Row }
 import ./picks { Picks }
 import ./printout
@@ -45,8 +46,22 @@ pub type App {
   claim every method { identical(@library, old @library) }
   // What's waiting to be printed is always for the present formula and picks.
   claim if @printout is some(text) {
-    @molecule.size > 0 and is_printout(text, @typed, @molecule, @picks)
+    @molecule.size > 0
+      and any format: Format { is_in_format(text, format, @typed, @molecule, @picks) }
   }
+
+spec fn is_in_format(
+  text: [u8],
+  format: Format,
+  typed: Str,
+  molecule: [Amount],
+  picks: Picks,
+) -> Bool {
+  match format {
+    :library => is_printout(text, typed, molecule, picks)
+    :nwchem => nwchem_format.is_block(text, typed, molecule, picks)
+  }
+}
 
 pub fn App.new(take library: Library) -> App {
   proved require library.all_distinct(set => set.name)
@@ -183,7 +198,11 @@ pub fn App.pick_at_cursor(edit self) {
 // Returns false, and prepares nothing, unless every element has a set and the format can state
 // their counts.
 pub fn App.prepare_printout(edit self, format: Format) -> Bool {
-  claim result == (@molecule.size > 0 and @molecule.all(amount => @picks.sets.has(amount.element)))
+  claim result
+    == (@molecule.size > 0
+      and @molecule.all(amount => @picks.sets.has(amount.element))
+      and (format is :library or nwchem_format.can_take(@molecule, @picks)))
+  claim if @printout is some(text) { is_in_format(text, format, @typed, @molecule, @picks) }
   claim result == (@printout is not none)
   claim identical(self, App { ..old self, printout: @printout })
 

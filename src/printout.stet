@@ -2,6 +2,7 @@
 import ./basis { Potential, Shell }
 import ./elements { Element, symbol }
 import ./nwchem { Heading }
+import ./nwchem_format
 import ./picks { Picks }
 import ./printout_format as format
 import ./tally { Amount }
@@ -15,6 +16,9 @@ pub fn write(formula: Str, molecule: [Amount], picks: Picks) -> Text {
 
 // Returns none if NWChem can't take the counts. Every element has to have a pick.
 pub fn write_for_nwchem(formula: Str, molecule: [Amount], picks: Picks) -> Text? {
+  claim (result is not none) == nwchem_format.can_take(molecule, picks)
+  claim if result is some(text) { nwchem_format.is_block(text, formula, molecule, picks) }
+
   heading = try nwchem.heading_for(molecule, picks)
   nwchem_lines(heading, formula, molecule, picks).join("\n") + "\n"
 }
@@ -45,11 +49,17 @@ fn printed_lines(formula: Str, molecule: [Amount], picks: Picks) -> List<Text> {
 }
 
 fn nwchem_lines(heading: Heading, formula: Str, molecule: [Amount], picks: Picks) -> List<Text> {
+  claim result == nwchem_format.all_lines(heading.keyword, formula, molecule, picks)
+  claim molecule.all(amount => picks.sets.has(amount.element))
+
   var lines: List<Text> = [
     total_line(formula, molecule, picks),
     "BASIS \"ao basis\" {heading.keyword}",
   ]
-  for amount in molecule {
+  spec top = lines
+  for at, amount in molecule {
+    invariant lines == top + nwchem_format.definitions(molecule[..at], picks)
+
     lines.push("# {symbol(amount.element)}: {picks.sets[amount.element].name}")
     lines.append(element_lines(amount.element, picks.shells(amount.element)))
   }
@@ -62,6 +72,9 @@ fn nwchem_lines(heading: Heading, formula: Str, molecule: [Amount], picks: Picks
 }
 
 fn total_line(formula: Str, molecule: [Amount], picks: Picks) -> Text {
+  claim result == format.total_line(formula, molecule, picks)
+  claim molecule.all(amount => picks.sets.has(amount.element))
+
   total = picks.total(molecule) else panic("every element has a pick")
 
   // A line break in the formula would end the comment.

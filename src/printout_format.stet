@@ -12,10 +12,14 @@ pub spec fn is_printout(text: [u8], formula: Str, molecule: [Amount], picks: Pic
 
 // Comments with the totals, and then each picked set once, with the elements it was picked for.
 pub spec fn all_lines(formula: Str, molecule: [Amount], picks: Picks) -> [List<u8>] {
-  total = molecule.sum(amount => functions_of(amount, picks))
-  ["# Functions for ".bytes + formula.word_list().join(" ") + ": " + signed_decimal(total)]
+  [total_line(formula, molecule, picks)]
     + electrons_lines(molecule, picks)
     + sets_lines(set_names(molecule, picks), molecule, picks)
+}
+
+pub spec fn total_line(formula: Str, molecule: [Amount], picks: Picks) -> List<u8> {
+  total = molecule.sum(amount => functions_of(amount, picks))
+  "# Functions for ".bytes + formula.word_list().join(" ") + ": " + signed_decimal(total)
 }
 
 // This line is there just if a potential is printed, even one that replaces no electrons.
@@ -114,7 +118,7 @@ pub spec fn electrons_of(amount: Amount, picks: Picks) -> Int {
   if picks.sets.get(amount.element) is some(set) { replaced_in(set, amount) } else { 0 }
 }
 
-spec fn functions_of(amount: Amount, picks: Picks) -> Int {
+pub spec fn functions_of(amount: Amount, picks: Picks) -> Int {
   if picks.sets.get(amount.element) is some(set) { stated_total(set, [amount]) } else { 0 }
 }
 

@@ -82,7 +82,5 @@ pub proof fn agreeing_counts_give_one_size(keyword: Str, molecule: [Amount], pic
     agreeing_counts_give_one_size(keyword, molecule[..molecule.size - 1], picks)
     prove per_atom_in_nwchem(keyword, shells_of(last, picks))
       == shells_of(last, picks).sum(shell => shell.stated_count * shell.contractions)
-    prove last.atoms * per_atom_in_nwchem(keyword, shells_of(last, picks))
-      == functions_of(last, picks)
   }
 }

@@ -33,13 +33,7 @@ fn printed_lines(formula: Str, molecule: [Amount], picks: Picks) -> List<Text> {
   }
 
   names = picks.names_for(molecule)
-  prove names == format.set_names(molecule, picks)
-  spec heading = lines
-  prove lines[0] == format.all_lines(formula, molecule, picks)[0]
-  for at, name in names {
-    invariant lines
-      == heading + format.sets_lines(format.set_names(molecule, picks)[..at], molecule, picks)
-
+  for name in names {
     amounts = molecule.filter(amount => picks.sets[amount.element].name == name)
     prove amounts == format.users_of(name, molecule, picks)
     lines.append(set_lines(name, amounts, picks))

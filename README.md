@@ -19,6 +19,7 @@ Type a formula such as `Fe4[Fe(CN)6]3` or `CuSO4*5H2O`, and press Enter. Then:
 | n | Show the sets for the next element alone, and after the last, for the whole molecule |
 | f | Change the formula |
 | p | Quit, and print the picked definitions to standard output |
+| w | Quit, and print them as one block to paste into NWChem |
 | q, Ctrl-C | Quit without printing. The exit code is 3 after q, and 130 after Ctrl-C |
 | Tab | Go to the next panel |
 
@@ -41,7 +42,7 @@ be told from atoms: `FeIII` is still three iodines, and `H218O` has 218 hydrogen
 
 Shells are laid out as in NWChem: an element and a type, and then a row for each primitive, with its
 exponent and its coefficients. A shell takes one column of coefficients for each letter of its type,
-and further columns count as further shells. What's printed is in the same format.
+and further columns count as further shells. What `p` prints is in the same format.
 
 A library is refused if a set gives an element the same shell twice, with the same type and the same
 rows of numbers. Shells are compared whole. So a general contraction with two equal columns still
@@ -77,8 +78,38 @@ of r, an exponent and a coefficient.
 
 A potential adds no functions. If a set has one for an element in view, its row shows the electrons
 that are replaced in all of the atoms in view, so this set is marked `ECP 56` for `I2`. An element's
-potential is printed in an ECP block after the set that was picked for it, and the printout's second
-line then gives the electrons that are replaced in the whole molecule.
+potential is printed by `p` in an ECP block after the set that was picked for it, and the printout's
+second line then gives the electrons that are replaced in the whole molecule.
+
+## Pasting into NWChem
+
+`w` needs the same picks as `p`, and has the same exit codes. It prints one block for an input file,
+with the elements in the order in which the formula first names them. This isn't a library.
+
+    # Functions for CO: 7
+    BASIS "ao basis" CARTESIAN
+    # C: My set
+    C D
+      0.80 1.0
+    # O: Another set
+    O S
+      0.30 1.0
+    END
+
+NWChem takes the number of functions in a shell from the heading. That's SPHERICAL if every printed
+shell's stated count is the one in the first row below, and otherwise CARTESIAN if every one is in
+the second. Any other type, including L, fits neither.
+
+| | S | P | SP | D | F | G | H | I |
+|-|-|-|-|-|-|-|-|-|
+| SPHERICAL | 1 | 3 | 4 | 5 | 7 | 9 | 11 | 13 |
+| CARTESIAN | 1 | 3 | 4 | 6 | 10 | 15 | 21 | 28 |
+
+If neither row fits, NWChem wouldn't run the calculation whose size you were shown. So `w` prints
+nothing, and the screen says so and keeps your picks.
+
+If any element has a core potential in its picked set, one ECP block with all of those potentials
+follows the END. Paste that too.
 
 ## What's proved, and what's tested
 
@@ -108,13 +139,19 @@ Proved:
   potential for an element in view, and that count is the sum over every atom in view.
 - **Picks (6).** A pick gives the set under the cursor to the elements that its row stands for, and
   changes no others. No element is given a set that lacks it, which is also checked on every pick.
-- **Printing (5, 6, 10, 11).** A printout can be made just when there's a molecule and each of its elements
-  has a set. It's for the present formula and picks. It has the total, and each element once, under
-  its set's name and counts, with all of its shells and rows unchanged and in order. An element that
-  has a potential in its picked set has that too, unchanged, in the block after that set. If any
-  does, the second line has the electrons replaced in every atom. There's nothing else in it, and
-  src/printout_format.stet gives the exact text. It's written to standard output unchanged, at most
-  once, and only after the student has quit.
+- **Printing a library (5, 6, 10, 11).** One can be made just when there's a molecule and each of
+  its elements has a set. It has the total, and each element once, under its set's name and counts,
+  with all of its shells and rows unchanged and in order. An element that has a potential in its
+  picked set has that too, unchanged, in the block after that set. If any does, the second line has
+  the electrons replaced in every atom. There's nothing else in it, and src/printout_format.stet
+  gives the exact text.
+- **Printing for NWChem (5, 6, 10, 12).** A block can be made just when a library can and one of the
+  two headings fits. Its heading agrees with the stated count of every shell under it, so the counts
+  that the heading stands for add up to the molecule's total. It's SPHERICAL if both fit. The block
+  has the total, and each element once, with its picked set's name, shells and any potential
+  unchanged. There's nothing else in it, and src/nwchem_format.stet gives the exact text.
+- **Either printout** is for the present formula and picks. It's written to standard output
+  unchanged, at most once, and only after the student has quit.
 - **The exit code (9).** Once the screen has opened, it's 0 only if there was a printout, and all of
   it was written to standard output.
 
@@ -133,6 +170,9 @@ Only tested:
 - That the screen starts with the library and formula on the command line, and that nothing but the
   printout lands in redirected output.
 - Which of the other exit codes is given.
-- That a printout can be read back as a library.
+- That the elements are in the order in which the formula first names them.
+- That what `p` prints can be read back as a library.
 - Size. A script runs the built program on a 62 MB library of 500 sets, a third of them with
   potentials, and a formula that has all 118 elements.
+
+Neither proved nor tested: no printout has been given to NWChem itself.

@@ -131,25 +131,26 @@ Proved:
   numbers unchanged. Each replaces fewer electrons than its atom has, names no channel twice, and is
   for an element that has shells in that set.
 - **Repeated shells (8).** In a library that's accepted, no set gives an element two shells of one
-  type whose rows have the same numbers, character for character.
+  type whose rows have the same numbers, character for character and in the same order. A shell
+  that's repeated with `0.50` for `0.5` isn't caught, and counts twice.
 - **What's offered (1, 3, 4).** The screen is given each set that has all of the elements in view
   once, and no other. The smallest is first, and ties are in the library's order. A total, for one
   set or for a mix, is the sum over every atom and shell of that shell's count.
-- **The mark (11).** Each offer comes with a count of replaced electrons just if its set has a
-  potential for an element in view, and that count is the sum over every atom in view.
+- **The ECP mark (11).** A set is offered with a count of replaced electrons if it has a potential
+  for an element in view, and otherwise with none. That count is the sum over every atom in view.
 - **Picks (6).** A pick gives the set under the cursor to the elements that its row stands for, and
-  changes no others. No element is given a set that lacks it, which is also checked on every pick.
-- **Printing a library (5, 6, 10, 11).** One can be made just when there's a molecule and each of
-  its elements has a set. It has the total, and each element once, under its set's name and counts,
-  with all of its shells and rows unchanged and in order. An element that has a potential in its
-  picked set has that too, unchanged, in the block after that set. If any does, the second line has
-  the electrons replaced in every atom. There's nothing else in it, and src/printout_format.stet
-  gives the exact text.
-- **Printing for NWChem (5, 6, 10, 12).** A block can be made just when a library can and one of the
-  two headings fits. Its heading agrees with the stated count of every shell under it, so the counts
-  that the heading stands for add up to the molecule's total. It's SPHERICAL if both fit. The block
-  has the total, and each element once, with its picked set's name, shells and any potential
-  unchanged. There's nothing else in it, and src/nwchem_format.stet gives the exact text.
+  changes no others. That the set has those elements is checked on every pick.
+- **What `p` prints (5, 6, 10, 11).** It can be printed whenever there's a molecule and each of its
+  elements has a set, and never otherwise. It has the total, and each element once, under its set's
+  name and counts, with all of its shells and rows unchanged and in order. An element that has a
+  potential in its picked set has that too, unchanged, in the block after that set. If any does, the
+  second line has the electrons replaced in all of the molecule's atoms. There's nothing else in it,
+  and src/printout_format.stet gives the exact text.
+- **What `w` prints (5, 6, 10, 12).** It needs the same picks as `p`, and beyond that it's refused
+  only if neither heading fits. Its heading agrees with the stated count of every shell under it, so
+  the counts that the heading stands for add up to the molecule's total. It's SPHERICAL if both fit.
+  The block has the total, and each element once, with its picked set's name, shells and any
+  potential unchanged. There's nothing else in it, and src/nwchem_format.stet gives the exact text.
 - **Either printout** is for the present formula and picks. It's written to standard output
   unchanged, at most once, and only after the student has quit.
 - **The exit code (9).** Once the screen has opened, it's 0 only if there was a printout, and all of
@@ -164,9 +165,11 @@ Only tested:
   each key calls, and that no other key changes a pick. src/session.tests plays generated sessions
   on generated libraries against a separate model. It compares every row and total after each step,
   and the whole printout.
-- That names, totals, marks and numbers in the list of sets are shown whole, that the molecule's
-  total is too once every element has a set, and that the cursor's row is in view. src/layout.tests
-  tries windows from 40 columns and from 10 lines up.
+- That the molecule's total is shown whole once every element has a set, and that the cursor's row
+  is in view. src/layout.tests tries windows from 40 columns and from 10 lines up.
+- That names, totals, marks and numbers in the list of sets are shown whole, from 40 columns up.
+  Long names and rows of numbers are only tried in tall windows. In a short one, a row that wraps to
+  more lines than the list has is cut off, with no sign of it (see REVIEWS.md).
 - That the screen starts with the library and formula on the command line, and that nothing but the
   printout lands in redirected output.
 - Which of the other exit codes is given.

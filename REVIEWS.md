@@ -65,3 +65,73 @@ Each of these is accepted with no warning. None breaks a rule as it's written.
 - **No output has been given to NWChem,** which this review didn't have either. Worth trying there:
   an SP shell with four columns of coefficients, and a set whose name has `;` or ends in `\`. `w`
   prints each as it's written.
+
+## 2027-01-07, at 81bef44
+
+A second look at the same code, where the review above didn't go. One small bug, in the reason that's
+given for a bad library. No wrong total or printout, lost pick or panic was found. The two bugs above
+are still open.
+
+Tried, with the built program on a terminal:
+- 1,500 random sessions against a model written from README.md, with the keys sent in one burst.
+  They had generated libraries, changes of formula, mixed picks, potentials and counts that NWChem
+  can't take. Every exit code matched, and so did all 1,031 printouts, byte for byte.
+- 400 sessions of random keys, clicks and resizes, watching standard error for a panic that the
+  screen had survived. Windows from 0 by 0 to 1000 by 500.
+- Ctrl-Z and `fg`, closing the terminal, NO_COLOR, a slow non-blocking pipe for output, a library
+  that comes through a pipe, and the picker's own output as its library.
+- The wheel, a paste while a refusal is shown, and the molecule's table going away while it has the
+  focus. Wide, combining and invisible characters in names, and libraries pasted from a web page.
+- Time for each key, with 700 sets of up to 118 elements: about 2 ms for an ordinary formula, and
+  35 ms for one with every element.
+
+### Bugs
+
+1. **A slip at the start of a shell's first row is refused with a false reason, on the wrong line.**
+   - Input: this library, with the letter O for the zero. It's the same with `0.50 1.0` indented by
+     no-break spaces, as a row copied from a web page may be.
+
+         FUNCTIONS S=1
+         BASIS a
+         H S
+           O.50 1.0
+         END
+
+   - Right: a refusal that points to line 4, such as `O.50 isn't a number`. Rule 7 promises the
+     reason, and the same slips in a channel's first row are reported on that row's line.
+   - Seen: `line 3 of the library: the shell has no exponents or coefficients`, and exit code 1.
+     Line 3 is right as it is, and the shell has both. With no-break spaces she can see nothing wrong
+     in the file, and the message doesn't help her to find it.
+
+### For the owner to decide
+
+These give an answer that she may not expect, with no warning:
+
+- **Commenting out part of a library gives the rest to its neighbour.** If a set is commented out or
+  deleted from BASIS to END, its ECP block goes to the set above, if that has the elements and no
+  block of its own. `w` then prints an all-electron set with `I nelec 46`, and only the ECP mark
+  shows it. Likewise the rows under `#H P` are printed as more primitives of the shell above.
+- **Picks for earlier formulas make a mix that she never chose.** With sample.basis, pick STO-3G for
+  `H2O` and 6-31G* for `CO2`, then type `CH4` and press Enter and `w`. It prints 6-31G* for C and
+  STO-3G for H, 19 functions. No set is ticked, and below 15 lines the screen doesn't name the picks.
+- **A column that repeats a shell counts again,** as README.md says. `H S` with the rows
+  `2.0 0.4 0.0` and `0.5 0.6 1.0`, and then `H S` with `0.5 1.0`, gives 3 functions where there are 2.
+- **Chemists' abbreviations pass for elements.** `Cu(OAc)2` has actinium and `TsOH` has tennessine,
+  and each gets a total if a set has that element. Pr for propyl and Ar for aryl are likelier to.
+- **A `#` cuts a name,** as NOTES.md says. `6-31G#` is shown and printed as `6-31G`, which is another
+  set's name, and a library with `mine #1` and `mine #2` is refused for two sets of one name.
+- **A long formula is cut in its box with no `…`.** In 40 columns,
+  `[Ru(C10H8N2)2(C12H8N2)](PF6)2*CH3CN*2H2O` is shown without its water, which is still counted.
+
+These are refused, which is safe, but the reason may not help her:
+
+- **Standard input that isn't the terminal.** `cat sample.basis | tmp/main /dev/stdin H2O`, or a run
+  inside `while read`, gets `can't use the terminal: the path or the operation is invalid`, though
+  there is a terminal. `tmp/main <(cat sample.basis) H2O` works. README.md says neither.
+- **Other encodings.** sample.basis saved as UTF-16 gets `line 1 of the library: expected BASIS and
+  the name of a set`, and line 1 is a comment. In Latin-1, `Müller` and `Möller` are refused as two
+  sets of one name.
+
+README.md says that names and totals in the list are whole from 40 columns up. At 40 columns that
+stops at about 10^16 functions, even in a tall window: the name goes, and from about 10^17 the row
+is cut too. No real molecule comes near that.

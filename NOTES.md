@@ -1,10 +1,7 @@
 # Notes
 
 ## Open questions about the spec
-- Should `w` print core potentials? Its ticket lists the lines to print, and no potential is among
-  them. But rule 10 asks for them, and without one NWChem would put all of an atom's electrons in
-  shells that were made for the outer ones. So if an element's picked set has a potential for it,
-  `w` adds one ECP block after the END. It doesn't add `p`'s comment about the electrons replaced.
+None.
 
 ## Rules that must always hold
 1. I'm never offered a set for the whole molecule if it lacks one of my elements, and no set that
@@ -57,6 +54,7 @@
   no shells in its set, or if a potential names a channel twice, in either case.
 - The number after `nelec` is in digits alone, and is printed as it's written, so `028` stays `028`.
 - A potential that replaces 0 electrons is still a potential. It's marked `ECP 0`, and it's printed.
+- `w` prints core potentials, but not `p`'s comment about the electrons that they replace.
 - Only the shells that are printed decide `w`'s heading, and not a set's other elements, a count
   that no shell uses or a potential's channels. A general contraction goes by its stated count.
 - Two sets of one name, a set with no shells and a library with no sets are refused.

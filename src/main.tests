@@ -109,6 +109,51 @@ test "a mistake in an ECP block is refused with its line, whatever the formula" 
     and reason.starts_with("basis-picker: line {number} of the library: ")
 }
 
+const commented_out_core = """
+  FUNCTIONS S=1
+  BASIS all
+  I S
+    9000.0 1.0
+  END
+  #BASIS core
+  #I S
+  #  0.3 1.0
+  #END
+  ECP
+  I nelec 46
+  I ul
+    2 1.0 0.0
+  END
+  """
+
+fn use_library(text: Str, formula: Str) {
+  Fs.files["group.basis"] = copy text.bytes
+  Env.arguments = ["group.basis", formula]
+}
+
+test "an ECP block whose set is commented out is refused" {
+  in_small_letters =
+    commented_out_core.replace("#BASIS core", "## basis core").replace("#END", "# end")
+  use_library(if each(true, false) { in_small_letters } else { commented_out_core }, "I2")
+  expect exit_code_after("\r w") == 1 and Stdout.out.is_empty()
+  expect Log.lines
+    == ["basis-picker: line 10 of the library: this ECP block's set seems to be commented out"]
+}
+
+test "it loads with no potential once the block is commented out too" {
+  lines = commented_out_core.lines()
+  use_library(lines[..9].join("\n") + "\n#" + lines[9..].join("\n#"), "I2")
+  expect exit_code_after("\r w") == 0 and Stdout.out.contains("# Functions for I2: 2\n")
+  expect not Stdout.out.contains("ECP")
+}
+
+test "other comments above a block leave it to its set" {
+  comments = each("#ECP\n#I S\n#  0.3 1.0\n#END", "# Basis and potential from one paper")
+  use_library(commented_out_core.replace("#BASIS core\n#I S\n#  0.3 1.0\n#END", comments), "I2")
+  expect exit_code_after("\r w") == 0 and Stdout.out.contains("ECP 92")
+  expect Stdout.out.ends_with("END\nECP\nI nelec 46\nI ul\n  2 1.0 0.0\nEND\n")
+}
+
 test "a comment needn't be UTF-8" {
   Fs.files["group.basis"] = concat(["# Universit".bytes, [0xe4], "t\n".bytes, sample_bytes])
   expect exit_code_after("\rq") == 3

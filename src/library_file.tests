@@ -322,3 +322,39 @@ test "a file that's cut short inside a block never gives part of it" {
   end = heavy_text.find_bytes("\nBASIS large") else panic("it has the set")
   for size in start + 2..end { expect parse(heavy_text[..size]) fails BadLibrary { .. } }
 }
+
+table CommentMark | written: Str {
+  plain           | "#"
+  spaced          | "# "
+  doubled         | "## "
+  indented        | " \t#\t"
+  nested          | "# # "
+  no_break_space  | "#\u{a0}"
+}
+
+test "commenting out a set never changes another one" (
+  built: DrawnLibrary,
+  mark: CommentMark,
+  with_its_block: Bool,
+) {
+  var lines = built.text().lines().map(line => copy line), expected = parse(built.text())
+  keywords = lines.map(line => line.first_bytes(3).upper_ascii())
+  positions = List.filled_by(lines.size, at => Int(at))
+  starts = positions.filter(at => keywords[at] == "BAS") + [lines.size]
+  chosen = Sim.below(expected.size)
+  (start, next) = (starts[chosen], starts[chosen + 1])
+  block = positions[start..next].first_where(at => keywords[at] == "ECP") else next
+  for at in start..if with_its_block { next } else { block } {
+    lines[at] = mark.written + lines[at]
+  }
+
+  text = lines.join("\n")
+  _ = expected.remove(chosen)
+  if block < next and not with_its_block {
+    expect refusal(text) == "{block + 1}: this ECP block's set seems to be commented out"
+  } else if expected.is_empty() {
+    expect refusal(text) == "1: there are no basis sets"
+  } else {
+    expect parse(text) == expected
+  }
+}

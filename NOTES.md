@@ -50,6 +50,8 @@ None.
 - A byte of a set's name that isn't UTF-8 is shown and printed as `�`.
 - An ECP block is refused unless it comes straight after a set's END, and so is an empty block, a
   potential with no channels and a channel with no rows. `ECP` and `END` have lines of their own.
+- A commented BASIS or END is known in either case, after any `#` signs and spaces. The block under
+  them is refused for that before the rest of the library is checked, even if no set is above it.
 - A library is refused if a block has two potentials for one element, or one for an element that has
   no shells in its set, or if a potential names a channel twice, in either case.
 - The number after `nelec` is in digits alone, and is printed as it's written, so `028` stays `028`.

@@ -76,6 +76,12 @@ Potentials are laid out as in NWChem, and each is for an element that has shells
 channel is named by `ul` or one letter, and needs no FUNCTIONS count. Each of its rows has a power
 of r, an exponent and a coefficient.
 
+To comment out a set, comment out its ECP block too. A block is refused if the comment lines just
+above it have one whose first word is BASIS, and a later one whose first word is END. Two such slips
+can't be seen, so take care:
+- A set that's deleted leaves no trace, so its ECP block goes to the set above.
+- If only a shell's heading is commented out, its rows look like more rows of the shell above.
+
 A potential adds no functions. If a set has one for an element in view, its row shows the electrons
 that are replaced in all of the atoms in view, so this set is marked `ECP 56` for `I2`. An element's
 potential is printed by `p` in an ECP block after the set that was picked for it, and the printout's

@@ -2,6 +2,7 @@
 part proofs/library_file
 
 import scan
+import unicode
 import ./basis { BasisSet, Channel, Library, Potential, Shell, StatedCount }
 import ./elements { Element }
 import ./library_format as format { Counts }
@@ -82,8 +83,9 @@ pub fn parse(text: Str) -> Library {
 fn content_lines(text: Str) -> List<Line> {
   claim if succeeds { texts(result) == format.content_of(text) }
 
+  all_lines = text.trim_prefix("\u{feff}").lines()
   var lines = List<Line>()
-  for index, whole in text.trim_prefix("\u{feff}").lines() {
+  for index, whole in all_lines {
     // An editor may show this as two lines, and reading it as one would lose the second.
     if whole.trim().has('\r') {
       fail BadLibrary {
@@ -94,10 +96,29 @@ fn content_lines(text: Str) -> List<Line> {
 
     content = whole.cut('#').0.trim_end()
     words = content.words().list()
-    if words.size > 0 { lines.push(Line { number: index + 1, text: content, words }) }
+    if words.is_empty() { continue }
+
+    // Without its comments, such a block would seem to belong to the set above.
+    line = Line { number: index + 1, text: content, words }
+    if line.has_keyword("ECP")
+        and has_commented_set(all_lines[(lines.last()?.number else 0)..index]) {
+      fail line.error("this ECP block's set seems to be commented out")
+    }
+
+    lines.push(line)
   }
 
   lines
+}
+
+fn has_commented_set(comments: [Str]) -> Bool {
+  start = comments.find_where(comment => opens_with(comment, "BASIS")) else return false
+  comments[start + 1..].any(comment => opens_with(comment, "END"))
+}
+
+fn opens_with(comment: Str, keyword: Str) -> Bool {
+  unicode.words(comment.replace("#", " ")).first() is some(word)
+    and word.equals_no_case_ascii(keyword)
 }
 
 // Reads any lines such as "FUNCTIONS S=1 P=3" that come next.

@@ -323,6 +323,23 @@ test "a file that's cut short inside a block never gives part of it" {
   for size in start + 2..end { expect parse(heavy_text[..size]) fails BadLibrary { .. } }
 }
 
+test "a set is only taken to be commented out by BASIS and then END, above the block" {
+  comments = each(
+    "#BASIS b",
+    "#END\n#BASIS b",
+    "#BASIS b END",
+    "#BASIS: b\n#END",
+    "#BASIS b\n#ENDS",
+    "# The basis\n# The end",
+  )
+  expect refusal_with([(39, comments)]) == "accepted"
+  expect refusal_with([(38, "END #BASIS b"), (39, "#END")]) == "accepted"
+  expect refusal_with([(35, "#BASIS b\n#END\nBASIS c")]) == "accepted"
+  expect refusal_with([(39, "#BASIS b"), (41, "#END\nI nelec 46")]) == "accepted"
+  expect refusal_with([(39, "#BASIS b\n\n#END# of b\n#ECP\n#END")])
+    == "44: this ECP block's set seems to be commented out"
+}
+
 table CommentMark | written: Str {
   plain           | "#"
   spaced          | "# "

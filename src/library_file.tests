@@ -1,6 +1,6 @@
 import sim
 import ./drawn { DrawnLibrary }
-import ./samples { heavy_text }
+import ./samples { heavy_text, sample_bytes }
 
 const two_sets = """
   # The counts for the whole file.
@@ -125,6 +125,37 @@ test "shells that differ in any way are both kept" {
 test "only numbers can be in a row" {
   word = each("1,5", "nan", ".", "-", "1e", "1e+", "1.2.3", "--1", "1e5x", "0x10", "1\x1b[2J")
   expect refusal_in_set("H S\n1 1\n2 {word}") == "5: {word} isn't a number"
+}
+
+test "hydrogen's cc-pVDZ is refused without its diffuse row, until that row's column goes too" {
+  var lines = sample_bytes.utf8_lossy().lines().map(line => copy line)
+  expect lines.remove(10).contains("0.1220000")
+  expect refusal(lines.join("\n")) == "7: column 2 of the shell's coefficients is all zeros"
+
+  for edit line in lines[7..10] { line = copy line.trim_suffix("0.0000000") }
+  set = parse(lines.join("\n"))[0]
+  expect 2 * set.functions_per_atom(1) + set.functions_per_atom(8) == 22
+}
+
+test "a column of zeros is refused with its shell's line" {
+  (shell, column) =
+    each(("H S\n0.50 -0.0D+05", 1), ("H S\n0.50 1.0 .000", 2), ("H SP\n0.50 1.0 0", 2))
+  expect refusal_in_set(shell) == "3: column {column} of the shell's coefficients is all zeros"
+}
+
+test "an exponent that's zero or negative is refused with its row's line" {
+  exponent = each("0.0", "0E1", "-0.50", "-0")
+  expect refusal_in_set("H S\n{exponent} 1.0") == "4: the exponent {exponent} isn't above zero"
+}
+
+test "a number that's only small or negative isn't zero" {
+  row = each("  +0.50 -1.0", "  1.0E-400 1.0E-400")
+  set = parse("FUNCTIONS S=1\nBASIS A\nH S\n{row}\nEND")[0]
+  expect set.functions_per_atom(1) == 1 and set.shells[1][0].rows == [row]
+}
+
+test "a potential's numbers may be zero or negative" {
+  expect refusal_with([(27, each("2 1.0 0.0", "0 0 0", "2 -1.0 1.0"))]) == "accepted"
 }
 
 test "a mistake in a set is refused with its line" {

@@ -43,6 +43,9 @@ pub fn parse(text: Str) -> Library {
   // So no total can count the same shell twice for one atom.
   claim if succeeds { result.all(set => format.has_no_repeats(set)) }
 
+  // Nor can it count a function that's zero everywhere, or one that never falls off.
+  claim if succeeds { result.all(set => format.has_only_real_shells(set)) }
+
   // A potential never comes without the shells that were made for it.
   claim if succeeds {
     result.all(set => set.potentials.all((element, _) => set.defines(element)))

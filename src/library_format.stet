@@ -121,6 +121,28 @@ pub spec fn numbers_of(shell: Shell) -> List<List<List<u8>>> {
   shell.rows.map(row => row.word_list())
 }
 
+pub spec fn has_only_real_shells(set: BasisSet) -> Bool {
+  every _, shells in set.shells { shells.all(shell => is_real(numbers_of(shell))) }
+}
+
+// Every exponent is above zero, and no column of coefficients is all zeros.
+pub spec fn is_real(rows: [List<List<u8>>]) -> Bool {
+  every row in rows {
+    row.size > 0 and is_positive(row[0]) and every column in 1..row.size {
+      any other in rows { column < other.size and not is_zero(other[column]) }
+    }
+  }
+}
+
+pub spec fn is_positive(number: [u8]) -> Bool { number.first() != '-' and not is_zero(number) }
+
+// Any digit but 0 comes after an E or a D.
+pub spec fn is_zero(number: [u8]) -> Bool {
+  every at in 0..number.size {
+    if number[at] is '1'..='9' { number[..at].any(byte => byte is 'E' | 'e' | 'D' | 'd') }
+  }
+}
+
 // Each element has the shells that are written for it, in the file's order, and no others.
 pub spec fn are_filed_in(filed: FiledShells, shells: [(Element, Shell)]) -> Bool {
   every element: Element {

@@ -21,6 +21,7 @@ None.
 11. A count of replaced electrons covers every atom that it speaks of, however deep in brackets it
     is.
 12. The heading that `w` prints agrees with the stated count of every shell under it.
+13. A total never counts a shell whose coefficients are all zero.
 
 ## Other rules that a user would notice
 - Sets of the same size stay in the library's order.

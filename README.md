@@ -44,6 +44,10 @@ Shells are laid out as in NWChem: an element and a type, and then a row for each
 exponent and its coefficients. A shell takes one column of coefficients for each letter of its type,
 and further columns count as further shells. What `p` prints is in the same format.
 
+A shell is refused if a column of its coefficients is all zeros, or if an exponent is zero or
+negative. So if you delete a diffuse function's row, delete its column too. A number is zero if all
+of its digits before any E or D are 0. A potential's numbers may be zero or negative.
+
 A library is refused if a set gives an element the same shell twice, with the same type and the same
 rows of numbers. Shells are compared whole. So a general contraction with two equal columns still
 loads and counts both, as does one with a column that's also written as a shell of its own, though
@@ -139,6 +143,8 @@ Proved:
 - **Repeated shells (8).** In a library that's accepted, no set gives an element two shells of one
   type whose rows have the same numbers, character for character and in the same order. A shell
   that's repeated with `0.50` for `0.5` isn't caught, and counts twice.
+- **Empty shells (13).** In a library that's accepted, every column of a shell's coefficients has a
+  number that isn't zero, and every exponent of a shell is above zero.
 - **What's offered (1, 3, 4).** The screen is given each set that has all of the elements in view
   once, and no other. The smallest is first, and ties are in the library's order. A total, for one
   set or for a mix, is the sum over every atom and shell of that shell's count.

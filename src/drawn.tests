@@ -81,7 +81,8 @@ pub data DrawnLibrary {
 }
 
 pub fn DrawnShell.rows(self) -> List<Text> {
-  coefficients = " -0.{@digits}{@ending.written}".repeat(@contractions * @kind.written.size)
+  // A column of zeros would be refused.
+  coefficients = " -0.{max(@digits, 1)}{@ending.written}".repeat(@contractions * @kind.written.size)
   List.filled_by(@primitives, at => "  {at}.50{coefficients}")
 }
 

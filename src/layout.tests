@@ -64,15 +64,25 @@ fn Number.text(self) -> Text {
   "{@sign.written}{digits}{@ending.written}"
 }
 
+// A shell's exponent is refused unless it's above zero.
+fn Number.above_zero(self) -> Number {
+  Number { ..self, sign: if @sign is :minus { :plus } else { @sign }, digits: max(@digits, 1) }
+}
+
+// A row of ones comes first, so that no column is all zeros.
+fn library_with_row(numbers: [Number]) -> Text {
+  row = numbers.map(number => number.gap.written + number.text()).join("")
+  "FUNCTIONS S=1\nBASIS A\nH S\n{" 1".repeat(numbers.size)}\n{row}\nEND"
+}
+
 test "each number of a row is on the screen in one piece, however it's written" (
   exponent: Number,
   coefficient: Number,
   others: OtherNumbers,
   columns: Columns,
 ) {
-  numbers = [exponent, coefficient] + others
-  row = numbers.map(number => number.gap.written + number.text()).join("")
-  library = "FUNCTIONS S=1\nBASIS A\nH S\n{row}\nEND"
+  numbers = [exponent.above_zero(), coefficient] + others
+  library = library_with_row(numbers)
   screen = screen_after("H\r{right}{down}{right}{down}{right}", library, (columns, 80))
 
   // The numbers come last, after the rows for the set, the element and the shell.

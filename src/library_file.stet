@@ -17,6 +17,7 @@ type Line { number: Int, text: Str, words: List<Str> } where words.size > 0
 type ShellKey { element: Element, kind: Text, numbers: List<List<Str>> }
 
 const digits = ascii_set("0123456789")
+const before_first_figure = ascii_set("+-0.")
 
 fn Line.error(self, message: Str) -> BadLibrary { BadLibrary { line_number: @number, message } }
 
@@ -168,7 +169,9 @@ fn read_basis_block(lines: [Line], edit at: Size, file_counts: Counts) -> BasisS
   }
 
   claim if succeeds {
-    format.has_no_repeats(result) and result.potentials.is_empty()
+    format.has_no_repeats(result)
+      and format.has_only_real_shells(result)
+      and result.potentials.is_empty()
   }
 
   header = lines[at]
@@ -191,7 +194,7 @@ fn read_basis_block(lines: [Line], edit at: Size, file_counts: Counts) -> BasisS
     invariant first <= at <= lines.size and format.are_shells(texts(lines)[first..at], shells)
     invariant format.have_stated_counts(shells, own_counts, file_counts)
     invariant format.are_filed_in(set.shells, shells) and format.is_header(header.text, set.name)
-    invariant if at == first { set.shells.is_empty() }
+    invariant format.has_only_real_shells(set) and if at == first { set.shells.is_empty() }
     invariant are_all_noted(set, first_lines) and if repeat is none { format.has_no_repeats(set) }
 
     if line.has_keyword("END") {
@@ -256,8 +259,44 @@ fn read_shell(lines: [Line], edit at: Size, counts: Counts) -> (Element, Shell) 
   }
 
   claim if succeeds { counts.get(result.1.kind) == result.1.stated_count }
+  claim if succeeds { format.is_real(format.numbers_of(result.1)) }
 
   header = lines[at]
+  (element, kind, stated_count) = shell_heading(header, counts)
+  at += 1
+  first = at
+  while lines.get(at) is some(line) and line.is_row() { at += 1 }
+  rows = lines[first..at]
+  if rows.is_empty() {
+    fail header.error("the shell has no exponents or coefficients")
+  }
+
+  contractions = count_contractions(rows, kind, columns_per_shell(kind, stated_count))
+  for row in rows {
+    exponent = row.words[0]
+    if exponent.starts_with("-") or is_zero(exponent) {
+      fail row.error("the exponent {exponent} isn't above zero")
+    }
+  }
+
+  if column_of_zeros(rows) is some(column) {
+    // If a bad line has cut off the rest of the column, that's the line to mend.
+    if lines.get(at) is some(line)
+        and not line.has_keyword("END")
+        and not line.has_keyword("BASIS") {
+      _ = shell_heading(line, counts)
+    }
+
+    fail header.error("column {column} of the shell's coefficients is all zeros")
+  }
+
+  shell = Shell { kind, stated_count, contractions, rows: rows.map(row => copy row.text) }
+  prove format.numbers_of(shell).size == rows.size
+    and every row in 0..rows.size { format.numbers_of(shell)[row] == rows[row].words }
+  (element, shell)
+}
+
+fn shell_heading(header: Line, counts: Counts) -> (Element, Text, StatedCount) {
   if header.has_keyword("FUNCTIONS") { fail header.error("FUNCTIONS goes above the set's shells") }
   if header.is_row() or header.words.size != 2 {
     fail header.error("expected an element and a shell type, such as C SP, or END")
@@ -268,16 +307,24 @@ fn read_shell(lines: [Line], edit at: Size, counts: Counts) -> (Element, Shell) 
   stated_count =
     counts.get(kind) else fail header.error("no FUNCTIONS line states the count for {kind} shells")
 
-  at += 1
-  first = at
-  while lines.get(at) is some(line) and line.is_row() { at += 1 }
-  rows = lines[first..at]
-  if rows.is_empty() {
-    fail header.error("the shell has no exponents or coefficients")
+  (element, kind, stated_count)
+}
+
+// The rows have to be of one length. The first column of coefficients is number 1.
+fn column_of_zeros(rows: [Line]) -> Size? {
+  claim if result is none {
+    every column in 1..rows[0].words.size {
+      any row in rows {
+        column < row.words.size and not format.is_zero(row.words[column])
+      }
+    }
   }
 
-  contractions = count_contractions(rows, kind, columns_per_shell(kind, stated_count))
-  (element, Shell { kind, stated_count, contractions, rows: rows.map(row => copy row.text) })
+  for column in 1..rows[0].words.size {
+    if rows.all(row => is_zero(row.words[column])) { return column }
+  }
+
+  none
 }
 
 // A shell takes a column of coefficients for each letter of its type, so SP takes two. Some
@@ -466,4 +513,11 @@ fn is_number(word: Str) -> Bool {
   if not input.next() is some('E' | 'e' | 'D' | 'd') { return false }
   _ = input.eat("+") or input.eat("-")
   not input.eat_while(digits).is_empty() and input.is_at_end()
+}
+
+// This goes by the number's digits, since a float would take 1.0E-400 for zero.
+fn is_zero(number: Str) -> Bool {
+  claim if not result { not format.is_zero(number) }
+
+  number.get(number.bytes.skip(0, before_first_figure)) is not some('1'..='9')
 }

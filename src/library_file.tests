@@ -143,6 +143,11 @@ test "a column of zeros is refused with its shell's line" {
   expect refusal_in_set(shell) == "3: column {column} of the shell's coefficients is all zeros"
 }
 
+test "a shell that's cut short by a bad line isn't taken to have a column of zeros" {
+  expect refusal_in_set("H S\n2 1 0\n" + each("O.5 0 1", "?\n1 0 1")).starts_with("5: ")
+  expect refusal_in_set("H S\n2 1 0\n" + each("H S\n1 1", "BASIS B")).starts_with("3: column 2 ")
+}
+
 test "an exponent that's zero or negative is refused with its row's line" {
   exponent = each("0.0", "0E1", "-0.50", "-0")
   expect refusal_in_set("H S\n{exponent} 1.0") == "4: the exponent {exponent} isn't above zero"
@@ -180,8 +185,32 @@ test "a file that's cut short never gives part of a set" {
 test "every way of writing a number is accepted" {
   sign = each("", "+", "-")
   number = sign + each("0", "15", "1.", ".5", "00.500") + each("", "e5", "E+05", "d-1", "D00")
-  expect parse("FUNCTIONS S=1\nBASIS A\nH S\n{number} {number}\nEND")[0].shells[1][0].rows
-    == ["{number} {number}"]
+  library = parse(
+    "FUNCTIONS S=1\nBASIS A\nH S\n1 1\n2 {number}\nEND\nECP\nH nelec 0\nH ul\n2 {number} {number}\nEND"
+  )
+  expect library[0].shells[1][0].rows[1] == "2 {number}"
+  expect library[0].potentials[1].channels[0].rows == ["2 {number} {number}"]
+}
+
+// The claim on `parse` covers what's accepted. This also checks that nothing else is refused.
+test "a number is zero just if its digits before any E or D are" {
+  (sign, figures) =
+    (each("", "+", "-"), each("0", "15", "1.", ".5", "00.500", ".00", "0.001", "10"))
+  number = sign + figures + each("", "e5", "E+05", "d-1", "D00")
+  is_all_zeros = figures == "0" or figures == ".00"
+  expect refusal_in_set("H S\n1 {number}\n2 {number}")
+    == if is_all_zeros {
+      "3: column 1 of the shell's coefficients is all zeros"
+    } else {
+      "accepted"
+    }
+
+  expect refusal_in_set("H S\n1 1\n{number} 1")
+    == if is_all_zeros or sign == "-" {
+      "5: the exponent {number} isn't above zero"
+    } else {
+      "accepted"
+    }
 }
 
 fn as_read(potential: drawn.DrawnPotential) -> Potential {

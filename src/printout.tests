@@ -19,6 +19,7 @@ const library_text = """
     7 7
   O D
     1e-0 -0.000
+    2 1
   END
   """
 
@@ -42,6 +43,7 @@ test "each element is printed from its own set, digit for digit" {
     FUNCTIONS D=6
     O D
       1e-0 -0.000
+      2 1
     END
 
     """
@@ -260,7 +262,8 @@ fn DrawnSet.shells(self) -> List<DrawnShell> {
 }
 
 fn DrawnShell.text(self) -> Text {
-  coefficient = " -0.{@digits}{@ending.written}"
+  // A column of zeros would be refused.
+  coefficient = " -0.{max(@digits, 1)}{@ending.written}"
   "{@symbol.written} {@kind.written}\n 1.50{coefficient.repeat(@copies * @kind.written.size)}\n"
 }
 

@@ -163,6 +163,33 @@ test "a potential's numbers may be zero or negative" {
   expect refusal_with([(27, each("2 1.0 0.0", "0 0 0", "2 -1.0 1.0"))]) == "accepted"
 }
 
+test "a slip at the start of a shell's first row is refused with that row's line" {
+  slip = each("O.50", "O", "l", "\u{2212}0.50", "nan")
+  expect refusal_in_set("H S\n  {slip} 1.0") == "4: {slip} isn't a number"
+}
+
+test "a shell that really has no rows is refused with its own line" {
+  expect refusal(
+    "FUNCTIONS S=1\nBASIS A\nH S\n" + each("END", "", "H P\n1 1", "Xx S", "BASIS 6-31G")
+  ) == "3: the shell has no exponents or coefficients"
+}
+
+fn blank_reason(blank: Str) -> Text { "the line has {blank}, where only spaces and tabs may be" }
+
+test "a blank in a row that isn't a space or a tab is refused by name" {
+  (row, blank) = each(
+    ("\u{a0}\u{a0}0.50 1.0", "a no-break space (U+00A0)"),
+    ("  0.50\u{a0}1.0", "a no-break space (U+00A0)"),
+    ("  2.0 0.4\x0c0.5 0.6", "a form feed (U+000C)"),
+    ("\r0.50 1.0", "a carriage return (U+000D)"),
+  )
+  expect refusal_in_set("H S\n{row}") == "4: {blank_reason(blank)}"
+}
+
+test "a row may have tabs, and any blank at all in its comment" {
+  expect refusal_in_set("H S\n" + each("\t0.50\t1.0\t", "0.50 1.0 #\u{a0}a\x0cnote")) == "accepted"
+}
+
 test "a mistake in a set is refused with its line" {
   good = "FUNCTIONS S=1\nBASIS A\nH S\n1 1\nEND\n"
   expect refusal(each("", "# nothing", "FUNCTIONS S=1")) == "1: there are no basis sets"

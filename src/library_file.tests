@@ -274,23 +274,60 @@ test "a mistake on any line refuses the whole library, and names that line" (bui
   lines = built.text().lines().map(line => copy line)
   at = Sim.below(lines.size + 1)
   damaged = lines[..at] + ["?"] + lines[at..]
-  reason = refusal(damaged.join("\n"))
+  expect refusal(damaged.join("\n")).starts_with("{at + 1}: expected ")
+}
 
-  // Straight after a shell's first line, it's that shell which is reported as having no rows, and
-  // likewise for a channel.
-  last_content = lines[..at].find_last_where(line => not line.cut('#').0.is_blank())
-  if last_content is some(header)
-      and drawn.starts_with_symbol(lines[header])
-      and not lines[header].lower_ascii().contains("nelec") {
-    expect reason
-      == if drawn.is_in_ecp_block(lines, at) {
-        "{header + 1}: the channel has no rows"
-      } else {
-        "{header + 1}: the shell has no exponents or coefficients"
-      }
-  } else {
-    expect reason.starts_with("{at + 1}: expected ")
+// Returns a library's lines, and the position of any one row of a shell or a channel.
+fn with_any_row(built: DrawnLibrary) -> (List<Text>, Int) {
+  lines = built.text().lines().map(line => copy line)
+  rows = List
+    .filled_by(lines.size, at => Int(at))
+    .filter(at => lines[at].trim().get(0) is some('0'..='9'))
+  (lines, sim.one_of(rows))
+}
+
+test "a wrong character in any number of any row is quoted, with its line" (built: DrawnLibrary) {
+  var (lines, at) = with_any_row(built)
+  var numbers = lines[at].cut('#').0.words().map(word => copy word)
+  wrong = Sim.below(numbers.size)
+  numbers[wrong] = sim.one_of(["O", "l", "\u{2212}", "?"]) + numbers[wrong][1..]
+  lines[at] = numbers.join(" ")
+  reason = refusal(lines.join("\n"))
+  expect reason.starts_with("{at + 1}: ") and reason.words().has(numbers[wrong])
+}
+
+table OddBlank    | written: Str | code: Str {
+  form_feed       | "\x0c"       | "U+000C"
+  carriage_return | "\r"         | "U+000D"
+  vertical_tab    | "\x0b"       | "U+000B"
+  next_line       | "\u{85}"     | "U+0085"
+  no_break        | "\u{a0}"     | "U+00A0"
+  thin            | "\u{2009}"   | "U+2009"
+  zero_width      | "\u{200b}"   | "U+200B"
+  line_separator  | "\u{2028}"   | "U+2028"
+  ideographic     | "\u{3000}"   | "U+3000"
+  byte_order_mark | "\u{feff}"   | "U+FEFF"
+}
+
+test "any other blank before any number of any row is named, with its line" (
+  built: DrawnLibrary,
+  blank: OddBlank,
+  is_in_every_gap: Bool,
+) {
+  var (lines, at) = with_any_row(built)
+  numbers = lines[at].cut('#').0.words().map(word => copy word)
+  (odd_at, space) = (Sim.below(numbers.size), sim.one_of(["", " "]))
+  lines[at] = ""
+  for position, number in numbers {
+    is_odd = is_in_every_gap or position == odd_at
+    lines[at].add(if is_odd { "{space}{blank.written}{space}{number}" } else { " {number}" })
   }
+
+  // A CR after a number may be the end of a line.
+  is_line_end = blank is :carriage_return and (is_in_every_gap or odd_at > 0)
+  reason = refusal(lines.join("\n"))
+  expect reason.starts_with("{at + 1}: ")
+    and reason.contains(if is_line_end { "CR alone" } else { blank.code })
 }
 
 test "a shell that's pasted anywhere else in its set is refused, however it's laid out" (

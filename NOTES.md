@@ -13,7 +13,8 @@ None.
    the library.
 6. What I print has every element of my molecule once, from the set that I picked for it, and
    nothing else.
-7. A library or a formula that can't be read is refused with the reason, and never half used.
+7. A library or a formula that can't be read is refused with a reason that's true of what I wrote,
+   and never half used.
 8. A total never counts the same shell twice for one atom.
 9. Once its screen has opened, the picker exits with 0 only if my definitions were printed.
 10. An element is printed with the potential that its picked set has for it, and with no other. If
@@ -47,6 +48,8 @@ None.
   type, in either case, and the same numbers, character for character, in the same rows and order.
   Spacing and comments make no difference. So `1.5` isn't `1.50`, and an `L` shell isn't an `SP` one.
 - The library's lines end with LF or CR LF. One that ends with CR alone is refused.
+- If a refused line has a no-break space or an invisible character outside its comment, that's the
+  reason that's given, except on a BASIS line. A form feed or CR at the end of a row is ignored.
 - A `#` starts a comment anywhere, even in a name, so a set written `6-31G#` is called `6-31G`.
 - A byte of a set's name that isn't UTF-8 is shown and printed as `�`.
 - An ECP block is refused unless it comes straight after a set's END, and so is an empty block, a

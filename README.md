@@ -44,6 +44,9 @@ Shells are laid out as in NWChem: an element and a type, and then a row for each
 exponent and its coefficients. A shell takes one column of coefficients for each letter of its type,
 and further columns count as further shells. What `p` prints is in the same format.
 
+Only spaces and tabs may come before or between the numbers of a row, in a shell or a channel. Any
+other blank, such as a no-break space from a web page, is refused, and the reason says which it is.
+
 A shell is refused if a column of its coefficients is all zeros, or if an exponent is zero or
 negative. So if you delete a diffuse function's row, delete its column too. A number is zero if all
 of its digits before any E or D are 0. A potential's numbers may be zero or negative.
@@ -133,9 +136,10 @@ Proved:
   now, and it's empty if that was refused. src/notation.stet says what a formula means.
 - **The library (3, 5, 7).** If a library is accepted, every line that isn't blank or a comment is
   accounted for. Each set has its own shells, under the right elements and in the file's order, and
-  each row is its line, less its comment and the spaces at its end. A shell's count is the one that
-  its set states, or else the file's, and it counts as many shells as its columns make. No two sets
-  share a name. src/library_format.stet says what a library means.
+  each row is its line, less its comment and the spaces at its end. A row has only numbers, spaces
+  and tabs. A shell's count is the one that its set states, or else the file's, and it counts as
+  many shells as its columns make. No two sets share a name. src/library_format.stet says what a
+  library means.
 - **Core potentials (5, 7).** In a library that's accepted, a set has just the potentials of the
   block after its END, under the right elements, with their channels in the file's order and their
   numbers unchanged. Each replaces fewer electrons than its atom has, names no channel twice, and is

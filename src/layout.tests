@@ -39,7 +39,6 @@ table Gap     | written: Str {
   spaces      | "     "
   tab         | "\t"
   padded_tabs | " \t\t "
-  form_feed   | "\x0c"
 }
 
 table Sign | written: Str {

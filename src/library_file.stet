@@ -17,13 +17,58 @@ type Line { number: Int, text: Str, words: List<Str> } where words.size > 0
 type ShellKey { element: Element, kind: Text, numbers: List<List<Str>> }
 
 const digits = ascii_set("0123456789")
+const line_breaks = ascii_set("\n\r\x0c")
 const before_first_figure = ascii_set("+-0.")
 
-fn Line.error(self, message: Str) -> BadLibrary { BadLibrary { line_number: @number, message } }
+// Only a set's name may have an unseen character in a word. On any other line that's the thing to
+// mend, and the message would seem to be false of what the student can see.
+fn Line.error(self, message: Str) -> BadLibrary {
+  if not @has_keyword("BASIS") and @words.join("").chars.first_where(is_unseen) is some(blank) {
+    return @blank_error(blank)
+  }
+
+  BadLibrary { line_number: @number, message }
+}
+
+fn Line.blank_error(self, blank: Char) -> BadLibrary {
+  code = "U+{Int(blank).hex(4).upper_ascii()}"
+  BadLibrary {
+    line_number: @number,
+    message: "the line has {blank_name(blank)} ({code}), where only spaces and tabs may be",
+  }
+}
+
+fn is_unseen(char: Char) -> Bool { char.is_space() or unicode.is_default_ignorable(char) }
+
+table blank_name(blank: Char) -> Str {
+  '\x0b'   => "a vertical tab"
+  '\x0c'   => "a form feed"
+  '\r'     => "a carriage return"
+  '\u{a0}' => "a no-break space"
+  else     => "an invisible character"
+}
 
 fn Line.has_keyword(self, keyword: Str) -> Bool { @words[0].equals_no_case_ascii(keyword) }
 
-fn Line.is_row(self) -> Bool { @words[0].get(0) is some('0'..='9' | '+' | '-' | '.') }
+fn starts_like_number(word: Str) -> Bool { word.get(0) is some('0'..='9' | '+' | '-' | '.') }
+
+// If the first number has a slip, as in "O.50 1.0", the second still shows that it's a row. But
+// "I 5" is likelier to be a slip for "I S".
+fn Line.is_row(self) -> Bool {
+  if starts_like_number(@words[0]) { return true }
+  second = @words.get(1) else return false
+  starts_like_number(second)
+    and not @is_heading()
+    and (@words.size > 2 or elements.from_symbol(@words[0]) is none)
+}
+
+// Whether it looks like the first line of a shell or a channel, or begins or ends a larger part.
+fn Line.is_heading(self) -> Bool {
+  @ends_potential()
+    or @words is [symbol, kind] and symbol.size <= 2 and are_letters(symbol) and are_letters(kind)
+}
+
+fn are_letters(word: Str) -> Bool { word.bytes.all(byte => byte.is_letter()) }
 
 fn Line.starts_potential(self) -> Bool {
   @words.get(1) is some(word) and word.equals_no_case_ascii("nelec")
@@ -157,7 +202,7 @@ fn parse_count(word: Str) -> (Text, StatedCount)? {
   claim if result is some((kind, count)) { format.states(word, kind, count) }
 
   (kind, some(count)) = word.cut('=') else return none
-  if kind.is_empty() or not kind.bytes.all(byte => byte.is_letter()) { return none }
+  if kind.is_empty() or not are_letters(kind) { return none }
   (kind.upper_ascii(), try StatedCount.of(try count.parse_digits(10)))
 }
 
@@ -263,10 +308,7 @@ fn read_shell(lines: [Line], edit at: Size, counts: Counts) -> (Element, Shell) 
 
   header = lines[at]
   (element, kind, stated_count) = shell_heading(header, counts)
-  at += 1
-  first = at
-  while lines.get(at) is some(line) and line.is_row() { at += 1 }
-  rows = lines[first..at]
+  rows = read_rows(lines, edit at)
   if rows.is_empty() {
     fail header.error("the shell has no exponents or coefficients")
   }
@@ -281,12 +323,7 @@ fn read_shell(lines: [Line], edit at: Size, counts: Counts) -> (Element, Shell) 
 
   if column_of_zeros(rows) is some(column) {
     // If a bad line has cut off the rest of the column, that's the line to mend.
-    if lines.get(at) is some(line)
-        and not line.has_keyword("END")
-        and not line.has_keyword("BASIS") {
-      _ = shell_heading(line, counts)
-    }
-
+    if lines.get(at) is some(line) and not line.is_heading() { _ = shell_heading(line, counts) }
     fail header.error("column {column} of the shell's coefficients is all zeros")
   }
 
@@ -294,6 +331,29 @@ fn read_shell(lines: [Line], edit at: Size, counts: Counts) -> (Element, Shell) 
   prove format.numbers_of(shell).size == rows.size
     and every row in 0..rows.size { format.numbers_of(shell)[row] == rows[row].words }
   (element, shell)
+}
+
+// Steps past the heading of a shell or a channel, and returns the rows below it. The first may look
+// like anything but a heading, so that a slip in it isn't taken to mean that there are no rows.
+fn read_rows(lines: [Line], edit at: Size) -> [Line] {
+  require at < lines.size
+  claim if succeeds {
+    old at < at <= lines.size and identical(result, lines[old at + 1..at])
+  }
+
+  claim if succeeds { result.all(row => format.is_plainly_spaced(row.text)) }
+
+  at += 1
+  first = at
+  while lines.get(at) is some(line) and (line.is_row() or at == first and not line.is_heading()) {
+    if line.text.bytes.find_in(line_breaks) is some(position) {
+      fail line.blank_error(Char(line.text[position]))
+    }
+
+    at += 1
+  }
+
+  lines[first..at]
 }
 
 fn shell_heading(header: Line, counts: Counts) -> (Element, Text, StatedCount) {
@@ -468,25 +528,14 @@ fn read_terms(lines: [Line], edit at: Size) -> List<Text> {
   }
 
   header = lines[at]
-  at += 1
-  first = at
-  while lines.get(at) is some(line) and line.is_row() { at += 1 }
-  rows = lines[first..at]
-  if rows.is_empty() {
-    // If the first row starts with a letter, that's the line to mend.
-    if lines.get(at) is some(line) and line.words.size == 3 and not line.ends_potential() {
-      check_term(line)
-    }
-
-    fail header.error("the channel has no rows")
-  }
-
+  rows = read_rows(lines, edit at)
+  if rows.is_empty() { fail header.error("the channel has no rows") }
   for row in rows { check_term(row) }
   rows.map(row => copy row.text)
 }
 
 fn check_term(row: Line) {
-  claim if succeeds { format.is_term(row.text) }
+  claim if succeeds and format.is_plainly_spaced(row.text) { format.is_term(row.text) }
 
   [power, exponent, coefficient] =
     row.words else fail row.error("expected 3 numbers: a power of r, an exponent and a coefficient")

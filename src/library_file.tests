@@ -92,13 +92,14 @@ test "a mistake in a shell is refused with its line" {
 
 test "a shell that's written twice is refused with both of its lines" {
   reason = "H already has this SP shell, on line 3"
-  again = each("H SP\n1.5 1 2\n.5 3 4", "H sp # again\n\n\t1.5  1\x0c2 # again\r\n .5 3 4 ")
+  again = each("H SP\n1.5 1 2\n.5 3 4", "H sp # again\n\n\t1.5  1\t2 # again\r\n .5 3 4 ")
   expect refusal_in_set("H SP\n1.5 1 2\n.5 3 4\n{again}") == "6: {reason}"
   expect refusal_in_set("H SP\n1.5 1 2\n.5 3 4\nH S\n1 1\nC S\n1 1\n{again}") == "10: {reason}"
 }
 
 test "a shell that's cut short by a bad line isn't taken for a repeat" {
-  expect refusal_in_set("H S\n1 1\nH S\n1 1\nO.5 1") == "7: O.5 isn't an element"
+  expect refusal_in_set("H S\n1 1\nH S\n1 1\nO.5 1") == "7: O.5 isn't a number"
+  expect refusal_in_set("H S\n1 1\nH S\n1 1\nO.5 l") == "7: O.5 isn't an element"
 }
 
 test "the first of several repeats is the one that's named" {
@@ -184,6 +185,19 @@ test "a blank in a row that isn't a space or a tab is refused by name" {
     ("\r0.50 1.0", "a carriage return (U+000D)"),
   )
   expect refusal_in_set("H S\n{row}") == "4: {blank_reason(blank)}"
+}
+
+test "an unseen character is named on any line but a set's first" {
+  number = each(1, 3, 4, 11, 24, 25, 26, 34)
+  line = heavy_lines()[number - 1]
+  expect refusal_with([(number, each("\u{a0}{line}", "{line}\u{a0}", "\u{a0}"))])
+    == "{number}: {blank_reason("a no-break space (U+00A0)")}"
+  expect refusal_with([(2, "BASIS a\u{a0}b")]) == "accepted"
+  expect refusal("BASIS a\u{a0}b\nEND") == "1: a\u{a0}b has no shells"
+}
+
+test "a page break is still allowed outside rows, and after one" {
+  expect refusal_in_set("\x0cH S\n\x0c\n1 1\x0c\n\x0c") == "accepted"
 }
 
 test "a row may have tabs, and any blank at all in its comment" {

@@ -175,12 +175,16 @@ pub spec fn is_shell(lines: [List<u8>], element: Element, shell: Shell) -> Bool 
 pub spec fn is_row_of(row: [u8], shell: Shell) -> Bool {
   letters = if shell.kind == "L" and shell.stated_count == 4 { "SP" } else { shell.kind }
   words = row.word_list()
-  words.size == 1 + letters.size * shell.contractions and words.all(word => is_numeral(word)) and is_plainly_spaced(row)
+  words.size == 1 + letters.size * shell.contractions
+    and words.all(word => is_numeral(word))
+    and is_plainly_spaced(row)
 }
 
 // Its words are set off by spaces and tabs alone, so it can't be two rows that have run together.
 pub spec fn is_plainly_spaced(row: [u8]) -> Bool {
-  every byte in row { if byte.is_space() { byte is ' ' | '\t' } }
+  every byte in row {
+    if byte.is_space() { byte is ' ' | '\t' }
+  }
 }
 
 // Each potential is filed under its own element, so no element has two.

@@ -15,7 +15,6 @@ const picked = Style { color: :green, bold: true }
 const bar_style = Style { color: :cyan }
 const mark_style = Style { color: :magenta }
 const bar_columns = 20
-const other_spaces = ascii_set("\t\r\x0c")
 
 // The columns that a panel's borders and padding take.
 const panel_margins = 4
@@ -318,7 +317,7 @@ fn term_row(row: Str) {
 
 // This wraps, since a label would cut digits off a long row. It has to be given plain spaces, or it
 // may wrap inside a number.
-fn numbers(row: Str) { ui.text(row.split_in(other_spaces).list().join("  ")) }
+fn numbers(row: Str) { ui.text(row.replace("\t", "  ")) }
 
 fn shell_title(shell: Shell) -> Text {
   primitives = shell.rows.size.with_noun("primitive", "primitives")

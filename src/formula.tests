@@ -63,7 +63,7 @@ test "a mistake is explained" {
   expect counted("h2o") == "A symbol starts with a capital letter, and h isn't one."
   expect counted(each("C02", "H0", "(H)0", "H*0H")).starts_with("A count can't start with 0.")
   expect counted(each("H2 2", "(2H)")).starts_with("A count goes straight after")
-  expect counted(each("Ca(OH", "(H*O)")) == "The ( isn't closed."
+  expect counted(each("Ca(OH", "(NH3")) == "The ( isn't closed."
   expect counted("OH)2") == "The ) has no opening bracket."
   expect counted("[Fe(CN]6)") == "The ( can't be closed by ]."
   expect counted("H()2") == "The brackets are empty."
@@ -71,6 +71,18 @@ test "a mistake is explained" {
   expect counted(each("Li1.5Al", "CuSO4.5H2O")).starts_with("Counts are whole numbers.")
   expect counted(each("NH4+", "SO4^2-")).starts_with("Leave out charges")
   expect counted("H₂O") == "A formula can't have ₂ in it."
+}
+
+const dot_reason = "A * or · can't go inside brackets."
+
+test "a dot inside brackets is refused for that" {
+  expect counted(each("(NH3·BH3)2", "(CuSO4*5H2O)2", "[Cu(NH3)4·H2O]SO4", "(H*O)")) == dot_reason
+  expect counted("(NH3BH3)2") == "N2 H12 B2"
+  expect counted("(CaSO4)2·H2O") == "Ca2 S2 O9 H2"
+}
+
+test "a bracket before a dot that's never closed is still refused for that" {
+  expect counted(each("(NH3·BH3", "Ca(OH*(H2O)2", "[(H*O]", "(H*O]")) == "The ( isn't closed."
 }
 
 const whole_number_reason = "Counts are whole numbers. For a hydrate, use * as in CuSO4*5H2O."

@@ -224,6 +224,27 @@ test "any formula that's written out is counted as it was built" (
   }
 }
 
+// Each layer has its bracket, and whether there's another pair of the same kind just inside it.
+type Layers = List<(Bracket, Bool)> where 1 <= it.size <= 5
+
+test "a bracket around a dot is only said to be open if it is" (
+  layers: Layers,
+  dot: Dot,
+  gap: Gap,
+  has_other_dots: Bool,
+) {
+  var closed = "NH3{gap.written}{dot.written}{gap.written}2BH3", left_open = copy closed
+  for (bracket, has_pair) in layers {
+    pair = if has_pair { "{bracket.opener}CO{bracket.closer}2" } else { "" }
+    closed = "{bracket.opener}{pair}{closed}{pair}{bracket.closer}3"
+    left_open = "{bracket.opener}{pair}{left_open}{pair}"
+  }
+
+  (before, after) = if has_other_dots { ("[Cu]*2", "·(H2O)2") } else { ("", "") }
+  expect counted(before + closed + after) == dot_reason
+  expect counted(before + left_open + after) == "The {layers[0].0.opener} isn't closed."
+}
+
 test "a fraction is explained wherever it's written" (whole: u8, fraction: u8, dot: Dot, gap: Gap) {
   before = each("Li", "Ca(OH)", "CaSO4{dot.written}{gap.written}")
   expect counted("{before}{whole}.{fraction}H2O") == whole_number_reason

@@ -27,6 +27,8 @@ Leave out oxidation states and isotope masses. `Fe(III)Cl3` and `13CH4` are refu
 `(I)` for iodine and `2H2O` for a dimer, so write `I` and `(H2O)2`. Other ways of writing them can't
 be told from atoms: `FeIII` is still three iodines, and `H218O` has 218 hydrogens.
 
+A `*` or `·` can't go inside brackets, so write `(NH3BH3)2` for `(NH3·BH3)2`.
+
 ## The library
 
     # The number of functions in one shell of each type. There are no defaults.

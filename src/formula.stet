@@ -47,12 +47,14 @@ pub fn parse(text: Str) -> List<Amount> {
   var tokens = List<Token>()
   spec var whole = Formula.nothing
   parts = text.replace("·", "*")
+  var start = 0
   spec var done: List<List<u8>> = []
   for part in parts.split('*') {
     invariant parts.bytes.parts('*') == done + _rest.remaining()
     invariant notation.is_compound(done, whole) and tokens == spelling(whole)
 
-    formula = read_part(part.trim(), edit tokens)
+    formula = read_part(part.trim(), parts.bytes[start + part.size..], edit tokens)
+    start += part.size + 1
     spec whole = :side_by_side(whole, formula)
     spec done = done + [part.bytes]
   }
@@ -80,7 +82,8 @@ fn has_oxidation_state(text: [u8]) -> Bool {
 }
 
 // Reads one side of a hydrate's dot. A number in front multiplies all of it, so 5H2O is (H2O)5.
-fn read_part(text: Str, edit tokens: List<Token>) -> ProofOnly<Formula> {
+// `later` is the rest of the formula.
+fn read_part(text: Str, later: [u8], edit tokens: List<Token>) -> ProofOnly<Formula> {
   claim if succeeds {
     is_part(text, result) and tokens == old tokens + spelling(result)
   }
@@ -133,6 +136,10 @@ fn read_part(text: Str, edit tokens: List<Token>) -> ProofOnly<Formula> {
   }
 
   if open_brackets.last() is some(opener) {
+    if is_closed_in(later, opener) {
+      fail BadFormula { message: "A * or · can't go inside brackets." }
+    }
+
     fail BadFormula { message: "The {opener} isn't closed." }
   }
 
@@ -141,6 +148,18 @@ fn read_part(text: Str, edit tokens: List<Token>) -> ProofOnly<Formula> {
   prove is_count(text.bytes[..text.size - body.size], copies)
   prove is_written_as(text.bytes[text.size - body.size..], reading.current().formula)
   proof_only(Formula.bracketed(reading.current().formula, copies))
+}
+
+// Whether the text closes a bracket that was opened before it.
+fn is_closed_in(text: [u8], opener: Char) -> Bool {
+  var depth = 1
+  for byte in text {
+    if Char(byte) == opener { depth += 1 }
+    if Char(byte) == closer_of(opener) { depth -= 1 }
+    if depth == 0 { return true }
+  }
+
+  false
 }
 
 fn read_element(edit input: Scanner) -> elements.Element {

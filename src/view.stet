@@ -1,10 +1,11 @@
 // What the screen shows, and what each key does.
 import unicode
 import extra/term_ui as ui
-import extra/tui { Style }
+import extra/tui { Run, Style }
 import ./app { App, Format, Scope }
 import ./basis { Shell }
 import ./elements { symbol }
+import ./list_row { ListRow }
 import ./outline { Row }
 import ./ranking { Offer }
 import ./tally { Amount }
@@ -194,7 +195,7 @@ fn sets_panel(edit app: App, columns: Size, lines: Size) {
     }
 
     app.move_cursor(
-      ui.list("sets", rows.size, app.cursor, at => tree_row(app, rows[at], largest, columns))
+      ui.list("sets", rows.size, app.cursor, at => tree_row(app, rows[at], largest, columns).draw())
     )
     if ui.is_pressed(:right, help: "open") { app.open_at_cursor() }
     if ui.is_pressed(:left, help: "close") { app.close_at_cursor() }
@@ -233,49 +234,57 @@ fn any_of(amounts: [Amount]) -> Text {
   "{symbols[..symbols.size - 1].join(", ")} or {symbols[symbols.size - 1]}"
 }
 
-fn tree_row(app: App, row: Row, largest: i128, columns: Size) {
+fn tree_row(app: App, row: Row, largest: i128, columns: Size) -> ListRow {
   is_wide = columns >= min_columns_for_bars
   set = row.offer.set
   amounts = app.amounts_under(row.place)
   is_picked = app.picks.is_picked(set, amounts)
-  lead = "  ".repeat(row.place.depth()) + if app.outline.is_open(row) { "▾" } else { "▸" }
+  lead = "  ".repeat(row.place.depth()) + if app.outline.is_open(row) { "▾ " } else { "▸ " }
 
   match row.place {
-    :set => titled_row(lead, set.name, is_picked, () => {
-      offer_sizes(row.offer, room: room_after(ticked(set.name, is_picked), columns, is_wide))
-      if is_wide { detail(bar(row.offer.functions, largest)) }
-    })
+    :set => {
+      sizes =
+        offer_sizes(row.offer, room: room_after(ticked(set.name, is_picked), columns, is_wide))
+      titled_row(
+        lead,
+        set.name,
+        is_picked,
+        if is_wide { with_detail(sizes, bar(row.offer.functions, largest)) } else { sizes },
+      )
+    }
     :element(element) => {
       shells = set.shells[element].sum(shell => shell.contractions).with_noun("shell", "shells")
-      titled_row(lead, "{symbol(element)}: {shells}", is_picked, () => {
-        ui.label(counted(ranking.total_functions(set, amounts), "function"))
-        if is_wide {
-          detail("{with_commas(set.functions_per_atom(element))} per atom")
-        }
-      })
+      sizes: List<List<Run>> = [
+        [Run { text: counted(ranking.total_functions(set, amounts), "function") }],
+      ]
+      per_atom = "{with_commas(set.functions_per_atom(element))} per atom"
+      titled_row(
+        lead,
+        "{symbol(element)}: {shells}",
+        is_picked,
+        if is_wide { with_detail(sizes, per_atom) } else { sizes },
+      )
     }
     :shell(element, at) => {
       shell = set.shells[element][at]
       size = "{with_commas(shell.functions())} per atom"
-      titled_row(lead, shell_title(shell), false, () => {
-        if is_wide { detail(size) } else { ui.label(size, style: bar_style) }
-      })
+      titled_row(lead, shell_title(shell), false, [
+        [if is_wide { detail(size) } else { Run { text: size, style: bar_style } }],
+      ])
     }
-    :primitive(element, shell, at) => numbers_row(set.shells[element][shell].rows[at])
+    :primitive(element, shell, at) =>
+      numbers_row(set.shells[element][shell].rows[at], indent: 4, margin: 4)
     :potential(element) => {
       electrons = counted(set.potentials[element].electrons, "electron")
-      titled_row(lead, "ECP: {electrons} per atom", false, () => {})
+      ListRow { lead, text: "ECP: {electrons} per atom" }
     }
     :channel(element, at) => {
       channel = set.potentials[element].channels[at]
-      titled_row(
-        lead,
-        "{channel.name} channel of {counted(channel.rows.size, "row")}",
-        false,
-        () => {},
-      )
+      ListRow { lead, text: "{channel.name} channel of {counted(channel.rows.size, "row")}" }
     }
-    :term(element, channel, at) => term_row(set.potentials[element].channels[channel].rows[at])
+    // This is a level deeper than a shell's row, and has no margin on the right to make up for it.
+    :term(element, channel, at) =>
+      numbers_row(set.potentials[element].channels[channel].rows[at], indent: 6, margin: 0)
   }
 }
 
@@ -290,34 +299,18 @@ fn room_after(title: Str, columns: Size, is_wide: Bool) -> Int {
 
 // Where there's no room beside the total, the mark goes under it. It's never the wider of the two,
 // so there it takes no room from the name.
-fn offer_sizes(offer: Offer, room: Int) {
-  total = counted(offer.functions, "function")
-  electrons = offer.core_electrons else return ui.label(total)
-  mark = "ECP {with_commas(electrons)}"
-  if mark.size + gap_columns + total.size <= room {
-    ui.label(mark, style: mark_style)
-    ui.label(total)
-  } else {
-    ui.column(() => {
-      ui.label(total)
-      ui.label(mark, style: mark_style, align: :right)
-    })
-  }
+fn offer_sizes(offer: Offer, room: Int) -> List<List<Run>> {
+  total = Run { text: counted(offer.functions, "function") }
+  electrons = offer.core_electrons else return [[total]]
+  mark = Run { text: "ECP {with_commas(electrons)}", style: mark_style }
+  beside: List<Run> = [mark, gap(), total]
+  if tui.row_width(beside) <= room { [beside] } else { [[total], [mark]] }
 }
 
-fn numbers_row(row: Str) { ui.column(padding: (4, 0), () => numbers(row)) }
-
-// This is a level deeper than a shell's row, and has no margin on the right to make up for it.
-fn term_row(row: Str) {
-  ui.row(() => {
-    ui.label("", width: :fixed(6))
-    ui.column(width: :fill, () => numbers(row))
-  })
+// The row has to have plain spaces, or it may wrap inside a number.
+fn numbers_row(row: Str, indent: Size, margin: Size) -> ListRow {
+  ListRow { lead: " ".repeat(indent), text: row.replace("\t", "  "), margin }
 }
-
-// This wraps, since a label would cut digits off a long row. It has to be given plain spaces, or it
-// may wrap inside a number.
-fn numbers(row: Str) { ui.text(row.replace("\t", "  ")) }
 
 fn shell_title(shell: Shell) -> Text {
   primitives = shell.rows.size.with_noun("primitive", "primitives")
@@ -326,23 +319,30 @@ fn shell_title(shell: Shell) -> Text {
 }
 
 // The title wraps in the room that the sizes leave, since names often differ only at their ends.
-fn titled_row(lead: Str, title: Str, is_picked: Bool, sizes: fn()) {
-  style = if is_picked { picked } else { Style {} }
-  ui.row(gap: gap_columns, () => {
-    ui.row(width: :fill, style: style, () => {
-      ui.label("{lead} ")
-      ui.text(ticked(title, is_picked), width: :fill)
-    })
-
-    sizes()
-  })
+fn titled_row(lead: Str, title: Str, is_picked: Bool, sizes: [List<Run>]) -> ListRow {
+  ListRow {
+    lead,
+    text: ticked(title, is_picked),
+    style: if is_picked { picked } else { Style {} },
+    margin: gap_columns + tui.row_width(sizes[0]),
+    sizes,
+  }
 }
 
 fn ticked(title: Str, is_picked: Bool) -> Text {
   if is_picked { "{title} ✓" } else { title }
 }
 
-fn detail(text: Str) { ui.label(text, style: bar_style, width: :fixed(bar_columns)) }
+fn gap() -> Run { Run { text: " ".repeat(gap_columns) } }
+
+fn detail(text: Str) -> Run {
+  Run { text: unicode.fit(text, bar_columns), style: bar_style }
+}
+
+// The detail goes after the first line of the sizes, and a blank of its width after any other.
+fn with_detail(sizes: [List<Run>], text: Str) -> List<List<Run>> {
+  List.filled_by(sizes.size, at => sizes[at] + [gap(), detail(if at == 0 { text } else { "" })])
+}
 
 // Rounds up, so that the smallest set still has a bar.
 fn bar(functions: i128, largest: i128) -> Text {

@@ -6,8 +6,10 @@ import ./basis
 import ./drawn { Ending }
 import ./elements
 import ./library_file
+import ./samples { sample_library }
 import ./view
 
+const up = "\x1b[A"
 const down = "\x1b[B"
 const right = "\x1b[C"
 
@@ -314,4 +316,48 @@ test "a total of any length is whole in the smallest window" {
 test "a total is whole even if its commas don't fit" {
   share = Share { atoms: 1 << 56, stated_count: 65_535 }
   expect_total_in_view([share, share, share], 100_000, Window { columns: 40, lines: 10 }, [])
+}
+
+// Returns the words of the cursor's row that are in view after the keys.
+fn row_after(keys: Str, edit session: ui.Session, edit app: App) -> Text {
+  ui.highlighted_text(press(keys, edit session, edit app)).words().list().join(" ")
+}
+
+test "Down and Up go through a row that's taller than the list before they leave it" {
+  var app = App.new(sample_library()), session = ui.Session.new((40, 10))
+  (top, bottom) = ("6665.0000000 0.0006920 -0.0001460 …", "… 0.0006920 -0.0001460 0.0000000")
+  expect row_after("C\r{down}{down}" + (right + down).repeat(3), edit session, edit app) == top
+  expect row_after(down, edit session, edit app) == bottom
+  expect row_after(down, edit session, edit app).starts_with("1000.0000000 ")
+  expect row_after(up, edit session, edit app) == bottom
+  expect row_after(up, edit session, edit app) == top
+  expect row_after(up, edit session, edit app).contains("3 S shells")
+}
+
+test "all 12 numbers of a long row can be read" {
+  numbers = List.filled_by(12, at => "{at + 1}.0000000000E+00")
+  row = numbers.map(number => number.pad_start(20)).join("")
+  shells = ["C", "H", "O", "N", "S"].map(symbol => "{symbol} S\n{row}\n").join("")
+  var app = App.new(library_file.parse("FUNCTIONS S=1\nBASIS A\n{shells}END"))
+  var session = ui.Session.new(each((80, 10), (60, 20), (40, 20)))
+  var seen = row_after("CHONS\r" + (right + down).repeat(3), edit session, edit app)
+  for _ in 0..12 { seen.add(" " + row_after(down, edit session, edit app)) }
+  expect numbers.all(number => seen.words().has(number))
+}
+
+const long_name = "aug-cc-pwCVTZ-PP (Peterson 2003, group copy)"
+
+fn old_and_new() -> App {
+  sets = ["old", "new"].map(end => "BASIS {long_name} {end}\nI S\n1 1\nEND\n").join("")
+  App.new(library_file.parse("FUNCTIONS S=1\n{sets}") catch e { panic("{e.message}") })
+}
+
+test "two long names can be told apart, and the tick shows which is picked" {
+  var app = old_and_new(), session = ui.Session.new((40, 10))
+  expect row_after("I2\r", edit session, edit app).ends_with(" …")
+  expect row_after(down, edit session, edit app).ends_with(" old")
+  expect row_after(down + down, edit session, edit app).ends_with(" new")
+  expect row_after(" ", edit session, edit app).ends_with(" new ✓")
+  _ = press("p", edit session, edit app)
+  expect app.printout is some(text) and text.contains("BASIS {long_name} new\n")
 }

@@ -6,6 +6,7 @@ import ./basis
 import ./drawn { Ending }
 import ./elements
 import ./library_file
+import ./outline
 import ./samples { sample_library }
 import ./view
 
@@ -360,4 +361,108 @@ test "two long names can be told apart, and the tick shows which is picked" {
   expect row_after(" ", edit session, edit app).ends_with(" new ✓")
   _ = press("p", edit session, edit app)
   expect app.printout is some(text) and text.contains("BASIS {long_name} new\n")
+}
+
+type Letter = narrow | wide | after_space
+type Letters = List<Letter> where it.size <= 25
+type Places = Int where 0 <= it <= 18
+type Field { gap: Gap, places: Places }
+type Fields = List<Field> where it.size <= 14
+type Power = Int where 0 <= it <= 16
+type ShortLines = Int where 10 <= it <= 21
+
+// No character is in a name twice, or anywhere else in its row, however the name wraps.
+fn name_of(letters: [Letter]) -> Text {
+  var name = "Ж"
+  for at, letter in letters {
+    first = if letter is :wide { 0x4e00 } else { 0x100 }
+    if letter is :after_space { name.add(" ") }
+    for offset in 0..4 {
+      name.push_char(Char.of(u32(first + 4 * at + offset)) else panic("it's a letter"))
+    }
+  }
+
+  name
+}
+
+fn row_of(fields: [Field]) -> Text {
+  List
+    .filled_by(
+      fields.size,
+      at => "{fields[at].gap.written}{at + 1}.{"0".repeat(fields[at].places)}E-01",
+    )
+    .join("")
+}
+
+// Whether these views of the cursor's row have all of its name or its numbers between them.
+fn have_it_all(views: [Text], row: outline.Row) -> Bool {
+  (set, seen) = (row.offer.set, views.join(" "))
+  numbers = match row.place {
+    :set => return set.name.chars.all(char => "{seen} ".contains("{char}"))
+    :primitive(element, shell, at) => set.shells[element][shell].rows[at]
+    :term(element, channel, at) => set.potentials[element].channels[channel].rows[at]
+    else => return true
+  }
+
+  numbers.words().all(number => seen.words().has(number))
+}
+
+// Presses the key from one end of the list to the other, and checks what's seen of each row.
+fn expect_to_read_every_row(key: Str, edit session: ui.Session, edit app: App) {
+  rows = app.rows()
+  for step in 0..rows.size {
+    at = if key == down { step } else { rows.size - 1 - step }
+    expect app.cursor == at
+    var views: List<Text> = [row_after("", edit session, edit app)]
+    loop {
+      view = row_after(key, edit session, edit app)
+      if app.cursor != at or views.last() == view { break }
+      views.push(view)
+    }
+
+    expect have_it_all(views, rows[at])
+
+    // A row that's shown whole takes one key to leave, and every view of any other is marked.
+    expect views.all(view => view.contains("…") == (views.size > 1))
+  }
+}
+
+test "in any window, Down and Up each show all of every name and row, and Space shows the tick" (
+  letters: Letters,
+  fields: (Field, Field, Fields),
+  power: Power,
+  element_count: ElementCount,
+  has_potential: Bool,
+  columns: Columns,
+  lines: ShortLines,
+) {
+  set_time_limit(120s)
+  symbols = List.filled_by(element_count, at => elements.symbol(at + 1))
+  var library = "FUNCTIONS S=65535\nBASIS {name_of(letters)}\n"
+  for symbol in symbols {
+    library.add("{symbol} S\n{row_of([fields.0, fields.1] + fields.2)}\n")
+  }
+
+  library.add("END\n")
+  if has_potential {
+    library.add("ECP\nH nelec 0\nH ul\n0{row_of([fields.0, fields.1])}\nEND\n")
+  }
+
+  // Half of the windows are among the narrowest, where most rows are too tall.
+  var app = App.new(library_file.parse(library))
+  var session = ui.Session.new((if columns % 2 == 0 { columns } else { 40 + columns % 7 }, lines))
+  _ = press("({symbols.join("")}){10.pow(power)}\r", edit session, edit app)
+  for at in 0..if has_potential { 6 } else { 3 } {
+    app.move_cursor(at)
+    app.open_at_cursor()
+  }
+
+  // A pick may leave the list fewer lines, so it's read both before and after.
+  app.move_cursor(0)
+  for _ in 0..2 {
+    expect_to_read_every_row(down, edit session, edit app)
+    expect_to_read_every_row(up, edit session, edit app)
+    expect row_after(" ", edit session, edit app).contains("✓")
+    _ = press(up.repeat(app.rows()[0].offer.set.name.size), edit session, edit app)
+  }
 }

@@ -23,6 +23,8 @@ None.
     is.
 12. The heading that `w` prints agrees with the stated count of every shell under it.
 13. A total never counts a shell whose coefficients are all zero.
+14. In every window that's allowed, I can bring all of a row's numbers, and all of a set's name, into
+    view.
 
 ## Other rules that a user would notice
 - Sets of the same size stay in the library's order.
@@ -75,5 +77,8 @@ None.
   make room for marks.
 - In the list of sets, a long name wraps, and a long row wraps between its numbers. The molecule's
   table and the one-line messages end in `…` if they don't fit.
+- A row that's taller than the list takes one line, with a `…`, until the cursor is on it. Up enters
+  it at its end, and Space moves to its tick. Page Up, Page Down and the wheel go by whole rows.
+- If a total is so long that it leaves a name no room, it goes under the name, after any mark.
 - The exit code is 0 after `p` or `w`, 3 after `q`, 130 after Ctrl-C, 2 for a wrong command line,
   and 1 if the library, the terminal or the output can't be used.

@@ -23,6 +23,9 @@ Type a formula such as `Fe4[Fe(CN)6]3` or `CuSO4*5H2O`, and press Enter. Then:
 | q, Ctrl-C | Quit without printing. The exit code is 3 after q, and 130 after Ctrl-C |
 | Tab | Go to the next panel |
 
+If a name or a row of numbers needs more lines than the list has, a `…` shows that there's more. Up
+and Down then go through it a line at a time before they leave it.
+
 Leave out oxidation states and isotope masses. `Fe(III)Cl3` and `13CH4` are refused, and so are
 `(I)` for iodine and `2H2O` for a dimer, so write `I` and `(H2O)2`. Other ways of writing them can't
 be told from atoms: `FeIII` is still three iodines, and `H218O` has 218 hydrogens.
@@ -186,8 +189,8 @@ Only tested:
 - That the molecule's total is shown whole once every element has a set, and that the cursor's row
   is in view. src/layout.tests tries windows from 40 columns and from 10 lines up.
 - That names, totals, marks and numbers in the list of sets are shown whole, from 40 columns up.
-  Long names and rows of numbers are only tried in tall windows. In a short one, a row that wraps to
-  more lines than the list has is cut off, with no sign of it (see REVIEWS.md).
+- That Down and Up each bring all of a name or a row into view, that a `…` marks the part that's out
+  of view, and that Space shows the tick (14). Generated tests try windows from 10 lines up.
 - That the screen starts with the library and formula on the command line, and that nothing but the
   printout lands in redirected output.
 - Which of the other exit codes is given.

@@ -348,19 +348,67 @@ test "all 12 numbers of a long row can be read" {
 
 const long_name = "aug-cc-pwCVTZ-PP (Peterson 2003, group copy)"
 
-fn old_and_new() -> App {
-  sets = ["old", "new"].map(end => "BASIS {long_name} {end}\nI S\n1 1\nEND\n").join("")
+fn old_and_new(name: Str) -> App {
+  sets = ["old", "new"].map(end => "BASIS {name} {end}\nI S\n1 1\nEND\n").join("")
   App.new(library_file.parse("FUNCTIONS S=1\n{sets}") catch e { panic("{e.message}") })
 }
 
 test "two long names can be told apart, and the tick shows which is picked" {
-  var app = old_and_new(), session = ui.Session.new((40, 10))
+  var app = old_and_new(long_name), session = ui.Session.new((40, 10))
   expect row_after("I2\r", edit session, edit app).ends_with(" …")
   expect row_after(down, edit session, edit app).ends_with(" old")
   expect row_after(down + down, edit session, edit app).ends_with(" new")
   expect row_after(" ", edit session, edit app).ends_with(" new ✓")
   _ = press("p", edit session, edit app)
   expect app.printout is some(text) and text.contains("BASIS {long_name} new\n")
+}
+
+test "a tall row is marked away from the cursor too" {
+  library = "FUNCTIONS S=1\nBASIS A\nI S\n1 1\nEND\nBASIS {long_name}\nI S\n1 1\nEND"
+  expect set_lines(screen_after("I2\r", library, (40, 10)))[1].contains("aug-cc-pwCVTZ-PP …")
+}
+
+test "a key that goes through a tall row still dismisses a refusal" {
+  var app = old_and_new(long_name.repeat(2)), session = ui.Session.new((40, 10))
+  expect press("I2\rp", edit session, edit app).text().contains("Can't print")
+  expect row_after(down, edit session, edit app).starts_with("… ") and not app.is_print_refused
+}
+
+test "Down is left to the molecule's table while that has the focus" {
+  var app = old_and_new(long_name.repeat(3)), session = ui.Session.new((40, 16))
+  expect press("I2\t{down}", edit session, edit app).text().contains("Sets for I alone")
+}
+
+test "a tall row is shown from its start after a jump, or a change of what's offered" {
+  var app = old_and_new(long_name), session = ui.Session.new((40, 10))
+  keys = each("\x1b[F", "n", "f2\r", "{right}{down}\x1b[D")
+  expect row_after("I2\r{down}{keys}", edit session, edit app).starts_with("▸ aug-")
+}
+
+test "a total that leaves no room for the name goes under it" {
+  expect set_lines(screen_after("Og{10.pow(16)}\r", marked_set("def2-TZVPP"), (40, 20)))
+      .map(line => copy line.trim())
+    == ["▸ def2-TZVPP", "ECP 1,170,000,000,000,000,000", "10,000,000,000,000,000 functions"]
+}
+
+test "the end of a name can be reached, whatever characters come before it" {
+  odd = each(
+    "\u{200f}",
+    "\u{202e}",
+    "\u{2028}",
+    "\u{200b}",
+    "\u{ad}",
+    "\u{a0}",
+    "e\u{301}",
+    "👩‍🔬",
+    "❤️",
+    "\u{fffd}",
+  )
+  var app = old_and_new("ab{odd}".repeat(each(5, 9, 13, 19, 30)))
+  var session = ui.Session.new((40, 10))
+  var view = row_after("I2\r", edit session, edit app)
+  while view.contains(" …") and app.cursor == 0 { view = row_after(down, edit session, edit app) }
+  expect app.cursor == 0 and view.contains("old")
 }
 
 type Letter = narrow | wide | after_space

@@ -5,7 +5,7 @@ import extra/tui { Run, Style }
 import ./app { App, Format, Scope }
 import ./basis { Shell }
 import ./elements { symbol }
-import ./list_row { ListRow }
+import ./list_row { ListRow, Room }
 import ./outline { Row }
 import ./ranking { Offer }
 import ./tally { Amount }
@@ -15,6 +15,7 @@ const muted = Style { dim: true }
 const picked = Style { color: :green, bold: true }
 const bar_style = Style { color: :cyan }
 const mark_style = Style { color: :magenta }
+const tick = "✓"
 const bar_columns = 20
 
 // The columns that a panel's borders and padding take.
@@ -51,12 +52,19 @@ const molecule_columns = [
 // This runs again after every key, so the state only changes inside a handler.
 pub fn show(edit app: App) {
   ui.with_size((columns, lines) => {
+    // The next key dismisses a refusal, and still does its usual job. This is always here, since
+    // a handler that goes away in the middle of a key would take that key from the list's.
+    ui.intercept_keys(_ => {
+      app.is_print_refused = false
+      false
+    })
+
     formula_panel(edit app, columns)
     table_rows = min(lines - lines_kept_from_table, max_molecule_rows)
     if app.molecule.size > 0 and table_rows > 0 { molecule_panel(edit app, table_rows) }
     sets_panel(edit app, columns, lines)
     shortcuts(edit app, columns)
-    status_line(edit app)
+    status_line(app)
   })
 }
 
@@ -81,15 +89,9 @@ fn quit_and_print(edit app: App, format: Format) {
   if app.prepare_printout(format) { ui.quit() } else { app.is_print_refused = true }
 }
 
-fn status_line(edit app: App) {
+fn status_line(app: App) {
   if app.is_print_refused {
     ui.label(print_refusal(app), style: warning)
-
-    // The next key dismisses this, and still does its usual job.
-    ui.intercept_keys(_ => {
-      app.is_print_refused = false
-      false
-    })
   } else if ui.has_focus("formula") {
     ui.label(
       "Type a formula, and press Enter to choose among the sets. Ctrl-C quits.",
@@ -182,7 +184,6 @@ fn picked_names(app: App, amounts: [Amount]) -> Text {
 
 fn sets_panel(edit app: App, columns: Size, lines: Size) {
   rows = app.rows()
-  largest = rows.last()?.offer.functions else 0
 
   // In the shortest window, a long total leaves the list one line, and a mark may need two.
   is_summary_left_out = lines <= min_lines
@@ -194,14 +195,90 @@ fn sets_panel(edit app: App, columns: Size, lines: Size) {
       ui.label(coverage(app, rows.count(row => row.place is :set)), style: muted)
     }
 
-    app.move_cursor(
-      ui.list("sets", rows.size, app.cursor, at => tree_row(app, rows[at], largest, columns).draw())
-    )
-    if ui.is_pressed(:right, help: "open") { app.open_at_cursor() }
-    if ui.is_pressed(:left, help: "close") { app.close_at_cursor() }
-    if ui.is_pressed(:enter) { app.toggle_at_cursor() }
-    if ui.is_pressed(:char(' '), help: "pick") { app.pick_at_cursor() }
+    ui.with_size((width, height) => {
+      room = Room { columns: width - scroll_bar_columns, lines: max(height, 1) }
+      sets_list(edit app, Listing { rows, window_columns: columns, room })
+    })
   })
+}
+
+type Listing { rows: [Row], window_columns: Size, room: Room }
+
+fn Listing.row(self, app: App, at: Size) -> ListRow {
+  largest = @rows[@rows.size - 1].offer.functions
+  tree_row(app, @rows[at], largest, @window_columns).fitted(@room)
+}
+
+// Returns none unless there's a row here that's too tall for the list.
+fn Listing.tall_line_count(self, app: App, at: Int) -> Size? {
+  if not 0 <= at < @rows.size { return none }
+  row = @row(app, at)
+  if row.is_tall(@room) { row.lines(@room).size } else { none }
+}
+
+fn sets_list(edit app: App, listing: Listing) {
+  ui.intercept_keys(
+    event => ui.has_focus("sets") and match event {
+      :key(:down, :plain) => show_more_below(edit app, listing)
+      :key(:up, :plain) => show_more_above(edit app, listing)
+      else => false
+    }
+  )
+
+  app.move_cursor(ui.list("sets", listing.rows.size, app.cursor, at => draw_row(app, listing, at)))
+  if ui.is_pressed(:right, help: "open") { app.open_at_cursor() }
+  if ui.is_pressed(:left, help: "close") { app.close_at_cursor() }
+  if ui.is_pressed(:enter) { app.toggle_at_cursor() }
+  if ui.is_pressed(:char(' '), help: "pick") {
+    app.pick_at_cursor()
+    show_tick(edit app, listing)
+  }
+}
+
+// Away from the cursor a tall row takes one line, so that the list's edge never hides its mark.
+fn draw_row(app: App, listing: Listing, at: Size) {
+  row = listing.row(app, at)
+  if not row.is_tall(listing.room) { return row.draw() }
+  lines = row.lines(listing.room)
+  (first, end) = if at == app.cursor {
+    listing.room.lines_in_view(lines.size, app.cursor_line)
+  } else {
+    (0, 1)
+  }
+
+  row.part(lines, first, end).draw()
+}
+
+// This and `show_more_above` return false to leave the key to the list.
+fn show_more_below(edit app: App, listing: Listing) -> Bool {
+  count = listing.tall_line_count(app, app.cursor) else return false
+  (_, end) = listing.room.lines_in_view(count, app.cursor_line)
+  if end == count { return false }
+  app.cursor_line = end
+  true
+}
+
+fn show_more_above(edit app: App, listing: Listing) -> Bool {
+  if listing.tall_line_count(app, app.cursor) is some(count) {
+    (first, end) = listing.room.lines_in_view(count, app.cursor_line)
+    if first > 0 {
+      app.cursor_line = end - 2
+      return true
+    }
+  }
+
+  // A tall row is entered at its end, so that Up goes through all of it.
+  count_above = listing.tall_line_count(app, app.cursor - 1) else return false
+  app.move_cursor(app.cursor - 1)
+  app.cursor_line = count_above - 1
+  true
+}
+
+// This is done even for a row that fits, since the new total may take a line from the list.
+fn show_tick(edit app: App, listing: Listing) {
+  if listing.rows.is_empty() { return }
+  lines = listing.row(app, app.cursor).lines(listing.room)
+  if lines.find_last_where(line => line.ends_with(tick)) is some(line) { app.cursor_line = line }
 }
 
 fn scope_name(app: App) -> Text {
@@ -322,7 +399,8 @@ fn shell_title(shell: Shell) -> Text {
 fn titled_row(lead: Str, title: Str, is_picked: Bool, sizes: [List<Run>]) -> ListRow {
   ListRow {
     lead,
-    text: ticked(title, is_picked),
+    // A soft hyphen is drawn in a column, but wrapping leaves it none.
+    text: ticked(title, is_picked).replace("\u{ad}", "-"),
     style: if is_picked { picked } else { Style {} },
     margin: gap_columns + tui.row_width(sizes[0]),
     sizes,
@@ -330,7 +408,7 @@ fn titled_row(lead: Str, title: Str, is_picked: Bool, sizes: [List<Run>]) -> Lis
 }
 
 fn ticked(title: Str, is_picked: Bool) -> Text {
-  if is_picked { "{title} ✓" } else { title }
+  if is_picked { "{title} {tick}" } else { title }
 }
 
 fn gap() -> Run { Run { text: " ".repeat(gap_columns) } }

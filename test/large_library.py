@@ -23,7 +23,7 @@ def shells_of(number, at):
     kinds = {SMALLEST: "SSSPPD", LACKING: "S"}.get(number, "SSSPPDD")
     return "".join(
         f"{SYMBOLS[at]} {kind}\n"
-        + f"  {number}.{at:03}00D+02  -0.{shell}000000000000000000010\n" * 3
+        + f"  {number + 1}.{at:03}00D+02  -0.{shell}000000000000000000010\n" * 3
         for shell, kind in enumerate(kinds)
     )
 

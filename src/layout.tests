@@ -374,6 +374,12 @@ test "a key that goes through a tall row still dismisses a refusal" {
   expect row_after(down, edit session, edit app).starts_with("… ") and not app.is_print_refused
 }
 
+test "a key that leaves a tall row dismisses a refusal too" {
+  var app = old_and_new(long_name.repeat(2)), session = ui.Session.new((40, 10))
+  _ = press("I2\rp\x1b[F", edit session, edit app)
+  expect app.cursor == 1 and not app.is_print_refused
+}
+
 test "Down is left to the molecule's table while that has the focus" {
   var app = old_and_new(long_name.repeat(3)), session = ui.Session.new((40, 16))
   expect press("I2\t{down}", edit session, edit app).text().contains("Sets for I alone")

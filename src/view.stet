@@ -52,19 +52,12 @@ const molecule_columns = [
 // This runs again after every key, so the state only changes inside a handler.
 pub fn show(edit app: App) {
   ui.with_size((columns, lines) => {
-    // The next key dismisses a refusal, and still does its usual job. This is always here, since
-    // a handler that goes away in the middle of a key would take that key from the list's.
-    ui.intercept_keys(_ => {
-      app.is_print_refused = false
-      false
-    })
-
     formula_panel(edit app, columns)
     table_rows = min(lines - lines_kept_from_table, max_molecule_rows)
     if app.molecule.size > 0 and table_rows > 0 { molecule_panel(edit app, table_rows) }
     sets_panel(edit app, columns, lines)
     shortcuts(edit app, columns)
-    status_line(app)
+    status_line(edit app)
   })
 }
 
@@ -89,9 +82,15 @@ fn quit_and_print(edit app: App, format: Format) {
   if app.prepare_printout(format) { ui.quit() } else { app.is_print_refused = true }
 }
 
-fn status_line(app: App) {
+fn status_line(edit app: App) {
   if app.is_print_refused {
     ui.label(print_refusal(app), style: warning)
+
+    // The next key dismisses this, and still does its usual job.
+    ui.intercept_keys(_ => {
+      app.is_print_refused = false
+      false
+    })
   } else if ui.has_focus("formula") {
     ui.label(
       "Type a formula, and press Enter to choose among the sets. Ctrl-C quits.",
@@ -217,13 +216,21 @@ fn Listing.tall_line_count(self, app: App, at: Int) -> Size? {
 }
 
 fn sets_list(edit app: App, listing: Listing) {
-  ui.intercept_keys(
-    event => ui.has_focus("sets") and match event {
-      :key(:down, :plain) => show_more_below(edit app, listing)
-      :key(:up, :plain) => show_more_above(edit app, listing)
-      else => false
-    }
-  )
+  // Each handler runs the view once more for a key, so this one is only here when it's needed.
+  if ui.has_focus("sets")
+      and [app.cursor - 1, app.cursor].any(at => listing.tall_line_count(app, at) is not none) {
+    ui.intercept_keys(event => {
+      is_taken = match event {
+        :key(:down, :plain) => show_more_below(edit app, listing)
+        :key(:up, :plain) => show_more_above(edit app, listing)
+        else => false
+      }
+
+      // The status line won't see a key that's taken here.
+      if is_taken { app.is_print_refused = false }
+      is_taken
+    })
+  }
 
   app.move_cursor(ui.list("sets", listing.rows.size, app.cursor, at => draw_row(app, listing, at)))
   if ui.is_pressed(:right, help: "open") { app.open_at_cursor() }

@@ -181,6 +181,8 @@ Only tested:
 - That a good formula or library is accepted, and the reason that's given for a bad one. Generated
   tests write formulas and libraries in many layouts, and expect each to be read.
 - The refusals that the proofs don't need, such as empty brackets or a line that ends in CR alone.
+- That an ECP block is refused if its set is commented out. The proofs pass over comments. A
+  generated test comments out any set, and expects that refusal or else the other sets unchanged.
 - The table of element symbols, which the claims share with the code.
 - The screen: what it draws from those offers, totals and counts, which rows open inside a set, what
   each key calls, and that no other key changes a pick. src/session.tests plays generated sessions

@@ -52,6 +52,12 @@ test "a mass in the middle of a formula can't be told from a count" {
   expect counted("H218O") == "H218 O1"
 }
 
+test "an abbreviation, or an oxidation state in square brackets, can't be told from atoms" {
+  expect counted("Cu(OAc)2") == "Cu1 O2 Ac2"
+  expect counted("TsOH") == "Ts1 O1 H1"
+  expect counted("Fe[III]Cl3") == "Fe1 I3 Cl3"
+}
+
 test "a blank formula has no atoms" { expect counted(each("", "  ")) == "" }
 
 test "brackets nest to any depth" {
@@ -90,6 +96,14 @@ const whole_number_reason = "Counts are whole numbers. For a hydrate, use * as i
 test "a half hydrate isn't taken for a slip of 0 for O" {
   expect counted("CaSO4*0.5H2O") == whole_number_reason
   expect counted(each("C02", "C02.H2O")) == "A count can't start with 0. Did you mean the letter O?"
+}
+
+test "a formula with several mistakes gets one reason" {
+  expect counted("13C(IV)0.5") == isotope_reason
+  expect counted("Xx(IV)*0.5H2O") == oxidation_reason
+  expect counted("Xx*0.5H2O") == whole_number_reason
+  expect counted("(Xx*H2O)") == "Xx isn't an element."
+  expect counted("(NH3*Xx)") == dot_reason
 }
 
 test "a count that doesn't fit is refused, and never wraps" {

@@ -7,7 +7,7 @@ import ./drawn { Ending }
 import ./elements
 import ./library_file
 import ./outline
-import ./samples { sample_library }
+import ./samples { sample_bytes, sample_library }
 import ./view
 
 const up = "\x1b[A"
@@ -271,6 +271,18 @@ test "the key help lists every key, on two lines at most" {
   ].all(key => words.contains(key))
 }
 
+test "the molecule's table needs 15 lines, and the bars and counts per atom need 74 columns" {
+  library = sample_bytes.utf8_lossy()
+  small = screen_after("H2O\r{right}", library, (73, 14))
+  expect small.contains("▸ H: 1 shell")
+  expect ["Molecule", "■", "per atom"].all(part => not small.contains(part))
+
+  large = screen_after("H2O\r{right}", library, (74, 15)).lines()
+  expect large.any(line => line.starts_with("│ All "))
+  expect large.any(line => line.contains("STO-3G") and line.contains("■"))
+  expect large.any(line => line.contains("▸ H: 1 shell") and line.contains("1 per atom"))
+}
+
 // Each element has a set of its own, so that no set's row has a mix's total.
 type Share { atoms: AnyAtoms, stated_count: basis.StatedCount }
 type AnyAtoms = Int where 1 <= it <= 1 << 56
@@ -333,6 +345,15 @@ test "Down and Up go through a row that's taller than the list before they leave
   expect row_after(up, edit session, edit app) == bottom
   expect row_after(up, edit session, edit app) == top
   expect row_after(up, edit session, edit app).contains("3 S shells")
+}
+
+test "Page Down and Page Up go by whole rows" {
+  var app = App.new(sample_library()), session = ui.Session.new((40, 10))
+  _ = press("C\r{down}{down}" + (right + down).repeat(3), edit session, edit app)
+  expect row_after("\x1b[6~", edit session, edit app).starts_with("1000.0000000 ")
+  expect set_lines(press("\x1b[5~", edit session, edit app).text())
+      .map(line => line.words().list().join(" "))
+    == ["6665.0000000", "0.0006920 -0.0001460 …"]
 }
 
 test "all 12 numbers of a long row can be read" {

@@ -90,6 +90,25 @@ test "a mistake in a shell is refused with its line" {
   expect refusal_in_set("H S\n1 1\n2 1 1") == "5: expected 2 numbers, as in the shell's first row"
 }
 
+test "a library with two mistakes gets one reason" {
+  (rows, reason) = each(
+    ("-1 1\n0.5 x", "5: x isn't a number"),
+    ("0.5 0\n-1 0", "5: the exponent -1 isn't above zero"),
+    ("0.5 0\nXx S\n1 1", "3: column 1 of the shell's coefficients is all zeros"),
+    ("0.5 0\nH S 3", "5: expected an element and a shell type, such as C SP, or END"),
+    ("0.5 1\nH S\n0.5 1\nHe S\n0 1", "8: the exponent 0 isn't above zero"),
+    ("O.5 1\nEND\n#BASIS b\n#END\nECP", "8: this ECP block's set seems to be commented out"),
+  )
+  expect refusal_in_set("H S\n{rows}") == reason
+}
+
+test "rows that are pasted twice, or numbered as in GAMESS, can't be told from good ones" {
+  (rows, functions) = each((["0.5 1.0", "0.5 1.0"], 1), (["1 3.42 0.15", "2 0.62 0.53"], 2))
+  set = parse("FUNCTIONS S=1\nBASIS a\nH S\n{rows.join("\n")}\nEND")[0]
+  expect set.functions_per_atom(1) == i128(functions)
+  expect set.shells[1][0].rows.join("\n") == rows.join("\n")
+}
+
 test "a shell that's written twice is refused with both of its lines" {
   reason = "H already has this SP shell, on line 3"
   again = each("H SP\n1.5 1 2\n.5 3 4", "H sp # again\n\n\t1.5  1\t2 # again\r\n .5 3 4 ")
@@ -213,6 +232,11 @@ test "a mistake in a set is refused with its line" {
   expect refusal(good + "BASIS B\nH S\n1 1" + each("", "\nBASIS C")) == "6: B has no END"
   expect refusal(good + "BASIS B\x1b[2J") == "6: the name has a control character"
   expect refusal(good + "ECP\nI nelec 28") == "7: I has no shells in A"
+}
+
+test "names that only differ after a # are the same" {
+  expect refusal("FUNCTIONS S=1\nBASIS mine #1\nH S\n1 1\nEND\nBASIS mine #2\nH S\n1 1\nEND")
+    == "6: there's already a set named mine"
 }
 
 test "a file that's cut short never gives part of a set" {

@@ -48,6 +48,7 @@ test "a set that lacks an element isn't on the screen" {
   expect after("(NH4)2SO4")
     .shows(["1 of 4 sets, smallest first. The rest lack N or S.", "▸ STO-3G 47 functions", ""])
   expect after("FeO").shows(["No set has Fe.", ""])
+  expect after("Cu(OAc)2").shows(["No set has Cu or Ac.", ""])
   expect after("KFeCl3SO4").shows(["No set has K, Fe or Cl.", ""])
 }
 
@@ -106,6 +107,16 @@ test "picks outlive a change of formula, but never spread to a new element" {
   expect after("H2O\r f2").shows(["All 4 STO-3G 12"])
   expect after("H2O\r f{backspace}S")
     .shows(["All 3 none yet for S", "H 2 STO-3G 2", "S 1 none yet"])
+}
+
+test "picks for earlier formulas can make a mix" {
+  keys = "H2O\r f{backspace.repeat(3)}CO2\r{down.repeat(3)} f{backspace.repeat(3)}CH4\r"
+  expect after(keys).shows(["All 5 6-31G* + STO-3G 19"])
+  expect not after(keys).frame.text().contains("✓")
+  outcome = after(keys + "w")
+  outcome.expect_block(19, "CARTESIAN")
+  expect outcome.app.printout is some(text)
+    and text.lines().filter(line => line.starts_with("# "))[1..] == ["# C: 6-31G*", "# H: STO-3G"]
 }
 
 test "Space does nothing if no set is offered" {
@@ -238,6 +249,22 @@ test "a set's count for D only matters where a D shell is printed from it" {
   after_in_mixed("HCOOH\r nn{down} w").expect_block(10, "CARTESIAN")
   after_in_mixed("HCOOH\r n{down} w").expect_block(9, "SPHERICAL")
   after_in_mixed("H2\r{down} w").expect_block(2, "SPHERICAL")
+}
+
+test "every word after BASIS is the set's name, as far as a #" {
+  (written, name) =
+    each((`"ao basis" CARTESIAN PRINT`, `"ao basis" CARTESIAN PRINT`), ("mine #1", "mine"))
+  library = library_file.parse("FUNCTIONS D=5\nBASIS {written}\nC D\n0.8 1.0\nEND")
+  expect after_in(library, "C").shows(["▸ {name} 5 functions"])
+  outcome = after_in(library, "C\r w")
+  outcome.expect_block(5, "SPHERICAL")
+  expect outcome.app.printout is some(text) and text.contains("\n# C: {name}\n")
+}
+
+test "a row that's pasted twice is printed twice" {
+  library = library_file.parse("FUNCTIONS S=1\nBASIS a\nH S\n0.5 1.0\n0.5 1.0\nEND")
+  expect after_in(library, "H\r " + each("p", "w")).app.printout is some(text)
+    and text.ends_with("\nH S\n0.5 1.0\n0.5 1.0\nEND\n")
 }
 
 const round_carbon_and_six_d_oxygen = "CO\r nn{down} "

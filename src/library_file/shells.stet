@@ -1,0 +1,103 @@
+// Reads one shell.
+part of library_file
+
+// Reads a line such as "C SP", and the rows below it.
+fn read_shell(lines: [Line], edit at: Size, counts: Counts) -> (Element, Shell) {
+  claim if succeeds {
+    old at < at <= lines.size and format.is_shell(texts(lines)[old at..at], result.0, result.1)
+  }
+
+  claim if succeeds { counts.get(result.1.kind) == result.1.stated_count }
+  claim if succeeds { format.is_real(format.numbers_of(result.1)) }
+
+  header = lines[at]
+  (element, kind, stated_count) = shell_heading(header, counts)
+  rows = read_rows(lines, edit at)
+  if rows.is_empty() {
+    fail header.error("the shell has no exponents or coefficients")
+  }
+
+  contractions = count_contractions(rows, kind, columns_per_shell(kind, stated_count))
+  for row in rows {
+    exponent = row.words[0]
+    if exponent.starts_with("-") or is_zero(exponent) {
+      fail row.error("the exponent {exponent} isn't above zero")
+    }
+  }
+
+  if column_of_zeros(rows) is some(column) {
+    // If a bad line has cut off the rest of the column, that's the line to mend.
+    if lines.get(at) is some(line) and not line.is_heading() { _ = shell_heading(line, counts) }
+    fail header.error("column {column} of the shell's coefficients is all zeros")
+  }
+
+  shell = Shell { kind, stated_count, contractions, rows: rows.map(row => copy row.text) }
+  prove format.numbers_of(shell).size == rows.size
+    and every row in 0..rows.size { format.numbers_of(shell)[row] == rows[row].words }
+  (element, shell)
+}
+
+fn shell_heading(header: Line, counts: Counts) -> (Element, Text, StatedCount) {
+  if header.has_keyword("FUNCTIONS") { fail header.error("FUNCTIONS goes above the set's shells") }
+  if header.is_row() or header.words.size != 2 {
+    fail header.error("expected an element and a shell type, such as C SP, or END")
+  }
+
+  (symbol, kind) = (header.words[0], header.words[1].upper_ascii())
+  element = elements.from_symbol(symbol) else fail header.error("{symbol} isn't an element")
+  stated_count =
+    counts.get(kind) else fail header.error("no FUNCTIONS line states the count for {kind} shells")
+
+  (element, kind, stated_count)
+}
+
+// A shell takes a column of coefficients for each letter of its type, so SP takes two. Some
+// libraries write L for SP, and its count tells that from the L that comes after K.
+fn columns_per_shell(kind: Str, stated_count: StatedCount) -> Size {
+  if kind == "L" and stated_count == 4 { 2 } else { kind.size }
+}
+
+// Columns beyond the first shell's are further shells on the same exponents.
+fn count_contractions(rows: [Line], kind: Str, per_shell: Size) -> Size {
+  require rows.size > 0, per_shell > 0
+  claim if succeeds {
+    result > 0 and every row in rows {
+      row.words.size == 1 + per_shell * result and row.words.all(word => format.is_numeral(word))
+    }
+  }
+
+  columns = rows[0].words.size - 1
+  if columns == 0 or columns % per_shell != 0 {
+    needed = per_shell.with_noun("coefficient", "coefficients")
+    fail rows[0].error("expected an exponent, and then {needed} for each {kind} shell")
+  }
+
+  for row in rows {
+    if row.words.first_where(word => not is_number(word)) is some(word) {
+      fail row.error("{word} isn't a number")
+    }
+
+    if row.words.size != columns + 1 {
+      fail row.error("expected {columns + 1} numbers, as in the shell's first row")
+    }
+  }
+
+  columns / per_shell
+}
+
+// The rows have to be of one length. The first column of coefficients is number 1.
+fn column_of_zeros(rows: [Line]) -> Size? {
+  claim if result is none {
+    every column in 1..rows[0].words.size {
+      any row in rows {
+        column < row.words.size and not format.is_zero(row.words[column])
+      }
+    }
+  }
+
+  for column in 1..rows[0].words.size {
+    if rows.all(row => is_zero(row.words[column])) { return column }
+  }
+
+  none
+}

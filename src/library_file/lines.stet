@@ -48,41 +48,52 @@ fn opens_with(comment: Str, keyword: Str) -> Bool {
 
 fn Line.has_keyword(self, keyword: Str) -> Bool { @words[0].equals_no_case_ascii(keyword) }
 
-// If the first number has a slip, as in "O.50 1.0", the second still shows that it's a row. But
-// "I 5" is likelier to be a slip for "I S".
-fn Line.is_row(self) -> Bool {
-  if starts_like_number(@words[0]) { return true }
-  second = @words.get(1) else return false
-  starts_like_number(second)
-    and not @is_heading()
-    and (@words.size > 2 or elements.from_symbol(@words[0]) is none)
+fn Line.is_block_edge(self) -> Bool {
+  @has_keyword("BASIS") or @has_keyword("ECP") or @has_keyword("END")
 }
 
-// Whether it looks like the first line of a shell or a channel, or begins or ends a larger part.
-fn Line.is_heading(self) -> Bool {
-  @ends_potential()
-    or @words is [symbol, kind] and symbol.size <= 2 and are_letters(symbol) and are_letters(kind)
+// As in "I nelec 28".
+fn Line.starts_potential(self) -> Bool {
+  @words.get(1) is some(word) and word.equals_no_case_ascii("nelec")
+}
+
+// As in "C SP" or "I ul", whether or not there's such an element or type.
+fn Line.is_symbol_and_type(self) -> Bool {
+  @words is [symbol, kind] and symbol.size <= 2 and are_letters(symbol) and are_letters(kind)
+}
+
+// What a line inside a block seems to be meant as. If it has a mistake, this decides the reason.
+type Role =
+  | row      // the numbers of a shell or a channel
+  | heading  // a line that begins or ends something, and so comes after any rows
+  | stray    // neither, which is always a mistake
+
+fn role_at(lines: [Line], at: Size) -> Role {
+  line = lines[at]
+  if starts_like_number(line.words[0]) { return :row }
+  if line.is_symbol_and_type() or line.starts_potential() or line.is_block_edge() {
+    return :heading
+  }
+
+  // A slip in a first row mustn't be taken to mean that there are no rows.
+  if at > 0 and lines[at - 1].is_symbol_and_type() { return :row }
+
+  // Further down, the second number shows that "O.50 1.0" is a row. But "I 5" is likelier to be a
+  // slip for "I S".
+  match line.words {
+    [first, _] if elements.from_symbol(first) is not none => :stray
+    [_, second, ..] if starts_like_number(second) => :row
+    else => :stray
+  }
 }
 
 fn starts_like_number(word: Str) -> Bool { word.get(0) is some('0'..='9' | '+' | '-' | '.') }
 
 fn are_letters(word: Str) -> Bool { word.bytes.all(byte => byte.is_letter()) }
 
-fn Line.starts_potential(self) -> Bool {
-  @words.get(1) is some(word) and word.equals_no_case_ascii("nelec")
-}
-
-// BASIS or ECP inside an ECP block means that the block's END was left out.
-fn Line.is_past_potentials(self) -> Bool {
-  @has_keyword("END") or @has_keyword("BASIS") or @has_keyword("ECP")
-}
-
-fn Line.ends_potential(self) -> Bool { @starts_potential() or @is_past_potentials() }
-
 const line_breaks = ascii_set("\n\r\x0c")
 
-// Steps past the heading of a shell or a channel, and returns the rows below it. The first may look
-// like anything but a heading, so that a slip in it isn't taken to mean that there are no rows.
+// Steps past the heading of a shell or a channel, and returns the rows below it.
 fn read_rows(lines: [Line], edit at: Size) -> [Line] {
   require at < lines.size
   claim if succeeds {
@@ -93,7 +104,7 @@ fn read_rows(lines: [Line], edit at: Size) -> [Line] {
 
   at += 1
   first = at
-  while lines.get(at) is some(line) and (line.is_row() or at == first and not line.is_heading()) {
+  while lines.get(at) is some(line) and role_at(lines, at) is :row {
     if line.text.bytes.find_in(line_breaks) is some(position) {
       fail line.blank_error(Char(line.text[position]))
     }

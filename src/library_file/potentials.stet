@@ -17,7 +17,7 @@ fn read_ecp_block(lines: [Line], edit at: Size, set: BasisSet) -> Map<Element, P
   at += 1
 
   var potentials = Map<Element, Potential>()
-  while lines.get(at) is some(line) and not line.is_past_potentials() {
+  while lines.get(at) is some(line) and not line.is_block_edge() {
     invariant old at < at <= lines.size
       and format.are_potentials(texts(lines)[old at + 1..at], potentials.entry_list())
     invariant potentials.all((element, _) => set.defines(element))
@@ -32,6 +32,7 @@ fn read_ecp_block(lines: [Line], edit at: Size, set: BasisSet) -> Map<Element, P
     potentials[element] = read_potential(lines, edit at, element)
   }
 
+  // BASIS or ECP here means that the block's END was left out.
   end = lines.get(at) else fail header.error("the ECP block has no END")
   if not end.has_keyword("END") { fail header.error("the ECP block has no END") }
   if end.words.size > 1 { fail end.error("END goes on a line of its own") }
@@ -65,7 +66,7 @@ fn read_potential(lines: [Line], edit at: Size, element: Element) -> Potential {
   at += 1
 
   var channels = List<Channel>()
-  while lines.get(at) is some(line) and not line.ends_potential() {
+  while lines.get(at) is some(line) and not line.starts_potential() and not line.is_block_edge() {
     invariant old at < at <= lines.size
       and format.are_channels(texts(lines)[old at + 1..at], element, channels)
     invariant channels.all_distinct(channel => channel.name)

@@ -11,7 +11,7 @@ fn read_shell(lines: [Line], edit at: Size, counts: Counts) -> (Element, Shell) 
   claim if succeeds { format.is_real(format.numbers_of(result.1)) }
 
   header = lines[at]
-  (element, kind, stated_count) = shell_heading(header, counts)
+  (element, kind, stated_count) = shell_heading(header, counts) else fail heading_error(lines, at)
   rows = read_rows(lines, edit at)
   if rows.is_empty() {
     fail header.error("the shell has no exponents or coefficients")
@@ -25,9 +25,9 @@ fn read_shell(lines: [Line], edit at: Size, counts: Counts) -> (Element, Shell) 
     }
   }
 
+  // A stray line may have cut off the rest of a column, so it's reported before a column of zeros.
+  if at < lines.size and role_at(lines, at) is :stray { fail heading_error(lines, at) }
   if column_of_zeros(rows) is some(column) {
-    // If a bad line has cut off the rest of the column, that's the line to mend.
-    if lines.get(at) is some(line) and not line.is_heading() { _ = shell_heading(line, counts) }
     fail header.error("column {column} of the shell's coefficients is all zeros")
   }
 
@@ -37,18 +37,28 @@ fn read_shell(lines: [Line], edit at: Size, counts: Counts) -> (Element, Shell) 
   (element, shell)
 }
 
-fn shell_heading(header: Line, counts: Counts) -> (Element, Text, StatedCount) {
-  if header.has_keyword("FUNCTIONS") { fail header.error("FUNCTIONS goes above the set's shells") }
-  if header.is_row() or header.words.size != 2 {
-    fail header.error("expected an element and a shell type, such as C SP, or END")
-  }
+// Returns none unless the line is an element, and a type whose count is stated.
+fn shell_heading(header: Line, counts: Counts) -> (Element, Text, StatedCount)? {
+  [symbol, written_kind] = header.words else return none
+  kind = written_kind.upper_ascii()
+  stated_count = try counts.get(kind)
+  (try elements.from_symbol(symbol), kind, stated_count)
+}
 
-  (symbol, kind) = (header.words[0], header.words[1].upper_ascii())
-  element = elements.from_symbol(symbol) else fail header.error("{symbol} isn't an element")
-  stated_count =
-    counts.get(kind) else fail header.error("no FUNCTIONS line states the count for {kind} shells")
-
-  (element, kind, stated_count)
+// Says what's wrong with a line that stands where a shell should begin, and doesn't begin one.
+fn heading_error(lines: [Line], at: Size) -> BadLibrary {
+  line = lines[at]
+  line.error(
+    if line.has_keyword("FUNCTIONS") {
+      "FUNCTIONS goes above the set's shells"
+    } else if role_at(lines, at) is :row or line.words.size != 2 {
+      "expected an element and a shell type, such as C SP, or END"
+    } else if elements.from_symbol(line.words[0]) is none {
+      "{line.words[0]} isn't an element"
+    } else {
+      "no FUNCTIONS line states the count for {line.words[1].upper_ascii()} shells"
+    }
+  )
 }
 
 // A shell takes a column of coefficients for each letter of its type, so SP takes two. Some

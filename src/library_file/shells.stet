@@ -17,13 +17,9 @@ fn read_shell(lines: [Line], edit at: Size, counts: Counts) -> (Element, Shell) 
     fail header.error("the shell has no exponents or coefficients")
   }
 
-  contractions = count_contractions(rows, kind, columns_per_shell(kind, stated_count))
-  for row in rows {
-    exponent = row.words[0]
-    if exponent.starts_with("-") or is_zero(exponent) {
-      fail row.error("the exponent {exponent} isn't above zero")
-    }
-  }
+  per_shell = columns_per_shell(kind, stated_count)
+  check_numbers(rows, kind, per_shell)
+  check_exponents(rows)
 
   // A stray line may have cut off the rest of a column, so it's reported before a column of zeros.
   if at < lines.size and role_at(lines, at) is :stray { fail heading_error(lines, at) }
@@ -31,6 +27,8 @@ fn read_shell(lines: [Line], edit at: Size, counts: Counts) -> (Element, Shell) 
     fail header.error("column {column} of the shell's coefficients is all zeros")
   }
 
+  // Columns beyond the first shell's are further shells on the same exponents.
+  contractions = (rows[0].words.size - 1) / per_shell
   shell = Shell { kind, stated_count, contractions, rows: rows.map(row => copy row.text) }
   prove format.numbers_of(shell).size == rows.size
     and every row in 0..rows.size { format.numbers_of(shell)[row] == rows[row].words }
@@ -67,12 +65,16 @@ fn columns_per_shell(kind: Str, stated_count: StatedCount) -> Size {
   if kind == "L" and stated_count == 4 { 2 } else { kind.size }
 }
 
-// Columns beyond the first shell's are further shells on the same exponents.
-fn count_contractions(rows: [Line], kind: Str, per_shell: Size) -> Size {
+// Every row has to be an exponent, and then the coefficients of the same whole number of shells.
+fn check_numbers(rows: [Line], kind: Str, per_shell: Size) {
   require rows.size > 0, per_shell > 0
   claim if succeeds {
-    result > 0 and every row in rows {
-      row.words.size == 1 + per_shell * result and row.words.all(word => format.is_numeral(word))
+    rows[0].words.size > 1 and (rows[0].words.size - 1) % per_shell == 0
+  }
+
+  claim if succeeds {
+    every row in rows {
+      row.words.size == rows[0].words.size and row.words.all(word => format.is_numeral(word))
     }
   }
 
@@ -91,8 +93,15 @@ fn count_contractions(rows: [Line], kind: Str, per_shell: Size) -> Size {
       fail row.error("expected {columns + 1} numbers, as in the shell's first row")
     }
   }
+}
 
-  columns / per_shell
+fn check_exponents(rows: [Line]) {
+  for row in rows {
+    exponent = row.words[0]
+    if exponent.starts_with("-") or is_zero(exponent) {
+      fail row.error("the exponent {exponent} isn't above zero")
+    }
+  }
 }
 
 // The rows have to be of one length. The first column of coefficients is number 1.

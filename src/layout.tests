@@ -371,7 +371,7 @@ const long_name = "aug-cc-pwCVTZ-PP (Peterson 2003, group copy)"
 
 fn old_and_new(name: Str) -> App {
   sets = ["old", "new"].map(end => "BASIS {name} {end}\nI S\n1 1\nEND\n").join("")
-  App.new(library_file.parse("FUNCTIONS S=1\n{sets}") catch e { panic("{e.message}") })
+  App.new(library_file.parse("FUNCTIONS S=1\n{sets}") catch e { panic("{e.reason()}") })
 }
 
 test "two long names can be told apart, and the tick shows which is picked" {

@@ -1,6 +1,7 @@
 // Reads the group's library. README.md describes the format. This file reads the counts and the
-// sets, and its parts read what's inside a set.
-part library_file/lines, library_file/numbers, library_file/potentials, library_file/shells
+// sets. Its parts split the text into lines, and read what's inside a set.
+part library_file/lines, library_file/blanks, library_file/comments
+part library_file/shells, library_file/potentials, library_file/numbers
 part proofs/library_file
 
 import scan
@@ -9,7 +10,20 @@ import ./basis { BasisSet, Channel, Library, Potential, Shell, StatedCount }
 import ./elements { Element }
 import ./library_format as format { Counts }
 
-pub data BadLibrary { line_number: Int, message: Text }
+pub type BadLibrary { pub readonly line_number: Int, problem: Problem }
+
+type Problem = no_sets | lone_cr | odd_separator(Char) | in_words(message: Text, unseen: Char?)
+
+pub fn BadLibrary.reason(self) -> Text {
+  match @problem {
+    :no_sets => "there are no basis sets"
+    :lone_cr => "a line ends with CR alone, so save the file with LF or CR LF line endings"
+    :odd_separator(blank) => blank_reason(blank)
+    // The message would seem to be false of what the student can see.
+    :in_words(_, some(unseen)) => blank_reason(unseen)
+    :in_words(message, none) => message
+  }
+}
 
 // What makes two shells of a set the same. The spacing of their rows doesn't count.
 type ShellKey { element: Element, kind: Text, numbers: List<List<Str>> }
@@ -30,7 +44,7 @@ pub fn parse(text: Str) -> Library {
     result.all(set => set.potentials.all((element, _) => set.defines(element)))
   }
 
-  lines = content_lines(text)
+  lines = read_lines(text)
   var at: Size = 0, library = Library(), names = Set<Text>()
   counts = read_counts(lines, edit at)
 
@@ -55,9 +69,7 @@ pub fn parse(text: Str) -> Library {
     library.push(Frozen.of(set))
   }
 
-  if library.is_empty() {
-    fail BadLibrary { line_number: 1, message: "there are no basis sets" }
-  }
+  if library.is_empty() { fail BadLibrary { line_number: 1, problem: :no_sets } }
 
   library
 }

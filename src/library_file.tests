@@ -29,7 +29,7 @@ const two_sets = """
 
 // Returns the line's number and the reason.
 fn refusal(text: Str) -> Text {
-  _ = parse(text) catch e { return "{e.line_number}: {e.message}" }
+  _ = parse(text) catch e { return "{e.line_number}: {e.reason()}" }
   "accepted"
 }
 
@@ -194,7 +194,7 @@ test "a shell that really has no rows is refused with its own line" {
   ) == "3: the shell has no exponents or coefficients"
 }
 
-fn blank_reason(blank: Str) -> Text { "the line has {blank}, where only spaces and tabs may be" }
+fn reason_naming(blank: Str) -> Text { "the line has {blank}, where only spaces and tabs may be" }
 
 test "a blank in a row that isn't a space or a tab is refused by name" {
   (row, blank) = each(
@@ -203,14 +203,14 @@ test "a blank in a row that isn't a space or a tab is refused by name" {
     ("  2.0 0.4\x0c0.5 0.6", "a form feed (U+000C)"),
     ("\r0.50 1.0", "a carriage return (U+000D)"),
   )
-  expect refusal_in_set("H S\n{row}") == "4: {blank_reason(blank)}"
+  expect refusal_in_set("H S\n{row}") == "4: {reason_naming(blank)}"
 }
 
 test "an unseen character is named on any line but a set's first" {
   number = each(1, 3, 4, 11, 24, 25, 26, 34)
   line = heavy_lines()[number - 1]
   expect refusal_with([(number, each("\u{a0}{line}", "{line}\u{a0}", "\u{a0}"))])
-    == "{number}: {blank_reason("a no-break space (U+00A0)")}"
+    == "{number}: {reason_naming("a no-break space (U+00A0)")}"
   expect refusal_with([(2, "BASIS a\u{a0}b")]) == "accepted"
   expect refusal("BASIS a\u{a0}b\nEND") == "1: a\u{a0}b has no shells"
 }
@@ -402,6 +402,17 @@ test "a line that ends with CR alone can't join two rows, or hide a set in a com
   expect refusal("FUNCTIONS S=1\nBASIS A\nH S\n1 1\nEND\n# Old\rBASIS B\rH S\r1 1\rEND\r")
     == "6: {reason}"
   expect parse(two_sets.replace("\n", "\r\r\n")) == parse(two_sets)
+}
+
+test "of a lone CR and a commented-out set's block, the earlier is reported" {
+  (lone_cr, block) = ("#a\rb\n", "#BASIS b\n#END\nECP\n")
+  expect refusal("?\n{lone_cr}{block}").starts_with("2: a line ends with CR alone")
+  expect refusal("?\n{block}{lone_cr}").starts_with("4: this ECP block's set")
+  expect refusal("?\n#BASIS b\n#END\nECP {lone_cr}").starts_with("4: a line ends with CR alone")
+}
+
+test "a form feed in a row is named before any other blank, or any slip in its shell" {
+  expect refusal_in_set("H S\n1 x\n\u{a0}1\x0c1") == "5: {reason_naming("a form feed (U+000C)")}"
 }
 
 fn heavy_lines() -> List<Text> { heavy_text.lines().map(line => copy line) }

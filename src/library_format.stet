@@ -15,12 +15,13 @@ pub spec fn describes(text: Str, library: [Frozen<BasisSet>]) -> Bool {
   }
 }
 
-// The lines that aren't blank, less their comments and the spaces at their ends.
 pub spec fn content_of(text: Str) -> [List<u8>] {
-  text.trim_prefix("\u{feff}")
-    .lines()
-    .map(line => line.cut('#').0.trim_end())
-    .filter(line => line.word_list().size > 0)
+  without_comments(text.trim_prefix("\u{feff}").lines())
+}
+
+// The lines that aren't blank, less their comments and the spaces at their ends.
+pub spec fn without_comments(lines: [List<u8>]) -> [List<u8>] {
+  lines.map(line => line.cut('#').0.trim_end()).filter(line => line.word_list().size > 0)
 }
 
 pub spec fn are_sets(lines: [List<u8>], file_counts: Counts, sets: [Frozen<BasisSet>]) -> Bool {

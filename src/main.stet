@@ -38,7 +38,7 @@ fn load(path: Path) -> Library {
   contents = io.read(path) catch e { fail Failure { message: "can't read the library: {e}" } }
   library_file.parse(contents.utf8_lossy()) catch e {
     fail Failure {
-      message: "line {e.line_number} of the library: {system.unquoted_line(e.message)}",
+      message: "line {e.line_number} of the library: {system.unquoted_line(e.reason())}",
     }
   }
 }

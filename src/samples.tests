@@ -5,7 +5,7 @@ import ./library_file
 pub const sample_bytes: [u8] = embed "../sample.basis"
 
 pub fn sample_library() -> Library {
-  library_file.parse(sample_bytes.utf8_lossy()) catch e { panic("{e.message}") }
+  library_file.parse(sample_bytes.utf8_lossy()) catch e { panic("{e.reason()}") }
 }
 
 // Three sets for iodine, with no potential, a small core and a large one. Tests name its lines by
@@ -58,7 +58,7 @@ pub const heavy_text = """
   """
 
 pub fn heavy_library() -> Library {
-  library_file.parse(heavy_text) catch e { panic("{e.message}") }
+  library_file.parse(heavy_text) catch e { panic("{e.reason()}") }
 }
 
 // Two sets that disagree about D shells, and shells that fit neither of NWChem's headings.

@@ -5,45 +5,33 @@ part of library_file
 type Line { number: Int, text: Str, words: List<Str> } where words.size > 0
   claim @words == @text.word_list()
 
-fn content_lines(text: Str) -> List<Line> {
+fn read_lines(text: Str) -> List<Line> {
   claim if succeeds { texts(result) == format.content_of(text) }
 
   all_lines = text.trim_prefix("\u{feff}").lines()
+  lines = content_lines(all_lines)
+
+  // These two mistakes can't be seen in `lines`, so the first of them comes before any other.
+  hidden = [lone_cr(all_lines), block_without_its_set(all_lines, lines)].filter_map(found => found)
+  if hidden.min_by(error => error.line_number) is some(error) { fail error }
+  lines
+}
+
+fn content_lines(all_lines: [Str]) -> List<Line> {
+  claim texts(result) == format.without_comments(all_lines)
+
   var lines = List<Line>()
   for index, whole in all_lines {
-    // An editor may show this as two lines, and reading it as one would lose the second.
-    if whole.trim().has('\r') {
-      fail BadLibrary {
-        line_number: index + 1,
-        message: "a line ends with CR alone, so save the file with LF or CR LF line endings",
-      }
-    }
-
-    content = whole.cut('#').0.trim_end()
-    words = content.words().list()
-    if words.is_empty() { continue }
-
-    // Without its comments, such a block would seem to belong to the set above.
-    line = Line { number: index + 1, text: content, words }
-    if line.has_keyword("ECP")
-        and has_commented_set(all_lines[(lines.last()?.number else 0)..index]) {
-      fail line.error("this ECP block's set seems to be commented out")
-    }
-
-    lines.push(line)
+    text = whole.cut('#').0.trim_end()
+    words = text.words().list()
+    if words.size > 0 { lines.push(Line { number: index + 1, text, words }) }
   }
 
   lines
 }
 
-fn has_commented_set(comments: [Str]) -> Bool {
-  start = comments.find_where(comment => opens_with(comment, "BASIS")) else return false
-  comments[start + 1..].any(comment => opens_with(comment, "END"))
-}
-
-fn opens_with(comment: Str, keyword: Str) -> Bool {
-  unicode.words(comment.replace("#", " ")).first() is some(word)
-    and word.equals_no_case_ascii(keyword)
+fn Line.error(self, message: Str) -> BadLibrary {
+  BadLibrary { line_number: @number, problem: :in_words(message, @unseen_char()) }
 }
 
 fn Line.has_keyword(self, keyword: Str) -> Bool { @words[0].equals_no_case_ascii(keyword) }
@@ -91,8 +79,6 @@ fn starts_like_number(word: Str) -> Bool { word.get(0) is some('0'..='9' | '+' |
 
 fn are_letters(word: Str) -> Bool { word.bytes.all(byte => byte.is_letter()) }
 
-const line_breaks = ascii_set("\n\r\x0c")
-
 // Steps past the heading of a shell or a channel, and returns the rows below it.
 fn read_rows(lines: [Line], edit at: Size) -> [Line] {
   require at < lines.size
@@ -105,40 +91,9 @@ fn read_rows(lines: [Line], edit at: Size) -> [Line] {
   at += 1
   first = at
   while lines.get(at) is some(line) and role_at(lines, at) is :row {
-    if line.text.bytes.find_in(line_breaks) is some(position) {
-      fail line.blank_error(Char(line.text[position]))
-    }
-
+    check_spacing(line)
     at += 1
   }
 
   lines[first..at]
-}
-
-// Only a set's name may have an unseen character in a word. On any other line that's the thing to
-// mend, and the message would seem to be false of what the student can see.
-fn Line.error(self, message: Str) -> BadLibrary {
-  if not @has_keyword("BASIS") and @words.join("").chars.first_where(is_unseen) is some(blank) {
-    return @blank_error(blank)
-  }
-
-  BadLibrary { line_number: @number, message }
-}
-
-fn Line.blank_error(self, blank: Char) -> BadLibrary {
-  code = "U+{Int(blank).hex(4).upper_ascii()}"
-  BadLibrary {
-    line_number: @number,
-    message: "the line has {blank_name(blank)} ({code}), where only spaces and tabs may be",
-  }
-}
-
-fn is_unseen(char: Char) -> Bool { char.is_space() or unicode.is_default_ignorable(char) }
-
-table blank_name(blank: Char) -> Str {
-  '\x0b'   => "a vertical tab"
-  '\x0c'   => "a form feed"
-  '\r'     => "a carriage return"
-  '\u{a0}' => "a no-break space"
-  else     => "an invisible character"
 }

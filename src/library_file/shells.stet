@@ -96,6 +96,8 @@ fn check_numbers(rows: [Line], kind: Str, per_shell: Size) {
 }
 
 fn check_exponents(rows: [Line]) {
+  claim if succeeds { rows.all(row => format.is_positive(row.words[0])) }
+
   for row in rows {
     exponent = row.words[0]
     if exponent.starts_with("-") or is_zero(exponent) {

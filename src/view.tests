@@ -1,6 +1,7 @@
 // A Session runs the view with no terminal.
 import ./library_file
 import ./samples { heavy_library, heavy_text, mixed_text, sample_library }
+import ./basis
 
 const down = "\x1b[B"
 const right = "\x1b[C"

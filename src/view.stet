@@ -3,12 +3,16 @@ import extra/term_ui as ui
 import extra/tui { Style }
 import ./app { App, Format, Scope }
 import ./elements { symbol }
-import ./list_row { Listing, Room, panel_margins, picked, scroll_bar_columns, tick }
+import ./list_row { Listing, Room, picked, tick }
 import ./tally { Amount }
 import ./wording { any_of, counted, with_commas }
 
 const warning = Style { color: :yellow }
 const muted = Style { dim: true }
+
+// The columns that a panel's borders and padding take.
+const panel_margins = 4
+const scroll_bar_columns = 1
 
 // A narrower window shortens the keys' help, which would otherwise take a third line.
 const min_columns_for_full_help = 45
@@ -177,7 +181,7 @@ fn sets_panel(edit app: App, columns: Size, lines: Size) {
 
     ui.with_size((width, height) => {
       room = Room { columns: width - scroll_bar_columns, lines: max(height, 1) }
-      sets_list(edit app, Listing { rows, window_columns: columns, room })
+      sets_list(edit app, Listing { rows, room })
     })
   })
 }

@@ -1,9 +1,8 @@
 // Plays whole sessions on drawn libraries, against a model that calls none of the program's code.
-import extra/term_ui as ui
 import ./app { App }
 import ./drawn { DrawnLibrary, DrawnPotential, DrawnSet, DrawnShell, Few, Symbol }
 import ./library_file
-import ./view
+import ./picker { Picker, after_in, down, home, left, right, shift_tab, up }
 
 // This is written as in (Co2)3.
 type Group { symbol: Symbol, inside: Few, outside: Few }
@@ -174,8 +173,6 @@ fn Model.retype(edit self, typed: Str, groups: [Group]) {
   (@typed, @groups, @table_row, @cursor) = (copy typed, copy groups, 0, 0)
 }
 
-const down = "\x1b[B"
-const right = "\x1b[C"
 const clear_formula = "f\x05\x15"
 
 // Opens each row on the way to this one, and returns the keys.
@@ -183,7 +180,7 @@ fn Model.go_to(edit self, path: [Int]) -> Text {
   var keys = ""
   for depth in 1..=path.size {
     @cursor = @rows().find(copy path[..depth]) else panic("its parent is open")
-    keys.add("\x1b[H{down.repeat(@cursor)}")
+    keys.add("{home}{down.repeat(@cursor)}")
     if depth < path.size {
       @open()
       keys.add(right)
@@ -193,8 +190,9 @@ fn Model.go_to(edit self, path: [Int]) -> Text {
   keys
 }
 
-// Takes the step, and returns its keys. The focus is on the sets before and after.
-fn Model.take_step(edit self, step: Step, screen: [Str]) -> Text {
+// Takes the step, and returns its keys. The focus is on the sets before and after. The picker is
+// only asked where to click.
+fn Model.take_step(edit self, step: Step, picker: Picker) -> Text {
   match step {
     :type_formula(formula) => {
       groups = [formula.first] + formula.others
@@ -214,11 +212,11 @@ fn Model.take_step(edit self, step: Step, screen: [Str]) -> Text {
       if @groups.is_empty() { return "" }
       row = choice % (@symbols().size + 1)
       if @table_row > 0 or row > 0 { (@table_row, @cursor) = (row, 0) }
-      "\x1b[Z\x1b[H{down.repeat(row)}\r"
+      "{shift_tab}{home}{down.repeat(row)}\r"
     }
     :up => {
       @move_to(@cursor - 1)
-      "\x1b[A"
+      up
     }
     :down => {
       @move_to(@cursor + 1)
@@ -229,7 +227,7 @@ fn Model.take_step(edit self, step: Step, screen: [Str]) -> Text {
       rows = @rows()
       if rows.is_empty() { return "" }
       @cursor = choice % (rows.find_where(is_row_of_numbers) else rows.size)
-      line = title_line(screen, "Sets for") + 2 + @cursor
+      line = picker.title_line("Sets for") + 2 + @cursor
       "\x1b[<0;10;{line + 1}M\x1b[<0;10;{line + 1}m"
     }
     :open => {
@@ -259,7 +257,7 @@ fn Model.take_step(edit self, step: Step, screen: [Str]) -> Text {
     }
     :close => {
       @close()
-      "\x1b[D"
+      left
     }
     :toggle => {
       if @is_on_open_row() { @close() } else { @open() }
@@ -272,7 +270,7 @@ fn Model.take_step(edit self, step: Step, screen: [Str]) -> Text {
     :pick_row(choice) => {
       @move_to(choice % max(@rows().size, 1))
       @pick()
-      "\x1b[H{down.repeat(@cursor)} "
+      "{home}{down.repeat(@cursor)} "
     }
     :print => "p"
     :print_for_nwchem => "w"
@@ -405,23 +403,6 @@ fn Model.nwchem_block(self) -> Text? {
   text + "END\n" + printed_block(@picked_potentials(symbols))
 }
 
-fn title_line(screen: [Str], title: Str) -> Int {
-  screen.find_where(line => line.contains(" {title} ")) else panic("there's no {title} panel")
-}
-
-// Returns a panel's lines, without the borders, the bars and the spaces that line things up.
-fn panel(screen: [Str], title: Str) -> List<Text> {
-  below = screen[title_line(screen, title) + 1..]
-  below[..below.find_where(line => not line.starts_with("│")) else below.size]
-    .map(line => line.replace("│", " ").replace("■", "").words().list().join(" "))
-    .filter(line => line.size > 0)
-}
-
-fn press(keys: Str, edit session: ui.Session, edit app: App) -> Text {
-  session.send_keys(keys)
-  session.render((edit provider) => with ui.View = edit provider { view.show(edit app) }).text()
-}
-
 // As a library, a printout gives each element just what it was picked with.
 fn expect_to_read_back(printout: Str, app: App) {
   library = library_file.parse(printout)
@@ -440,8 +421,7 @@ test "the screen's totals and the printout follow what was typed and last picked
   tries_nwchem: Bool,
 ) {
   set_time_limit(120s)
-  var app = App.new(library_file.parse(library.text())), session = ui.Session.new((80, 120))
-  var model = Model { library }, screen = press("\r", edit session, edit app)
+  var model = Model { library }, picker = after_in(library.text(), "\r", lines: 120)
   ending: List<Step> = if tries_nwchem {
     [:pick, :print_for_nwchem, :print]
   } else {
@@ -449,15 +429,16 @@ test "the screen's totals and the printout follow what was typed and last picked
   }
 
   for step in [Step.type_formula(formula)] + steps + ending {
-    keys = model.take_step(step, screen.lines())
-    screen = press(keys, edit session, edit app)
+    keys = model.take_step(step, picker)
+    picker.press(keys)
+    (screen, app) = (picker.text(), picker.app())
     expect app.printout == match step {
       :print => model.printout()
       :print_for_nwchem => model.nwchem_block()
       else => none
     }
 
-    expect session.has_quit() == (app.printout is not none)
+    expect picker.has_quit() == (app.printout is not none)
     if app.printout is some(text) {
       if step is :print { expect_to_read_back(text, app) }
       return
@@ -468,10 +449,12 @@ test "the screen's totals and the printout follow what was typed and last picked
     }
 
     // A long row of numbers wraps, so this compares the words. The first line is a summary.
-    lines = screen.lines()
-    expect panel(lines, "Sets for")[1..].join(" ")
+    expect picker.panel("Sets for")[1..].join(" ")
       == model.rows().map(path => model.row_text(path)).join(" ")
     expect app.cursor == model.cursor
+
+    // Nothing scrolls in a window this tall.
+    expect not screen.contains("┃")
     if model.groups.is_empty() {
       expect not screen.contains("Molecule")
     } else {
@@ -482,15 +465,14 @@ test "the screen's totals and the printout follow what was typed and last picked
       }
 
       expect screen.contains(" Sets for {scope} ")
-      expect panel(lines, "Molecule") == model.molecule_table()
+      expect picker.panel("Molecule") == model.molecule_table()
     }
   }
 }
 
 // Few sessions get as far as a mix of sets with D shells or potentials, so this starts with one.
 test "w prints the model's block for any mix of sets" (library: DrawnLibrary, choices: [u8; 3]) {
-  var app = App.new(library_file.parse(library.text())), session = ui.Session.new((80, 24))
-  var model = Model { library }
+  var model = Model { library }, picker = after_in(library.text(), "\r")
   groups = Symbol.all
     .filter(symbol => library.sets().any(set => set.shells_of(symbol).size > 0))
     .map(symbol => Group { symbol, inside: 2, outside: 3 })
@@ -498,8 +480,8 @@ test "w prints the model's block for any mix of sets" (library: DrawnLibrary, ch
   for at in 0..groups.size { steps.extend([:next_element, :pick_row(choices[at])]) }
   steps.push(:print_for_nwchem)
 
-  var keys = "\r"
-  for step in steps { keys.add(model.take_step(step, [])) }
-  _ = press(keys, edit session, edit app)
-  expect model.has_every_pick() and app.printout == model.nwchem_block()
+  var keys = ""
+  for step in steps { keys.add(model.take_step(step, picker)) }
+  picker.press(keys)
+  expect model.has_every_pick() and picker.app().printout == model.nwchem_block()
 }

@@ -1,38 +1,6 @@
-// A Session runs the view with no terminal.
-import ./library_file
-import ./samples { heavy_library, heavy_text, mixed_text, sample_library }
-import ./basis
-
-const down = "\x1b[B"
-const right = "\x1b[C"
-const left = "\x1b[D"
-const backspace = "\x7f"
-
-type Outcome { app: App, frame: tui.Frame, has_quit: Bool }
-
-fn render(edit session: ui.Session, edit app: App) -> tui.Frame {
-  session.render((edit provider) => with ui.View = edit provider { show(edit app) })
-}
-
-fn after(keys: Str) -> Outcome { after_in(sample_library(), keys) }
-
-fn after_in(library: basis.Library, keys: Str, columns: Int = 80) -> Outcome {
-  var app = App.new(library), session = ui.Session.new((columns, 24))
-  session.send_keys(keys)
-  frame = render(edit session, edit app)
-  Outcome { app, frame, has_quit: session.has_quit() }
-}
-
-// Drops the borders, the scroll bar, the bars and the spaces that line things up.
-fn tidy(line: Str) -> Text {
-  line.replace("│", " ").replace("┃", " ").replace("■", "").words().list().join(" ")
-}
-
-// Returns whether these lines are on the screen, one straight after another.
-fn Outcome.shows(self, lines: [Str]) -> Bool {
-  screen = @frame.text().lines().map(tidy).join("\n")
-  "\n{screen}\n".contains("\n{lines.join("\n")}\n")
-}
+// What each key does, and what the screen then shows.
+import ./picker { Picker, after, after_in, backspace, down, left, right, shift_tab }
+import ./samples { heavy_text, mixed_text }
 
 test "the sets are ranked as the formula is typed" {
   expect after("").shows(["The library has 4 sets. Type a formula to compare them.", ""])
@@ -54,28 +22,25 @@ test "a set that lacks an element isn't on the screen" {
 }
 
 test "a molecule that no one set covers can be picked element by element" {
-  library = library_file.parse("FUNCTIONS S=1\nBASIS A\nH S\n1 1\nEND\nBASIS B\nO S\n2 2\nEND")
-  var app = App.new(library), session = ui.Session.new((80, 24))
-  session.send_keys("H2O\r ")
-  expect render(edit session, edit app).text().contains("No one set has every element")
-  session.send_keys("n n p")
-  _ = render(edit session, edit app)
-  expect app.printout is some(text) and text.starts_with("# Functions for H2O: 3\n")
+  var picker = after_in("FUNCTIONS S=1\nBASIS A\nH S\n1 1\nEND\nBASIS B\nO S\n2 2\nEND", "H2O\r ")
+  expect picker.text().contains("No one set has every element")
+  picker.press("n n p")
+  expect picker.app().printout is some(text) and text.starts_with("# Functions for H2O: 3\n")
 }
 
 test "a formula with a mistake shows the reason, and no sets" {
-  outcome = after("C(OH\r")
-  expect outcome.shows(["The ( isn't closed."]) and not outcome.frame.text().contains("STO-3G")
+  picker = after("C(OH\r")
+  expect picker.shows(["The ( isn't closed."]) and not picker.text().contains("STO-3G")
 }
 
 test "a formula with an oxidation state is offered no set" {
-  outcome = after(each("Fe(III)Cl3", "Cu(I)Cl", "K3[Fe( III )(CN)6]", "V(V)2O5"))
-  expect outcome.frame.text().contains("Leave out oxidation states") and outcome.app.rows() == []
+  picker = after(each("Fe(III)Cl3", "Cu(I)Cl", "K3[Fe( III )(CN)6]", "V(V)2O5"))
+  expect picker.text().contains("Leave out oxidation states") and picker.app().rows() == []
 }
 
 test "letters are commands only after Enter" {
-  expect not after("Hfq").has_quit and after("H2\rq").has_quit
-  expect after("H2\rfO").app.typed == "H2O"
+  expect not after("Hfq").has_quit() and after("H2\rq").has_quit()
+  expect after("H2\rfO").app().typed == "H2O"
 }
 
 test "the atoms of each element are shown" {
@@ -84,15 +49,15 @@ test "the atoms of each element are shown" {
 }
 
 test "Space picks a set for the whole molecule" {
-  outcome = after("H2O\r{down} ")
-  expect outcome.shows(["All 3 6-31G 13", "H 2 6-31G 4", "O 1 6-31G 9"])
-  expect outcome.shows(["▸ STO-3G 7 functions", "▸ 6-31G ✓ 13 functions"])
+  picker = after("H2O\r{down} ")
+  expect picker.shows(["All 3 6-31G 13", "H 2 6-31G 4", "O 1 6-31G 9"])
+  expect picker.shows(["▸ STO-3G 7 functions", "▸ 6-31G ✓ 13 functions"])
 }
 
 test "one element can be given another set" {
-  outcome = after("H2O\r nn{down}{down} ")
-  expect outcome.shows(["All 3 STO-3G + cc-pVDZ 16", "H 2 STO-3G 2", "O 1 cc-pVDZ 14"])
-  expect outcome.frame.text().contains("Sets for O alone")
+  picker = after("H2O\r nn{down}{down} ")
+  expect picker.shows(["All 3 STO-3G + cc-pVDZ 16", "H 2 STO-3G 2", "O 1 cc-pVDZ 14"])
+  expect picker.text().contains("Sets for O alone")
 }
 
 test "a set that lacks N is offered for H, but not for the whole molecule" {
@@ -113,15 +78,15 @@ test "picks outlive a change of formula, but never spread to a new element" {
 test "picks for earlier formulas can make a mix" {
   keys = "H2O\r f{backspace.repeat(3)}CO2\r{down.repeat(3)} f{backspace.repeat(3)}CH4\r"
   expect after(keys).shows(["All 5 6-31G* + STO-3G 19"])
-  expect not after(keys).frame.text().contains("✓")
-  outcome = after(keys + "w")
-  outcome.expect_block(19, "CARTESIAN")
-  expect outcome.app.printout is some(text)
+  expect not after(keys).text().contains("✓")
+  picker = after(keys + "w")
+  picker.expect_block(19, "CARTESIAN")
+  expect picker.app().printout is some(text)
     and text.lines().filter(line => line.starts_with("# "))[1..] == ["# C: 6-31G*", "# H: STO-3G"]
 }
 
 test "Space does nothing if no set is offered" {
-  expect after(each("\r ", "Fe\r ", "FeO\r n ")).app.picks.sets.is_empty()
+  expect after(each("\r ", "Fe\r ", "FeO\r n ")).app().picks.sets.is_empty()
 }
 
 test "a set opens down to its primitives" {
@@ -147,28 +112,23 @@ test "a general contraction says how many shells it is" {
 }
 
 test "Left closes a row, or else the one around it" {
-  outcome = after("H2O\r{down}{right}" + each("\r", left, "{down}{down}{left}", left + left))
-  expect outcome.shows(["▸ 6-31G 13 functions", "▸ 6-31G* 19 functions"])
-  expect outcome.app.cursor == 1
+  picker = after("H2O\r{down}{right}" + each("\r", left, "{down}{down}{left}", left + left))
+  expect picker.shows(["▸ 6-31G 13 functions", "▸ 6-31G* 19 functions"])
+  expect picker.app().cursor == 1
 }
 
 test "Space inside a set picks it for that element alone" {
-  outcome = after("H2O\r {down}{right}{down}{down}" + each(" ", "{right}{down} "))
-  expect outcome.shows(["All 3 STO-3G + 6-31G 11", "H 2 STO-3G 2", "O 1 6-31G 9"])
+  picker = after("H2O\r {down}{right}{down}{down}" + each(" ", "{right}{down} "))
+  expect picker.shows(["All 3 STO-3G + 6-31G 11", "H 2 STO-3G 2", "O 1 6-31G 9"])
 }
 
 test "a narrow screen wraps a row of numbers, and cuts none off" {
-  var app = App.new(sample_library()), session = ui.Session.new((40, 30))
-  session.send_keys("C\r{right}{down}{right}{down}{down}{right}")
-  screen = render(edit session, edit app).text()
+  screen = after("C\r{right}{down}{right}{down}{down}{right}", 40, 30).text()
   expect ["2.9412494", "-0.09996723", "0.15591627"].all(number => screen.contains(number))
 }
 
 test "a narrow screen still shows each set's name, its total and which is picked" {
-  var app = App.new(sample_library()), session = ui.Session.new((each(40, 50), 24))
-  session.send_keys("C6H4(OH)2\r{down}{down} ")
-  frame = render(edit session, edit app)
-  expect Outcome { app, frame, has_quit: false }.shows([
+  expect after("C6H4(OH)2\r{down}{down} ", each(40, 50)).shows([
     "▸ STO-3G 46 functions",
     "▸ 6-31G 84 functions",
     "▸ 6-31G* ✓ 132 functions",
@@ -177,94 +137,85 @@ test "a narrow screen still shows each set's name, its total and which is picked
 }
 
 test "a short screen still shows the sets, and the keys" {
-  var app = App.new(sample_library()), session = ui.Session.new((80, each(16, 12)))
-  session.send_keys("(NH4)2SO4*CO\r")
-  screen = render(edit session, edit app).text()
+  screen = after("(NH4)2SO4*CO\r", lines: each(16, 12)).text()
   expect screen.contains("▸ STO-3G") and screen.contains("q quit")
 }
 
 test "the molecule's total is shown if its table is left out, or has scrolled" {
-  var app = App.new(sample_library()), session = ui.Session.new((40, each(10, 14, 15, 16)))
-  session.send_keys("H2O\rn{down} ")
-  expect not render(edit session, edit app).text().contains("total")
+  var picker = after("H2O\rn{down} ", 40, each(10, 14, 15, 16))
+  expect not picker.text().contains("total")
 
-  session.send_keys("n{down}{down} ")
-  frame = render(edit session, edit app)
-  expect frame.text().contains(" Formula (total: 18 functions) ")
-  expect frame.text().contains("Sets for O alone")
-  expect ui.highlighted_text(frame).contains("cc-pVDZ ✓")
+  picker.press("n{down}{down} ")
+  expect picker.text().contains(" Formula (total: 18 functions) ")
+  expect picker.text().contains("Sets for O alone")
+  expect picker.cursor_row().contains("cc-pVDZ ✓")
 }
 
 test "the total follows the formula as it's edited, and goes if an element has no set" {
-  expect after("H2O\r f{left}O2C").frame.text().contains("╭ Formula ─")
-  expect after("H2O\r f{left}0O2").frame.text().contains(" Formula (total: 35 functions) ")
-  expect after("H2O\r f(").frame.text().contains("╭ Formula ─")
+  expect after("H2O\r f{left}O2C").text().contains("╭ Formula ─")
+  expect after("H2O\r f{left}0O2").text().contains(" Formula (total: 35 functions) ")
+  expect after("H2O\r f(").text().contains("╭ Formula ─")
 }
 
 test "a row that's separated by tabs wraps between its numbers" {
   row = "228.0" + "\t-0.1461234567D-03".repeat(6)
-  library = library_file.parse("FUNCTIONS S=1\nBASIS A\nH S\n{row}\nEND")
-  var app = App.new(library), session = ui.Session.new((80, 24))
-  session.send_keys("H\r{right}{down}{right}{down}{right}")
-  expect render(edit session, edit app).text().count("-0.1461234567D-03") == 6
+  picker =
+    after_in("FUNCTIONS S=1\nBASIS A\nH S\n{row}\nEND", "H\r{right}{down}{right}{down}{right}")
+  expect picker.text().count("-0.1461234567D-03") == 6
 }
 
 test "p prepares the definitions and quits" {
-  outcome = after("H2O\r p")
-  expect outcome.has_quit and outcome.app.printout is some(text) and text.contains("BASIS STO-3G")
+  picker = after("H2O\r p")
+  expect picker.has_quit() and picker.app().printout is some(text) and text.contains("BASIS STO-3G")
 }
 
 test "p is refused until every element has a set" {
-  outcome = after("NH3\rnn p")
-  expect not outcome.has_quit and outcome.app.printout is none
-  expect outcome.shows(["Can't print yet: no set is picked for N."])
+  picker = after("NH3\rnn p")
+  expect not picker.has_quit() and picker.app().printout is none
+  expect picker.shows(["Can't print yet: no set is picked for N."])
   expect after(each("\rp", "H\r f(\tp"))
     .shows(["There's nothing to print. Press f, and type a formula."])
 }
 
 test "the key after a refusal dismisses it, and still works" {
   expect after("H2\rp ").shows(["All 2 STO-3G 2"])
-  expect not after("H2\rp ").frame.text().contains("Can't print")
-  expect after("H2\rp p").has_quit
+  expect not after("H2\rp ").text().contains("Can't print")
+  expect after("H2\rp p").has_quit()
 }
 
 // Expects that the keys quit, with a block that begins with this total and heading.
-fn Outcome.expect_block(self, total: Int, keyword: Str) {
-  expect @has_quit
-    and @app.printout is some(text)
-    and text.starts_with("# Functions for {@app.typed}: {total}\nBASIS \"ao basis\" {keyword}\n")
-}
-
-fn after_in_mixed(keys: Str, columns: Int = 80) -> Outcome {
-  after_in(library_file.parse(mixed_text), keys, columns)
+fn Picker.expect_block(self, total: Int, keyword: Str) {
+  expect @has_quit()
+    and @app().printout is some(text)
+    and text.starts_with("# Functions for {@app().typed}: {total}\nBASIS \"ao basis\" {keyword}\n")
 }
 
 test "w prepares NWChem's block and quits" {
   after("H2O\r{down.repeat(3)} w").expect_block(24, "SPHERICAL")
   after("H2O\r{down}{down} w").expect_block(19, "CARTESIAN")
-  after("H2O\r " + each("w", "\x1b[Zw")).expect_block(7, "SPHERICAL")
+  after("H2O\r " + each("w", "{shift_tab}w")).expect_block(7, "SPHERICAL")
   after("H2O\r{down}{down} n{down.repeat(3)} w").expect_block(25, "CARTESIAN")
 }
 
 test "a set's count for D only matters where a D shell is printed from it" {
-  after_in_mixed("HCOOH\r nn{down} w").expect_block(10, "CARTESIAN")
-  after_in_mixed("HCOOH\r n{down} w").expect_block(9, "SPHERICAL")
-  after_in_mixed("H2\r{down} w").expect_block(2, "SPHERICAL")
+  after_in(mixed_text, "HCOOH\r nn{down} w").expect_block(10, "CARTESIAN")
+  after_in(mixed_text, "HCOOH\r n{down} w").expect_block(9, "SPHERICAL")
+  after_in(mixed_text, "H2\r{down} w").expect_block(2, "SPHERICAL")
 }
 
 test "every word after BASIS is the set's name, as far as a #" {
   (written, name) =
     each((`"ao basis" CARTESIAN PRINT`, `"ao basis" CARTESIAN PRINT`), ("mine #1", "mine"))
-  library = library_file.parse("FUNCTIONS D=5\nBASIS {written}\nC D\n0.8 1.0\nEND")
+  library = "FUNCTIONS D=5\nBASIS {written}\nC D\n0.8 1.0\nEND"
   expect after_in(library, "C").shows(["▸ {name} 5 functions"])
-  outcome = after_in(library, "C\r w")
-  outcome.expect_block(5, "SPHERICAL")
-  expect outcome.app.printout is some(text) and text.contains("\n# C: {name}\n")
+  picker = after_in(library, "C\r w")
+  picker.expect_block(5, "SPHERICAL")
+  expect picker.app().printout is some(text) and text.contains("\n# C: {name}\n")
 }
 
 test "a row that's pasted twice is printed twice" {
-  library = library_file.parse("FUNCTIONS S=1\nBASIS a\nH S\n0.5 1.0\n0.5 1.0\nEND")
-  expect after_in(library, "H\r " + each("p", "w")).app.printout is some(text)
+  library = "FUNCTIONS S=1\nBASIS a\nH S\n0.5 1.0\n0.5 1.0\nEND"
+  expect after_in(library, "H\r " + each("p", "w")).app().printout is some(text)
     and text.ends_with("\nH S\n0.5 1.0\n0.5 1.0\nEND\n")
 }
 
@@ -272,53 +223,51 @@ const round_carbon_and_six_d_oxygen = "CO\r nn{down} "
 
 test "w is refused if no heading fits, and the picks are kept" {
   keys = each(round_carbon_and_six_d_oxygen, "Fe\r ", "LiH\r ")
-  outcome = after_in_mixed(keys + "w")
-  expect not outcome.has_quit and outcome.app.printout is none
-  expect outcome.app.picks.sets == after_in_mixed(keys).app.picks.sets
-  expect outcome.shows([
-    "NWChem can't take these counts: they fit neither SPHERICAL nor CARTESIAN.",
-  ])
-  expect after_in_mixed(keys + "w", 40).frame.text().contains("NWChem can't take these counts")
+  picker = after_in(mixed_text, keys + "w")
+  expect not picker.has_quit() and picker.app().printout is none
+  expect picker.app().picks.sets == after_in(mixed_text, keys).app().picks.sets
+  expect picker.shows(["NWChem can't take these counts: they fit neither SPHERICAL nor CARTESIAN."])
+  expect after_in(mixed_text, keys + "w", 40).text().contains("NWChem can't take these counts")
 }
 
 test "after w is refused, p still prints, and so does w once the counts agree" {
   keys = round_carbon_and_six_d_oxygen
-  outcome = after_in_mixed(keys + "wp")
-  expect outcome.has_quit and outcome.app.printout == after_in_mixed(keys + "p").app.printout
-  expect outcome.app.printout is some(text)
+  picker = after_in(mixed_text, keys + "wp")
+  expect picker.has_quit()
+    and picker.app().printout == after_in(mixed_text, keys + "p").app().printout
+  expect picker.app().printout is some(text)
     and text.starts_with("# Functions for CO: 11\n\nBASIS round\n")
     and text.contains("\nBASIS six d\n")
-  after_in_mixed(keys + "wnn{down} w").expect_block(12, "CARTESIAN")
+  after_in(mixed_text, keys + "wnn{down} w").expect_block(12, "CARTESIAN")
 }
 
 test "w needs the same picks as p" {
-  outcome = after("H2O\rn w")
-  expect not outcome.has_quit and outcome.app.printout is none
-  expect outcome.shows(["Can't print yet: no set is picked for O."])
+  picker = after("H2O\rn w")
+  expect not picker.has_quit() and picker.app().printout is none
+  expect picker.shows(["Can't print yet: no set is picked for O."])
   expect after(each("\rw", "H\r f(\tw"))
     .shows(["There's nothing to print. Press f, and type a formula."])
 }
 
 test "w is a letter in the formula's box" {
-  outcome = after("H2O\r fw")
-  expect not outcome.has_quit and outcome.app.typed == "H2Ow"
+  picker = after("H2O\r fw")
+  expect not picker.has_quit() and picker.app().typed == "H2Ow"
 }
 
 test "a set with a potential shows the electrons that it replaces, in the usual order" {
-  expect after_in(heavy_library(), "I2", each(40, 80))
+  expect after_in(heavy_text, "I2", each(40, 80))
     .shows(["▸ large core ECP 92 2 functions", "▸ small ECP 56 8 functions", "▸ full 16 functions"])
 }
 
 test "a set has no mark unless an element in view has a potential" {
-  expect after_in(heavy_library(), each("H2", "H2I\rn"))
+  expect after_in(heavy_text, each("H2", "H2I\rn"))
     .shows(["▸ full 2 functions", "▸ small 8 functions", ""])
 }
 
 test "the mark counts every atom in view, however deep in brackets" {
   columns = each(40, 80)
-  expect after_in(heavy_library(), "[Au(HI2)2]3", columns)
-    .shows(["▸ small ECP 516 75 functions", ""])
-  expect after_in(heavy_library(), "[Au(HI2)2]3\rnnn", columns).shows([
+  expect after_in(heavy_text, "[Au(HI2)2]3", columns).shows(["▸ small ECP 516 75 functions", ""])
+  expect after_in(heavy_text, "[Au(HI2)2]3\rnnn", columns).shows([
     "▸ large core ECP 552 12 functions",
     "▸ small ECP 336 48 functions",
     "▸ full 96 functions",
@@ -326,12 +275,12 @@ test "the mark counts every atom in view, however deep in brackets" {
 }
 
 test "a potential that replaces no electrons is still marked" {
-  library = library_file.parse(heavy_text.replace("nelec 46", "nelec 0"))
+  library = heavy_text.replace("nelec 46", "nelec 0")
   expect after_in(library, "I2").shows(["▸ large core ECP 0 2 functions"])
 }
 
 test "the mark goes under the total if it would crowd the name" {
-  expect after_in(heavy_library(), "I100", 40).shows([
+  expect after_in(heavy_text, "I100", 40).shows([
     "▸ large core 100 functions",
     "ECP 4,600",
     "▸ small ECP 2,800 400 functions",
@@ -340,18 +289,17 @@ test "the mark goes under the total if it would crowd the name" {
 }
 
 test "a printout is offered at the same size, with the same mark" {
-  printed = after_in(heavy_library(), "H[AuI4]\r p").app.printout else panic("it was printed")
-  expect after_in(library_file.parse(printed), "H[AuI4]")
-    .shows(["▸ small ECP 172 21 functions", ""])
+  printed = after_in(heavy_text, "H[AuI4]\r p").app().printout else panic("it was printed")
+  expect after_in(printed, "H[AuI4]").shows(["▸ small ECP 172 21 functions", ""])
 }
 
 // These open small and then I for HI, and go down to the potential.
 const to_potential = "HI\r{right}{down}{down}{right}{down}{down}{down}"
 
 test "a potential comes after the shells, and opens to its channels and their rows" {
-  outcome =
-    after_in(heavy_library(), "{to_potential}{right}{down}{down}{right}{down}{down}", each(40, 80))
-  expect outcome.shows([
+  picker =
+    after_in(heavy_text, "{to_potential}{right}{down}{down}{right}{down}{down}", each(40, 80))
+  expect picker.shows([
     "▾ ECP: 28 electrons per atom",
     "▸ ul channel of 1 row",
     "▾ S channel of 2 rows",
@@ -362,14 +310,14 @@ test "a potential comes after the shells, and opens to its channels and their ro
 
 test "Space anywhere in a potential picks the set for that element alone" {
   keys = each("", "{right}{down}", "{right}{down}{down}{right}{down}")
-  expect after_in(heavy_library(), "{to_potential}{keys} ")
+  expect after_in(heavy_text, "{to_potential}{keys} ")
     .shows(["All 2 none yet for H", "H 1 none yet", "I 1 small 4"])
 }
 
 test "Left on a channel's row closes the channel, and then the potential" {
   keys = "{to_potential}{right}{down}{right}{down}{right}{left}"
-  expect after_in(heavy_library(), keys).shows(["▸ ul channel of 1 row", "▸ S channel of 2 rows"])
-  expect after_in(heavy_library(), keys + left).shows([
+  expect after_in(heavy_text, keys).shows(["▸ ul channel of 1 row", "▸ S channel of 2 rows"])
+  expect after_in(heavy_text, keys + left).shows([
     "▸ P shell of 1 primitive 3 per atom",
     "▸ ECP: 28 electrons per atom",
     "▸ full 9 functions",
@@ -382,19 +330,20 @@ const formulas: List<Text> = ["", "H2O", "NH3", "(NH4)2SO4", "FeO", "C("]
 type Step = any_event(u8) | pick | next_element | pick_and_print
 
 test "no keys or clicks offer or print a set that lacks an element" (start: u8, steps: List<Step>) {
-  var app = App.new(sample_library()), session = ui.Session.new((60, 20))
-  session.send_keys(formulas[start % formulas.size] + "\r")
-  _ = render(edit session, edit app)
+  var picker = after(formulas[start % formulas.size] + "\r", 60, 20)
   for step in steps.first_items(60) {
-    events = session.active_events()
     match step {
-      :any_event(choice) => session.send_event(events[choice % events.size])
-      :pick => session.send_keys(" ")
-      :next_element => session.send_keys("n")
-      :pick_and_print => session.send_keys(" p")
+      :any_event(choice) => {
+        events = picker.session.active_events()
+        picker.session.send_event(events[choice % events.size])
+        picker.press("")
+      }
+      :pick => picker.press(" ")
+      :next_element => picker.press("n")
+      :pick_and_print => picker.press(" p")
     }
 
-    screen = render(edit session, edit app).text()
+    (screen, app) = (picker.text(), picker.app())
     expect app.cursor < max(app.rows().size, 1)
 
     // The sample's cc-pVDZ has no nitrogen.
@@ -407,12 +356,10 @@ test "no keys or clicks offer or print a set that lacks an element" (start: u8, 
       expect app.molecule.all(amount => text.contains("\n{symbol(amount.element)} S\n"))
     }
 
-    if session.has_quit() { return }
+    if picker.has_quit() { return }
   }
 }
 
-test "a screen of any size can be drawn" (columns: u8, rows: u8) {
-  var app = App.new(sample_library()), session = ui.Session.new((Int(columns), Int(rows)))
-  session.send_keys("CO\r {right}{down}{right}{down}{right}")
-  _ = render(edit session, edit app)
+test "a screen of any size can be drawn" (columns: u8, lines: u8) {
+  _ = after("CO\r {right}{down}{right}{down}{right}", columns, lines)
 }

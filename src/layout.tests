@@ -1,40 +1,13 @@
 // Checks that what the student has to read is on the screen, whatever the window's size.
-import extra/term_ui as ui
-import extra/tui
-import ./app { App }
 import ./basis
 import ./drawn { Ending }
 import ./elements
-import ./library_file
 import ./outline
-import ./samples { sample_bytes, sample_library }
-import ./view
-
-const up = "\x1b[A"
-const down = "\x1b[B"
-const right = "\x1b[C"
+import ./picker {
+  Picker, after, after_in, down, end_key, left, page_down, page_up, right, shift_tab, up,
+}
 
 type Columns = Int where 40 <= it <= 130
-
-fn press(keys: Str, edit session: ui.Session, edit app: App) -> tui.Frame {
-  session.send_keys(keys)
-  session.render((edit provider) => with ui.View = edit provider { view.show(edit app) })
-}
-
-fn screen_after(keys: Str, library: Str, size: (Int, Int)) -> Text {
-  var app = App.new(library_file.parse(library)), session = ui.Session.new(size)
-  press(keys, edit session, edit app).text()
-}
-
-// Returns the lines below the panel's summary, without the borders, the scroll bar and the bars.
-fn set_lines(screen: Str) -> List<Text> {
-  lines = screen.lines()
-  title = lines.find_where(line => line.contains(" Sets for ")) else return []
-  lines[title + 1..]
-    .filter(line => line.starts_with("│"))
-    .map(line => line.replace("│", " ").replace("┃", " ").replace("■", " "))
-    .filter(line => not line.is_blank() and not line.contains("smallest first"))
-}
 
 // All that the library allows between two numbers on a line.
 table Gap     | written: Str {
@@ -85,10 +58,10 @@ test "each number of a row is on the screen in one piece, however it's written" 
 ) {
   numbers = [exponent.above_zero(), coefficient] + others
   library = library_with_row(numbers)
-  screen = screen_after("H\r{right}{down}{right}{down}{right}", library, (columns, 80))
+  picker = after_in(library, "H\r{right}{down}{right}{down}{right}", columns, 80)
 
   // The numbers come last, after the rows for the set, the element and the shell.
-  shown = set_lines(screen).join(" ")
+  shown = picker.set_lines().join(" ")
   expect shown.words().list().last_items(numbers.size).join(" ")
     == numbers.map(number => number.text()).join(" ")
 }
@@ -103,7 +76,7 @@ test "each number of a potential's row is on the screen in one piece too" (
   row = "{power}" + numbers.map(number => number.gap.written + number.text()).join("")
   library = "FUNCTIONS S=1\nBASIS A\nH S\n1 1\nEND\nECP\nH nelec 0\nH ul\n{row}\nEND"
   keys = "H\r{right}{down}{right}{down}{down}{right}{down}{right}"
-  shown = set_lines(screen_after(keys, library, (columns, 80))).join(" ")
+  shown = after_in(library, keys, columns, 80).set_lines().join(" ")
   expect shown.words().list().last_items(3).join(" ")
     == "{power} {exponent.text()} {coefficient.text()}"
 }
@@ -121,11 +94,11 @@ type Name = List<NamePart> where it.size <= 6
 type Atoms = Int where 2 <= it <= 99_999
 
 // Returns each row of the tree as one text, however many lines it takes.
-fn tree_rows(screen: Str) -> List<Text> {
+fn Picker.tree_rows(self) -> List<Text> {
   var rows = List<Text>()
-  for line in set_lines(screen) {
+  for line in @set_lines() {
     if line.contains("▸") or line.contains("▾") { rows.push("") }
-    if edit rows.last() is some(row) { row.add(line) }
+    if edit rows.last() is some(row) { row.add(" {line} \n") }
   }
 
   rows
@@ -157,7 +130,7 @@ test "each row's title, tick and size are on the screen in full" (
     1 1
     END
     """
-  rows = tree_rows(screen_after("He{atoms}\r {right}{down}{right}", library, (columns, 80)))
+  rows = after_in(library, "He{atoms}\r {right}{down}{right}", columns, 80).tree_rows()
 
   expect rows.size == 4
   picked_size = "{(2 * atoms).with_commas()} functions"
@@ -181,7 +154,7 @@ test "a set's mark is on the screen in full, and so are its name, tick and size"
 ) {
   name = "def2" + parts.map(part => part.written).join("")
   others = List.filled_by(if is_scrolling { 30 } else { 0 }, at => marked_set("{at}"))
-  rows = tree_rows(screen_after("Og{atoms}\r ", marked_set(name) + others.join(""), (columns, 30)))
+  rows = after_in(marked_set(name) + others.join(""), "Og{atoms}\r ", columns, 30).tree_rows()
 
   (before, some(after)) = rows[0].cut_text(" ECP {(117 * atoms).with_commas()} ")
     else panic("there's no mark in {rows[0]}")
@@ -190,9 +163,8 @@ test "a set's mark is on the screen in full, and so are its name, tick and size"
 
 test "a mark of any length is whole in the narrowest window, however short" {
   atoms = 10.pow(each(0..=16))
-  screen =
-    screen_after("Og{atoms}\r" + each("", " "), marked_set("def2-TZVPP"), (40, each(10..=20)))
-  expect set_lines(screen).any(line => line.contains(" ECP {(117 * atoms).with_commas()} "))
+  picker = after_in(marked_set("def2-TZVPP"), "Og{atoms}\r" + each("", " "), 40, each(10..=20))
+  expect picker.set_lines().any(line => " {line} ".contains(" ECP {(117 * atoms).with_commas()} "))
 }
 
 type Lines = Int where 10 <= it <= 30
@@ -210,27 +182,27 @@ fn library_of(symbols: [Str]) -> Text {
     + List.filled_by(12, at => "BASIS set-{at}\n{shells}END\n{blocks[at % 2]}").join("")
 }
 
-fn make(move: Move, edit session: ui.Session, edit app: App) -> tui.Frame {
+fn make(move: Move, edit picker: Picker) {
   keys = match move {
     :down => down
-    :last => "\x1b[F"
+    :last => end_key
     :open => right
     :pick => " "
     :next_element => "n"
     :resize(size) => {
-      session.resize((size.columns, size.lines))
+      picker.session.resize((size.columns, size.lines))
       ""
     }
     // The focus is in the panel above, which may not have room in the new window.
     :resize_from_above(size) => {
-      _ = press("\x1b[Z", edit session, edit app)
-      session.resize((size.columns, size.lines))
-      _ = press("", edit session, edit app)
+      picker.press(shift_tab)
+      picker.session.resize((size.columns, size.lines))
+      picker.press("")
       "\r"
     }
   }
 
-  press(keys, edit session, edit app)
+  picker.press(keys)
 }
 
 test "the row that Space would pick is on the screen, and so are the keys" (
@@ -239,14 +211,11 @@ test "the row that Space would pick is on the screen, and so are the keys" (
   moves: Moves,
 ) {
   symbols = List.filled_by(element_count, at => elements.symbol(at + 1))
-  var app = App.new(library_file.parse(library_of(symbols)))
-  var session = ui.Session.new((window.columns, window.lines))
-  _ = press(symbols.join("") + "\r", edit session, edit app)
-
+  var picker = after_in(library_of(symbols), symbols.join("") + "\r", window.columns, window.lines)
   for move in [Move.down] + moves {
-    frame = make(move, edit session, edit app)
-    row = app.rows()[app.cursor]
-    expect ui.highlighted_text(frame).contains(match row.place {
+    make(move, edit picker)
+    row = picker.app().rows()[picker.app().cursor]
+    expect " {picker.cursor_row()} ".contains(match row.place {
       :set => " {row.offer.set.name} "
       :element(element) => " {elements.symbol(element)}: "
       :shell(_, _) => " S shell "
@@ -256,13 +225,13 @@ test "the row that Space would pick is on the screen, and so are the keys" (
       :term(_, _, _) => "2 8.5 1"
     })
 
-    expect frame.text().contains("quit")
+    expect picker.text().contains("quit")
   }
 }
 
 // The panels are laid out for that, and the shortest window has no line to spare.
 test "the key help lists every key, on two lines at most" {
-  screen = screen_after("H\r", library_of(["H"]), (each(40..=90), 10))
+  screen = after_in(library_of(["H"]), "H\r", each(40..=90), 10).text()
   help = screen.lines().filter(line => not ["╭", "│", "╰"].any(edge => line.starts_with(edge)))
   words = help.join(" ").words().list().join(" ")
   expect help.size <= 2
@@ -272,12 +241,11 @@ test "the key help lists every key, on two lines at most" {
 }
 
 test "the molecule's table needs 15 lines, and the bars and counts per atom need 74 columns" {
-  library = sample_bytes.utf8_lossy()
-  small = screen_after("H2O\r{right}", library, (73, 14))
+  small = after("H2O\r{right}", 73, 14).text()
   expect small.contains("▸ H: 1 shell")
   expect ["Molecule", "■", "per atom"].all(part => not small.contains(part))
 
-  large = screen_after("H2O\r{right}", library, (74, 15)).lines()
+  large = after("H2O\r{right}", 74, 15).text().lines()
   expect large.any(line => line.starts_with("│ All "))
   expect large.any(line => line.contains("STO-3G") and line.contains("■"))
   expect large.any(line => line.contains("▸ H: 1 shell") and line.contains("1 per atom"))
@@ -299,14 +267,13 @@ fn expect_total_in_view(shares: [Share], contractions: Size, window: Window, mov
     total += i128(share.atoms) * share.stated_count * contractions
   }
 
-  var app = App.new(library_file.parse(library))
-  var session = ui.Session.new((window.columns, window.lines))
-  _ = press(typed + "\r" + "n ".repeat(shares.size), edit session, edit app)
+  keys = typed + "\r" + "n ".repeat(shares.size)
+  var picker = after_in(library, keys, window.columns, window.lines)
   for move in [Move.down] + moves {
-    frame = make(move, edit session, edit app)
-    expect frame.text().replace(",", "").words().has("{total}")
-    expect app.rows().is_empty() or not ui.highlighted_text(frame).is_blank()
-    expect frame.text().contains("quit")
+    make(move, edit picker)
+    expect picker.text().replace(",", "").words().has("{total}")
+    expect picker.app().rows().is_empty() or not picker.cursor_row().is_blank()
+    expect picker.text().contains("quit")
   }
 }
 
@@ -331,90 +298,86 @@ test "a total is whole even if its commas don't fit" {
   expect_total_in_view([share, share, share], 100_000, Window { columns: 40, lines: 10 }, [])
 }
 
-// Returns the words of the cursor's row that are in view after the keys.
-fn row_after(keys: Str, edit session: ui.Session, edit app: App) -> Text {
-  ui.highlighted_text(press(keys, edit session, edit app)).words().list().join(" ")
-}
-
 test "Down and Up go through a row that's taller than the list before they leave it" {
-  var app = App.new(sample_library()), session = ui.Session.new((40, 10))
+  var picker = after("", 40, 10)
   (top, bottom) = ("6665.0000000 0.0006920 -0.0001460 …", "… 0.0006920 -0.0001460 0.0000000")
-  expect row_after("C\r{down}{down}" + (right + down).repeat(3), edit session, edit app) == top
-  expect row_after(down, edit session, edit app) == bottom
-  expect row_after(down, edit session, edit app).starts_with("1000.0000000 ")
-  expect row_after(up, edit session, edit app) == bottom
-  expect row_after(up, edit session, edit app) == top
-  expect row_after(up, edit session, edit app).contains("3 S shells")
+  expect picker.row_after("C\r{down}{down}" + (right + down).repeat(3)) == top
+  expect picker.row_after(down) == bottom
+  expect picker.row_after(down).starts_with("1000.0000000 ")
+  expect picker.row_after(up) == bottom
+  expect picker.row_after(up) == top
+  expect picker.row_after(up).contains("3 S shells")
 }
 
 test "Page Down and Page Up go by whole rows" {
-  var app = App.new(sample_library()), session = ui.Session.new((40, 10))
-  _ = press("C\r{down}{down}" + (right + down).repeat(3), edit session, edit app)
-  expect row_after("\x1b[6~", edit session, edit app).starts_with("1000.0000000 ")
-  expect set_lines(press("\x1b[5~", edit session, edit app).text())
-      .map(line => line.words().list().join(" "))
-    == ["6665.0000000", "0.0006920 -0.0001460 …"]
+  var picker = after("", 40, 10)
+  picker.press("C\r{down}{down}" + (right + down).repeat(3))
+  expect picker.row_after(page_down).starts_with("1000.0000000 ")
+  picker.press(page_up)
+  expect picker.set_lines() == ["6665.0000000", "0.0006920 -0.0001460 …"]
 }
 
 test "all 12 numbers of a long row can be read" {
   numbers = List.filled_by(12, at => "{at + 1}.0000000000E+00")
   row = numbers.map(number => number.pad_start(20)).join("")
   shells = ["C", "H", "O", "N", "S"].map(symbol => "{symbol} S\n{row}\n").join("")
-  var app = App.new(library_file.parse("FUNCTIONS S=1\nBASIS A\n{shells}END"))
-  var session = ui.Session.new(each((80, 10), (60, 20), (40, 20)))
-  var seen = row_after("CHONS\r" + (right + down).repeat(3), edit session, edit app)
-  for _ in 0..12 { seen.add(" " + row_after(down, edit session, edit app)) }
+  (columns, lines) = each((80, 10), (60, 20), (40, 20))
+  var picker = after_in("FUNCTIONS S=1\nBASIS A\n{shells}END", "", columns, lines)
+  var seen = picker.row_after("CHONS\r" + (right + down).repeat(3))
+  for _ in 0..12 { seen.add(" " + picker.row_after(down)) }
   expect numbers.all(number => seen.words().has(number))
 }
 
 const long_name = "aug-cc-pwCVTZ-PP (Peterson 2003, group copy)"
 
-fn old_and_new(name: Str) -> App {
+// Starts the picker in the narrowest window, on two sets whose names only differ at their ends.
+fn old_and_new(name: Str, lines: Int = 10) -> Picker {
   sets = ["old", "new"].map(end => "BASIS {name} {end}\nI S\n1 1\nEND\n").join("")
-  App.new(library_file.parse("FUNCTIONS S=1\n{sets}") catch e { panic("{e.reason()}") })
+  after_in("FUNCTIONS S=1\n{sets}", "", 40, lines)
 }
 
 test "two long names can be told apart, and the tick shows which is picked" {
-  var app = old_and_new(long_name), session = ui.Session.new((40, 10))
-  expect row_after("I2\r", edit session, edit app).ends_with(" …")
-  expect row_after(down, edit session, edit app).ends_with(" old")
-  expect row_after(down + down, edit session, edit app).ends_with(" new")
-  expect row_after(" ", edit session, edit app).ends_with(" new ✓")
-  _ = press("p", edit session, edit app)
-  expect app.printout is some(text) and text.contains("BASIS {long_name} new\n")
+  var picker = old_and_new(long_name)
+  expect picker.row_after("I2\r").ends_with(" …")
+  expect picker.row_after(down).ends_with(" old")
+  expect picker.row_after(down + down).ends_with(" new")
+  expect picker.row_after(" ").ends_with(" new ✓")
+  picker.press("p")
+  expect picker.app().printout is some(text) and text.contains("BASIS {long_name} new\n")
 }
 
 test "a tall row is marked away from the cursor too" {
   library = "FUNCTIONS S=1\nBASIS A\nI S\n1 1\nEND\nBASIS {long_name}\nI S\n1 1\nEND"
-  expect set_lines(screen_after("I2\r", library, (40, 10)))[1].contains("aug-cc-pwCVTZ-PP …")
+  expect after_in(library, "I2\r", 40, 10).set_lines()[1].contains("aug-cc-pwCVTZ-PP …")
 }
 
 test "a key that goes through a tall row still dismisses a refusal" {
-  var app = old_and_new(long_name.repeat(2)), session = ui.Session.new((40, 10))
-  expect press("I2\rp", edit session, edit app).text().contains("Can't print")
-  expect row_after(down, edit session, edit app).starts_with("… ") and not app.is_print_refused
+  var picker = old_and_new(long_name.repeat(2))
+  picker.press("I2\rp")
+  expect picker.text().contains("Can't print")
+  expect picker.row_after(down).starts_with("… ") and not picker.app().is_print_refused
 }
 
 test "a key that leaves a tall row dismisses a refusal too" {
-  var app = old_and_new(long_name.repeat(2)), session = ui.Session.new((40, 10))
-  _ = press("I2\rp\x1b[F", edit session, edit app)
-  expect app.cursor == 1 and not app.is_print_refused
+  var picker = old_and_new(long_name.repeat(2))
+  picker.press("I2\rp{end_key}")
+  expect picker.app().cursor == 1 and not picker.app().is_print_refused
 }
 
 test "Down is left to the molecule's table while that has the focus" {
-  var app = old_and_new(long_name.repeat(3)), session = ui.Session.new((40, 16))
-  expect press("I2\t{down}", edit session, edit app).text().contains("Sets for I alone")
+  var picker = old_and_new(long_name.repeat(3), lines: 16)
+  picker.press("I2\t{down}")
+  expect picker.text().contains("Sets for I alone")
 }
 
 test "a tall row is shown from its start after a jump, or a change of what's offered" {
-  var app = old_and_new(long_name), session = ui.Session.new((40, 10))
-  keys = each("\x1b[F", "n", "f2\r", "{right}{down}\x1b[D")
-  expect row_after("I2\r{down}{keys}", edit session, edit app).starts_with("▸ aug-")
+  var picker = old_and_new(long_name)
+  keys = each(end_key, "n", "f2\r", "{right}{down}{left}")
+  expect picker.row_after("I2\r{down}{keys}").starts_with("▸ aug-")
 }
 
 test "a total that leaves no room for the name goes under it" {
-  expect set_lines(screen_after("Og{10.pow(16)}\r", marked_set("def2-TZVPP"), (40, 20)))
-      .map(line => copy line.trim())
+  expect after_in(marked_set("def2-TZVPP"), "Og{10.pow(16)}\r", 40, 20).set_lines()
     == ["▸ def2-TZVPP", "ECP 1,170,000,000,000,000,000", "10,000,000,000,000,000 functions"]
 }
 
@@ -431,11 +394,10 @@ test "the end of a name can be reached, whatever characters come before it" {
     "❤️",
     "\u{fffd}",
   )
-  var app = old_and_new("ab{odd}".repeat(each(5, 9, 13, 19, 30)))
-  var session = ui.Session.new((40, 10))
-  var view = row_after("I2\r", edit session, edit app)
-  while view.contains(" …") and app.cursor == 0 { view = row_after(down, edit session, edit app) }
-  expect app.cursor == 0 and view.contains("old")
+  var picker = old_and_new("ab{odd}".repeat(each(5, 9, 13, 19, 30)))
+  var view = picker.row_after("I2\r")
+  while view.contains(" …") and picker.app().cursor == 0 { view = picker.row_after(down) }
+  expect picker.app().cursor == 0 and view.contains("old")
 }
 
 type Letter = narrow | wide | after_space
@@ -483,15 +445,15 @@ fn have_it_all(views: [Text], row: outline.Row) -> Bool {
 }
 
 // Presses the key from one end of the list to the other, and checks what's seen of each row.
-fn expect_to_read_every_row(key: Str, edit session: ui.Session, edit app: App) {
-  rows = app.rows()
+fn expect_to_read_every_row(key: Str, edit picker: Picker) {
+  rows = picker.app().rows()
   for step in 0..rows.size {
     at = if key == down { step } else { rows.size - 1 - step }
-    expect app.cursor == at
-    var views: List<Text> = [row_after("", edit session, edit app)]
+    expect picker.app().cursor == at
+    var views: List<Text> = [picker.row_after("")]
     loop {
-      view = row_after(key, edit session, edit app)
-      if app.cursor != at or views.last() == view { break }
+      view = picker.row_after(key)
+      if picker.app().cursor != at or views.last() == view { break }
       views.push(view)
     }
 
@@ -524,20 +486,19 @@ test "in any window, Down and Up each show all of every name and row, and Space 
   }
 
   // Half of the windows are among the narrowest, where most rows are too tall.
-  var app = App.new(library_file.parse(library))
-  var session = ui.Session.new((if columns % 2 == 0 { columns } else { 40 + columns % 7 }, lines))
-  _ = press("({symbols.join("")}){10.pow(power)}\r", edit session, edit app)
+  width = if columns % 2 == 0 { columns } else { 40 + columns % 7 }
+  var picker = after_in(library, "({symbols.join("")}){10.pow(power)}\r", width, lines)
   for at in 0..if has_potential { 6 } else { 3 } {
-    app.move_cursor(at)
-    app.open_at_cursor()
+    picker.app().move_cursor(at)
+    picker.app().open_at_cursor()
   }
 
   // A pick may leave the list fewer lines, so it's read both before and after.
-  app.move_cursor(0)
+  picker.app().move_cursor(0)
   for _ in 0..2 {
-    expect_to_read_every_row(down, edit session, edit app)
-    expect_to_read_every_row(up, edit session, edit app)
-    expect row_after(" ", edit session, edit app).contains("✓")
-    _ = press(up.repeat(app.rows()[0].offer.set.name.size), edit session, edit app)
+    expect_to_read_every_row(down, edit picker)
+    expect_to_read_every_row(up, edit picker)
+    expect picker.row_after(" ").contains("✓")
+    picker.press(up.repeat(picker.app().rows()[0].offer.set.name.size))
   }
 }

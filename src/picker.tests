@@ -86,3 +86,8 @@ pub fn Picker.set_lines(self) -> List<Text> {
 
 // Returns the words of the cursor's row that are in view.
 pub fn Picker.cursor_row(self) -> Text { ui.highlighted_text(@frame).words().list().join(" ") }
+
+pub fn Picker.row_after(edit self, keys: Str) -> Text {
+  @press(keys)
+  @cursor_row()
+}

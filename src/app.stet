@@ -28,12 +28,8 @@ pub type App {
   pub readonly outline: Outline,
   // A position in `rows`.
   pub readonly cursor: Size = 0,
-  // The line of the cursor's row to keep in view, if that row is too tall to show whole.
-  pub cursor_line: Size = 0,
   // The definitions to print once the screen has closed.
   pub readonly printout: Text? = none,
-  // Whether the last key asked for a printout that can't be made.
-  pub is_print_refused: Bool = false,
 }
   claim if @scope is :element(at) { at < @molecule.size }
   // The molecule is always that of the text that's typed now.
@@ -84,7 +80,7 @@ pub fn App.set_formula(edit self, typed: Str) {
   }
 
   @scope = :whole_molecule
-  (@cursor, @cursor_line) = (0, 0)
+  @cursor = 0
   @printout = none
 }
 
@@ -100,7 +96,7 @@ pub fn App.set_scope(edit self, scope: Scope) {
 
   if scope == @scope { return }
   @scope = scope
-  (@cursor, @cursor_line) = (0, 0)
+  @cursor = 0
 }
 
 // Whether these are the right offers for the molecule, or for the element that's in view.
@@ -140,9 +136,7 @@ pub fn App.rows(self) -> List<Row> {
   @outline.rows(@offers(), @amounts_in(@scope))
 }
 
-pub fn App.move_cursor(edit self, row: Size) {
-  if row != @cursor { (@cursor, @cursor_line) = (row, 0) }
-}
+pub fn App.move_cursor(edit self, row: Size) { @cursor = row }
 
 pub fn App.open_at_cursor(edit self) {
   if @rows().get(@cursor) is some(row) { @outline.open(row) }

@@ -4,7 +4,8 @@ import ./drawn { Ending }
 import ./elements
 import ./outline
 import ./picker {
-  Picker, after, after_in, down, end_key, left, page_down, page_up, right, shift_tab, up,
+  Picker, after, after_in, backspace, down, end_key, home, left, page_down, page_up, right,
+  shift_tab, up,
 }
 
 type Columns = Int where 40 <= it <= 130
@@ -355,13 +356,13 @@ test "a key that goes through a tall row still dismisses a refusal" {
   var picker = old_and_new(long_name.repeat(2))
   picker.press("I2\rp")
   expect picker.text().contains("Can't print")
-  expect picker.row_after(down).starts_with("… ") and not picker.app().is_print_refused
+  expect picker.row_after(down).starts_with("… ") and not picker.state.is_print_refused
 }
 
 test "a key that leaves a tall row dismisses a refusal too" {
   var picker = old_and_new(long_name.repeat(2))
   picker.press("I2\rp{end_key}")
-  expect picker.app().cursor == 1 and not picker.app().is_print_refused
+  expect picker.app().cursor == 1 and not picker.state.is_print_refused
 }
 
 test "Down is left to the molecule's table while that has the focus" {
@@ -374,6 +375,13 @@ test "a tall row is shown from its start after a jump, or a change of what's off
   var picker = old_and_new(long_name)
   keys = each(end_key, "n", "f2\r", "{right}{down}{left}")
   expect picker.row_after("I2\r{down}{keys}").starts_with("▸ aug-")
+}
+
+test "a tall row is shown from its start when the cursor comes back to it" {
+  var picker = old_and_new(long_name)
+  there_and_back = each(end_key + home, "nn", "f2{backspace}\r")
+  expect picker.row_after("I2\r{down}").starts_with("… ")
+  expect picker.row_after(there_and_back).starts_with("▸ aug-")
 }
 
 test "a total that leaves no room for the name goes under it" {

@@ -1,4 +1,4 @@
-// How a row of the list of sets is laid out, and which part is shown if it's taller than the list.
+// What a row of the list of sets says, and how it's laid out.
 import unicode
 import extra/term_ui as ui
 import extra/tui { Run, Style }
@@ -16,8 +16,6 @@ const mark_style = Style { color: :magenta }
 const bar_columns = 20
 const gap_columns = 2
 const widest_character = 2
-const more_above = "… "
-const more_below = " …"
 
 // A narrower list leaves out the details, so that the names have room. This is what the list has in
 // a window of 74 columns.
@@ -178,7 +176,7 @@ fn in_detail_column(text: Str) -> Run {
   Run { text: unicode.fit(text, bar_columns), style: bar_style }
 }
 
-fn ListRow.text_columns(self, room: Room) -> Int {
+pub fn ListRow.text_columns(self, room: Room) -> Int {
   room.columns - unicode.display_width(@lead) - @margin
 }
 
@@ -195,46 +193,4 @@ pub fn ListRow.draw(self) {
   })
 }
 
-pub fn ListRow.is_tall(self, room: Room) -> Bool {
-  wrapped(@text, @text_columns(room)).size > room.lines
-}
-
-// These leave room for `more_below`, which goes in the margin if there is one.
-pub fn ListRow.lines(self, room: Room) -> List<Text> {
-  wrapped(@text, @text_columns(room) - max(unicode.display_width(more_below) - @margin, 0))
-}
-
-fn wrapped(text: Str, columns: Int) -> List<Text> {
-  var lines = tui.wrap([Run { text }], max(columns, 1))
-  for edit line in lines { tui.trim_row_end(edit line) }
-  lines.map(plain)
-}
-
-fn plain(line: [Run]) -> Text { line.map(run => run.text).join("") }
-
-// Returns the row with just these of its lines, and a mark on each side that has more.
-pub fn ListRow.part(self, lines: [Text], first: Size, end: Size) -> ListRow {
-  ListRow {
-    ..self,
-    lead: if first > 0 {
-      unicode.pad_start(more_above, unicode.display_width(@lead))
-    } else {
-      @lead
-    },
-    text: lines[first..end].join("\n") + if end < lines.size { more_below } else { "" },
-    margin: max(@margin - unicode.display_width(more_below), 0),
-  }
-}
-
-// Returns the first line in view and the one after the last, if `line` is as low as it can be.
-pub fn Room.lines_in_view(self, count: Size, line: Size) -> (Size, Size) {
-  end = min(max(line + 1, @lines), count)
-  (max(end - @lines, 0), end)
-}
-
-// Returns none unless there's a row here that's too tall for the list.
-pub fn Listing.tall_line_count(self, app: App, at: Int) -> Size? {
-  if not 0 <= at < @rows.size { return none }
-  row = @row(app, at)
-  if row.is_tall(@room) { row.lines(@room).size } else { none }
-}
+pub fn plain(line: [Run]) -> Text { line.map(run => run.text).join("") }

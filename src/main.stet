@@ -46,15 +46,18 @@ fn load(path: Path) -> Library {
 // Takes over the terminal, runs the view until it ends, and then puts the terminal back. The screen
 // is drawn on the terminal even if standard output goes to a file.
 fn run_on_screen(edit app: App) -> ui.Ending {
+  var state = view.Screen.new(app)
   (ending, received) = terminal.take_over_output(() => {
     terminal.full_screen(time_to_stop, screen => with ScreenIo = screen.io() {
-      ui.run(edit app, (edit draft, edit provider) => with ui.View = edit provider {
+      ui.run(edit state, (edit draft, edit provider) => with ui.View = edit provider {
         view.show(edit draft)
       })
     })
   }) catch e {
     fail Failure { message: "can't use the terminal: {e}" }
   }
+
+  app = take state.app
 
   // If a signal stopped the program, it exits by that signal once main has returned.
   if received is some(signal) { Signals.exit_with_signal(signal) }

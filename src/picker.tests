@@ -19,7 +19,7 @@ pub const shift_tab = "\x1b[Z"
 pub const backspace = "\x7f"
 
 // The frame is the one that was drawn after the last keys.
-pub type Picker { state: App, pub session: ui.Session, frame: tui.Frame }
+pub type Picker { pub readonly state: view.Screen, pub session: ui.Session, frame: tui.Frame }
 
 // Starts the picker on sample.basis, and presses the keys.
 pub fn after(keys: Str, columns: Int = 80, lines: Int = 24) -> Picker {
@@ -32,7 +32,7 @@ pub fn after_in(library: Str, keys: Str, columns: Int = 80, lines: Int = 24) -> 
 
 fn start(library: Library, keys: Str, size: (Int, Int)) -> Picker {
   var picker = Picker {
-    state: App.new(library),
+    state: view.Screen.new(App.new(library)),
     session: ui.Session.new(size),
     frame: tui.Frame.new(size),
   }
@@ -47,7 +47,7 @@ pub fn Picker.press(edit self, keys: Str) {
     @session.render((edit provider) => with ui.View = edit provider { view.show(edit @state) })
 }
 
-pub fn Picker.app(self) -> edit App { @state }
+pub fn Picker.app(self) -> edit App { @state.app }
 
 pub fn Picker.has_quit(self) -> Bool { @session.has_quit() }
 

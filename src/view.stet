@@ -3,7 +3,8 @@ import extra/term_ui as ui
 import extra/tui { Style }
 import ./app { App, Format, Scope }
 import ./elements { symbol }
-import ./list_row { Listing, Room, picked, tick }
+import ./list_row { Listing, Room, picked }
+import ./tall_row { Scroll }
 import ./tally { Amount }
 import ./wording { any_of, counted, with_commas }
 
@@ -34,46 +35,61 @@ const molecule_columns = [
   ui.TableColumn { title: "Functions", width: :fit, align: :right },
 ]
 
-// This runs again after every key, so the state only changes inside a handler.
-pub fn show(edit app: App) {
+// The app, and the state that only the screen needs.
+pub type Screen {
+  pub app: App,
+  scroll: Scroll,
+  // Whether the last key asked for a printout that can't be made.
+  pub readonly is_print_refused: Bool = false,
+}
+
+pub fn Screen.new(take app: App) -> Screen { Screen { app, scroll: Scroll.new() } }
+
+// This runs again after every key, so the app only changes inside a handler.
+pub fn show(edit screen: Screen) {
+  screen.scroll.follow_cursor(screen.app)
   ui.with_size((columns, lines) => {
-    formula_panel(edit app, columns)
+    formula_panel(edit screen.app, columns)
     table_rows = min(lines - lines_kept_from_table, max_molecule_rows)
-    if app.molecule.size > 0 and table_rows > 0 { molecule_panel(edit app, table_rows) }
-    sets_panel(edit app, columns, lines)
-    shortcuts(edit app, columns)
-    status_line(edit app)
+    if screen.app.molecule.size > 0 and table_rows > 0 {
+      molecule_panel(edit screen.app, table_rows)
+    }
+
+    sets_panel(edit screen, columns, lines)
+    shortcuts(edit screen, columns)
+    status_line(edit screen)
   })
 }
 
-fn shortcuts(edit app: App, columns: Size) {
+fn shortcuts(edit screen: Screen, columns: Size) {
   (next_help, formula_help) = if columns < min_columns_for_full_help {
     ("next", "edit")
   } else {
     ("next element", "formula")
   }
 
+  edit app = screen.app
   if app.molecule.size > 0 and ui.is_pressed(:char('n'), help: next_help) {
     app.set_scope(scope_at((row_of(app.scope) + 1) % (app.molecule.size + 1)))
   }
 
   if ui.is_pressed(:char('f'), help: formula_help) { ui.focus("formula") }
-  if ui.is_pressed(:char('p'), help: "print") { quit_and_print(edit app, :library) }
-  if ui.is_pressed(:char('w'), help: "NWChem") { quit_and_print(edit app, :nwchem) }
+  if ui.is_pressed(:char('p'), help: "print") { quit_and_print(edit screen, :library) }
+  if ui.is_pressed(:char('w'), help: "NWChem") { quit_and_print(edit screen, :nwchem) }
   if ui.is_pressed(:char('q'), help: "quit") { ui.quit() }
 }
 
-fn quit_and_print(edit app: App, format: Format) {
-  if app.prepare_printout(format) { ui.quit() } else { app.is_print_refused = true }
+fn quit_and_print(edit screen: Screen, format: Format) {
+  if screen.app.prepare_printout(format) { ui.quit() } else { screen.is_print_refused = true }
 }
 
-fn status_line(edit app: App) {
-  if app.is_print_refused {
-    ui.label(print_refusal(app), style: warning)
+fn status_line(edit screen: Screen) {
+  if screen.is_print_refused {
+    ui.label(print_refusal(screen.app), style: warning)
 
     // The next key dismisses this, and still does its usual job.
     ui.intercept_keys(_ => {
-      app.is_print_refused = false
+      screen.is_print_refused = false
       false
     })
   } else if ui.has_focus("formula") {
@@ -166,97 +182,55 @@ fn picked_names(app: App, amounts: [Amount]) -> Text {
   app.picks.names_for(amounts).join(" + ")
 }
 
-fn sets_panel(edit app: App, columns: Size, lines: Size) {
-  rows = app.rows()
+fn sets_panel(edit screen: Screen, columns: Size, lines: Size) {
+  rows = screen.app.rows()
 
   // In the shortest window, a long total leaves the list one line, and a mark may need two.
   is_summary_left_out = lines <= min_lines
-    and formula_heading(app, room: columns - panel_margins).1 is not none
+    and formula_heading(screen.app, room: columns - panel_margins).1 is not none
     and rows.any(row => row.offer.core_electrons is not none)
 
-  ui.panel("Sets for {scope_name(app)}", height: :fill, padding: (1, 0), () => {
+  ui.panel("Sets for {scope_name(screen.app)}", height: :fill, padding: (1, 0), () => {
     if not is_summary_left_out {
-      ui.label(coverage(app, rows.count(row => row.place is :set)), style: muted)
+      ui.label(coverage(screen.app, rows.count(row => row.place is :set)), style: muted)
     }
 
     ui.with_size((width, height) => {
       room = Room { columns: width - scroll_bar_columns, lines: max(height, 1) }
-      sets_list(edit app, Listing { rows, room })
+      sets_list(edit screen, Listing { rows, room })
     })
   })
 }
 
-fn sets_list(edit app: App, listing: Listing) {
+fn sets_list(edit screen: Screen, listing: Listing) {
+  edit app = screen.app
+  edit scroll = screen.scroll
+
   // Each handler runs the view once more for a key, so this one is only here when it's needed.
-  if ui.has_focus("sets")
-      and [app.cursor - 1, app.cursor].any(at => listing.tall_line_count(app, at) is not none) {
+  if ui.has_focus("sets") and tall_row.is_near_cursor(app, listing) {
     ui.intercept_keys(event => {
       is_taken = match event {
-        :key(:down, :plain) => show_more_below(edit app, listing)
-        :key(:up, :plain) => show_more_above(edit app, listing)
+        :key(:down, :plain) => scroll.down(app, listing)
+        :key(:up, :plain) => scroll.up(edit app, listing)
         else => false
       }
 
       // The status line won't see a key that's taken here.
-      if is_taken { app.is_print_refused = false }
+      if is_taken { screen.is_print_refused = false }
       is_taken
     })
   }
 
-  app.move_cursor(ui.list("sets", listing.rows.size, app.cursor, at => draw_row(app, listing, at)))
+  cursor =
+    ui.list("sets", listing.rows.size, app.cursor, at => scroll.shown_part(app, listing, at).draw())
+  app.move_cursor(cursor)
   if ui.is_pressed(:right, help: "open") { app.open_at_cursor() }
   if ui.is_pressed(:left, help: "close") { app.close_at_cursor() }
   if ui.is_pressed(:enter) { app.toggle_at_cursor() }
   if ui.is_pressed(:char(' '), help: "pick") {
     app.pick_at_cursor()
-    show_tick(edit app, listing)
+    scroll.show_tick(app, listing)
   }
-}
-
-// Away from the cursor a tall row takes one line, so that the list's edge never hides its mark.
-fn draw_row(app: App, listing: Listing, at: Size) {
-  row = listing.row(app, at)
-  if not row.is_tall(listing.room) { return row.draw() }
-  lines = row.lines(listing.room)
-  (first, end) = if at == app.cursor {
-    listing.room.lines_in_view(lines.size, app.cursor_line)
-  } else {
-    (0, 1)
-  }
-
-  row.part(lines, first, end).draw()
-}
-
-// This and `show_more_above` return false to leave the key to the list.
-fn show_more_below(edit app: App, listing: Listing) -> Bool {
-  count = listing.tall_line_count(app, app.cursor) else return false
-  (_, end) = listing.room.lines_in_view(count, app.cursor_line)
-  if end == count { return false }
-  app.cursor_line = end
-  true
-}
-
-fn show_more_above(edit app: App, listing: Listing) -> Bool {
-  if listing.tall_line_count(app, app.cursor) is some(count) {
-    (first, end) = listing.room.lines_in_view(count, app.cursor_line)
-    if first > 0 {
-      app.cursor_line = end - 2
-      return true
-    }
-  }
-
-  // A tall row is entered at its end, so that Up goes through all of it.
-  count_above = listing.tall_line_count(app, app.cursor - 1) else return false
-  app.move_cursor(app.cursor - 1)
-  app.cursor_line = count_above - 1
-  true
-}
-
-// This is done even for a row that fits, since the new total may take a line from the list.
-fn show_tick(edit app: App, listing: Listing) {
-  if listing.rows.is_empty() { return }
-  lines = listing.row(app, app.cursor).lines(listing.room)
-  if lines.find_last_where(line => line.ends_with(tick)) is some(line) { app.cursor_line = line }
 }
 
 fn scope_name(app: App) -> Text {

@@ -75,7 +75,7 @@ pub fn App.set_formula(edit self, typed: Str) {
   @typed = typed
   @formula_problem = none
   @molecule = formula.parse(typed) catch e {
-    @formula_problem = e.message
+    @formula_problem = e.reason()
     []
   }
 

@@ -6,8 +6,45 @@ import ./elements
 import ./notation { is_count, is_pair, is_part, is_written_as }
 import ./tally { Amount, Count, Formula, Token, spelling }
 
-// The message is for the person who typed the formula.
-pub data BadFormula { message: Text }
+pub type BadFormula =
+  | starts_with_number
+  | oxidation_state
+  | fraction
+  | unknown_element(Text)
+  | count_starts_with_zero
+  | too_many_atoms
+  | missing_element
+  | empty_brackets
+  | never_opened(Char)
+  | never_closed(Char)
+  | wrong_closer(Char, Char)
+  | dot_inside_brackets
+  | stray(Char)
+
+// This is for the person who typed the formula.
+pub fn BadFormula.reason(self) -> Text {
+  match self {
+    :starts_with_number => "A formula can't start with a number. "
+      + "Leave out isotope masses, and write copies as in (H2O)2."
+    :oxidation_state => "Leave out oxidation states, such as (III). "
+      + "If you mean the element, write it without brackets."
+    :fraction | :stray('.') => "Counts are whole numbers. For a hydrate, use * as in CuSO4*5H2O."
+    :unknown_element(symbol) => "{symbol} isn't an element."
+    :count_starts_with_zero => "A count can't start with 0. Did you mean the letter O?"
+    :too_many_atoms => "That's too many atoms to count."
+    :missing_element => "An element is missing."
+    :empty_brackets => "The brackets are empty."
+    :never_opened(closer) => "The {closer} has no opening bracket."
+    :never_closed(opener) => "The {opener} isn't closed."
+    :wrong_closer(opener, closer) => "The {opener} can't be closed by {closer}."
+    :dot_inside_brackets => "A * or · can't go inside brackets."
+    :stray(char) if char is 'a'..='z' =>
+      "A symbol starts with a capital letter, and {char} isn't one."
+    :stray('0'..='9') => "A count goes straight after an element or a closing bracket."
+    :stray('+' | '-' | '^') => "Leave out charges and bonds, which don't change the basis."
+    :stray(char) => "A formula can't have {char} in it."
+  }
+}
 
 const capitals = ascii_set_where(c => c is 'A'..='Z')
 const small_letters = ascii_set_where(c => c is 'a'..='z')
@@ -27,42 +64,41 @@ pub fn parse(text: Str) -> List<Amount> {
   claim if succeeds { notation.describes(text, result) }
 
   if text.is_blank() { return [] }
-  if text.trim_start()[0].is_digit() {
-    fail BadFormula {
-      message: "A formula can't start with a number. "
-        + "Leave out isotope masses, and write copies as in (H2O)2.",
+
+  // A formula gets one reason, the first of these that it has:
+  // 1. A number at its start.
+  // 2. An oxidation state.
+  // 3. A 0 before a full stop, which reading would take for a slip for the letter O.
+  // 4. The first mistake that reading meets, from the left.
+  if text.trim_start()[0].is_digit() { fail BadFormula.starts_with_number }
+  if has_oxidation_state(text) { fail BadFormula.oxidation_state }
+  read_molecule(text) catch mistake {
+    fail match mistake {
+      _ if text.contains("0.") => BadFormula.fraction
+      // Reading stops at a dot, so it can't tell whether a bracket is closed further on.
+      :never_closed(opener) if is_closed_after_dot(text, opener) => :dot_inside_brackets
+      else => mistake
     }
   }
+}
 
-  if has_oxidation_state(text) {
-    fail BadFormula {
-      message: "Leave out oxidation states, such as (III). "
-        + "If you mean the element, write it without brackets.",
-    }
-  }
-
-  // The 0 of 0.5 would otherwise be taken for a slip for the letter O.
-  if text.contains("0.") { fail BadFormula { message: explain_stray('.') } }
+fn read_molecule(text: Str) -> List<Amount> {
+  claim if succeeds { notation.is_read_as(text, result) }
 
   var tokens = List<Token>()
   spec var whole = Formula.nothing
   parts = text.replace("·", "*")
-  var start = 0
   spec var done: List<List<u8>> = []
   for part in parts.split('*') {
     invariant parts.bytes.parts('*') == done + _rest.remaining()
     invariant notation.is_compound(done, whole) and tokens == spelling(whole)
 
-    formula = read_part(part.trim(), parts.bytes[start + part.size..], edit tokens)
-    start += part.size + 1
+    formula = read_part(part.trim(), edit tokens)
     spec whole = :side_by_side(whole, formula)
     spec done = done + [part.bytes]
   }
 
-  molecule = tally.amounts(tokens) catch _ {
-    fail BadFormula { message: "That's too many atoms to count." }
-  }
-
+  molecule = tally.amounts(tokens) catch _ { fail BadFormula.too_many_atoms }
   proof tally.names_its_elements(whole)
   molecule
 }
@@ -81,9 +117,21 @@ fn has_oxidation_state(text: [u8]) -> Bool {
   false
 }
 
+// Whether the innermost bracket of this kind that's open at a dot is closed after it.
+fn is_closed_after_dot(text: Str, opener: Char) -> Bool {
+  var depth = 0, depth_at_dot: Int? = none
+  for char in text.chars {
+    if char == opener { depth += 1 }
+    if char == closer_of(opener) { depth -= 1 }
+    if char is '*' | '·' and depth > 0 and depth_at_dot is none { depth_at_dot = depth }
+    if depth_at_dot is some(open) and depth < open { return true }
+  }
+
+  false
+}
+
 // Reads one side of a hydrate's dot. A number in front multiplies all of it, so 5H2O is (H2O)5.
-// `later` is the rest of the formula.
-fn read_part(text: Str, later: [u8], edit tokens: List<Token>) -> ProofOnly<Formula> {
+fn read_part(text: Str, edit tokens: List<Token>) -> ProofOnly<Formula> {
   claim if succeeds {
     is_part(text, result) and tokens == old tokens + spelling(result)
   }
@@ -125,41 +173,22 @@ fn read_part(text: Str, later: [u8], edit tokens: List<Token>) -> ProofOnly<Form
       spec reading = :inside(reading, byte, nothing_yet())
     } else if char is ')' | ']' | '}' {
       check_pair(open_brackets.pop(), char)
-      if tokens.last() is some(:open) { fail BadFormula { message: "The brackets are empty." } }
+      if tokens.last() is some(:open) { fail BadFormula.empty_brackets }
       spec before_count = input.rest.bytes
       count = read_count(edit input)
       tokens.push(:close(count))
       spec reading = reading.closed(byte, taken(before_count, input.rest), count)
     } else {
-      fail BadFormula { message: explain_stray(char) }
+      fail BadFormula.stray(char)
     }
   }
 
-  if open_brackets.last() is some(opener) {
-    if is_closed_in(later, opener) {
-      fail BadFormula { message: "A * or · can't go inside brackets." }
-    }
-
-    fail BadFormula { message: "The {opener} isn't closed." }
-  }
-
-  if tokens.last() is some(:open) { fail BadFormula { message: "An element is missing." } }
+  if open_brackets.last() is some(opener) { fail BadFormula.never_closed(opener) }
+  if tokens.last() is some(:open) { fail BadFormula.missing_element }
   tokens.push(:close(copies))
   prove is_count(text.bytes[..text.size - body.size], copies)
   prove is_written_as(text.bytes[text.size - body.size..], reading.current().formula)
   proof_only(Formula.bracketed(reading.current().formula, copies))
-}
-
-// Whether the text closes a bracket that was opened before it.
-fn is_closed_in(text: [u8], opener: Char) -> Bool {
-  var depth = 1
-  for byte in text {
-    if Char(byte) == opener { depth += 1 }
-    if Char(byte) == closer_of(opener) { depth -= 1 }
-    if depth == 0 { return true }
-  }
-
-  false
 }
 
 fn read_element(edit input: Scanner) -> elements.Element {
@@ -169,7 +198,7 @@ fn read_element(edit input: Scanner) -> elements.Element {
   _ = input.next()
   input.skip_while(small_letters)
   symbol = start[..start.size - input.remaining()]
-  elements.from_symbol(symbol) else fail BadFormula { message: "{symbol} isn't an element." }
+  elements.from_symbol(symbol) else fail BadFormula.unknown_element(symbol)
 }
 
 fn read_count(edit input: Scanner) -> Count {
@@ -181,11 +210,9 @@ fn read_count(edit input: Scanner) -> Count {
   if written.is_empty() { return 1 }
 
   // C02 is much likelier to be a slip for CO2 than to mean two carbons.
-  if written.starts_with("0") {
-    fail BadFormula { message: "A count can't start with 0. Did you mean the letter O?" }
-  }
+  if written.starts_with("0") { fail BadFormula.count_starts_with_zero }
 
-  count = written.to_int() else fail BadFormula { message: "That's too many atoms to count." }
+  count = written.to_int() else fail BadFormula.too_many_atoms
   Count(count)
 }
 
@@ -194,16 +221,6 @@ fn check_pair(last_opened: Char?, closer: Char) {
     last_opened is some(opener) and is_pair(Int(opener), Int(closer))
   }
 
-  opener = last_opened else fail BadFormula { message: "The {closer} has no opening bracket." }
-  if closer_of(opener) != closer {
-    fail BadFormula { message: "The {opener} can't be closed by {closer}." }
-  }
-}
-
-table explain_stray(char: Char) -> Text {
-  'a'..='z'         => "A symbol starts with a capital letter, and {char} isn't one."
-  '0'..='9'         => "A count goes straight after an element or a closing bracket."
-  '.'               => "Counts are whole numbers. For a hydrate, use * as in CuSO4*5H2O."
-  '+' or '-' or '^' => "Leave out charges and bonds, which don't change the basis."
-  else              => "A formula can't have {char} in it."
+  opener = last_opened else fail BadFormula.never_opened(closer)
+  if closer_of(opener) != closer { fail BadFormula.wrong_closer(opener, closer) }
 }

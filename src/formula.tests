@@ -1,6 +1,6 @@
 // Returns the atoms as in "C2 H6", or the reason that the formula is refused.
 fn counted(text: Str) -> Text {
-  found = parse(text) catch e { return e.message }
+  found = parse(text) catch e { return e.reason() }
   found.map(amount => "{elements.symbol(amount.element)}{amount.atoms}").join(" ")
 }
 

@@ -5,7 +5,10 @@ import ./tally { Amount, Formula, atoms_in }
 // Whether all of the text is a well-formed formula, and the molecule has exactly its atoms.
 pub spec fn describes(text: Str, molecule: [Amount]) -> Bool {
   if text.is_blank() { return molecule.is_empty() }
-  if has_oxidation_state(text) or starts_with_number(text) { return false }
+  not has_oxidation_state(text) and not starts_with_number(text) and is_read_as(text, molecule)
+}
+
+pub spec fn is_read_as(text: Str, molecule: [Amount]) -> Bool {
   any formula: Formula {
     is_compound(text.bytes.replace("·", "*").parts('*'), formula) and is_tally_of(formula, molecule)
   }

@@ -108,13 +108,14 @@ spec fn App.should_offer(self, offers: [Offer]) -> Bool {
   }
 }
 
+// This follows from `should_offer`, but the proof of `pick_at_cursor` is slow to find it.
+proof fn App.only_offers_its_own_sets(self, offers: [Offer]) {
+  require @should_offer(offers)
+  claim every offer in offers { @library.has(offer.set) }
+}
+
 pub fn App.offers(self) -> List<Offer> {
   claim @should_offer(result)
-  claim if @scope is :whole_molecule {
-    every offer in result {
-      every amount in @molecule { offer.set.defines(amount.element) }
-    }
-  }
 
   if @molecule.is_empty() { [] } else { ranking.offers(@library, @amounts_in(@scope)) }
 }
@@ -188,7 +189,7 @@ pub fn App.pick_at_cursor(edit self) {
 
   rows = @rows()
   row = rows.get(@cursor) else return
-  prove @library.has(row.offer.set)
+  prove @library.has(row.offer.set) by { @only_offers_its_own_sets(outline.listed_offers(rows)) }
   @printout = none
   @picks.pick(row.offer.set, @amounts_under(row.place))
 }

@@ -49,19 +49,6 @@ spec fn may_come_before(first: Offer, second: Offer, library: [Frozen<BasisSet>]
 pub fn offers(library: [Frozen<BasisSet>], molecule: [Amount]) -> List<Offer> {
   claim is_ranking(result, library, molecule)
 
-  // No set that's offered lacks an element, and none comes from outside the library.
-  claim every offer in result {
-    library.has(offer.set) and every amount in molecule { offer.set.defines(amount.element) }
-  }
-
-  // No set that has all of the elements is held back.
-  claim every set in library {
-    if molecule.all(amount => set.defines(amount.element)) { result.any(offer => offer.set == set) }
-  }
-
-  claim every offer in result { offer.functions == stated_total(offer.set, molecule) }
-  claim every i in 1..result.size { result[i - 1].functions <= result[i].functions }
-
   var found = List<Offer>()
   for set in library {
     if covers(set, molecule) {

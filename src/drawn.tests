@@ -86,10 +86,17 @@ pub fn DrawnShell.rows(self) -> List<Text> {
   List.filled_by(@primitives, at => "  {at}.50{coefficients}")
 }
 
-// Shells that come out the same are only written once, since the library would be refused.
-pub fn DrawnSet.shells(self) -> List<DrawnShell> {
-  Map.of([@first] + @others, shell => ((shell.symbol, shell.kind, shell.rows()), shell)).values()
+// The shell as a printout should have it.
+pub fn DrawnShell.printed(self) -> Text {
+  "{@symbol.written} {@kind.written}\n{@rows().join("\n")}\n"
 }
+
+// Shells that come out the same are only written once, since the library would be refused.
+pub fn distinct(shells: [DrawnShell]) -> List<DrawnShell> {
+  Map.of(shells, shell => ((shell.symbol, shell.kind, shell.rows()), shell)).values()
+}
+
+pub fn DrawnSet.shells(self) -> List<DrawnShell> { distinct([@first] + @others) }
 
 fn DrawnSet.stated(self) -> Unusual? {
   match @own_count {
@@ -162,23 +169,26 @@ fn DrawnLibrary.ecp_block(self, set: DrawnSet) -> List<Text> {
   lines + [@cased("END")]
 }
 
-pub fn DrawnLibrary.text(self) -> Text {
-  var lines = Kind.all.map(kind => @cased("FUNCTIONS {kind.written}={@count_in_file(kind)}"))
-  for at, set in @sets() {
-    lines.push("{@cased("BASIS")} {@name(at)}")
-    if set.stated() is some(stated) {
-      lines.push(@cased("FUNCTIONS {stated.kind.written}={stated.count}"))
-    }
-
-    for shell in set.shells() {
-      lines.push("{shell.symbol.written} {@cased(shell.kind.written)}")
-      lines.append(shell.rows())
-    }
-
-    lines.push(@cased("END"))
-    if set.potentials().size > 0 { lines.append(@ecp_block(set)) }
+// The shells are given separately, so that a test can add to the set's own.
+pub fn DrawnLibrary.set_lines(self, name: Str, set: DrawnSet, shells: [DrawnShell]) -> List<Text> {
+  var lines: List<Text> = ["{@cased("BASIS")} {name}"]
+  if set.stated() is some(stated) {
+    lines.push(@cased("FUNCTIONS {stated.kind.written}={stated.count}"))
   }
 
+  for shell in shells {
+    lines.push("{shell.symbol.written} {@cased(shell.kind.written)}")
+    lines.append(shell.rows())
+  }
+
+  lines.push(@cased("END"))
+  if set.potentials().size > 0 { lines.append(@ecp_block(set)) }
+  lines
+}
+
+pub fn DrawnLibrary.text(self) -> Text {
+  var lines = Kind.all.map(kind => @cased("FUNCTIONS {kind.written}={@count_in_file(kind)}"))
+  for at, set in @sets() { lines.append(@set_lines(@name(at), set, set.shells())) }
   lines.join(@line_break.written)
 }
 

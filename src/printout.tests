@@ -1,3 +1,4 @@
+import ./drawn { DrawnLibrary, DrawnSet, DrawnShell, Symbol }
 import ./formula
 import ./library_file
 import ./ranking
@@ -233,78 +234,46 @@ test "NWChem isn't given a potential from another set, or for an element that's 
     and not block.contains("nelec")
 }
 
-table Symbol | written: Str {
-  hydrogen   | "H"
-  carbon     | "C"
-  cobalt     | "Co"
-}
-
-table Kind | written: Str | count: Int {
-  s        | "S"          | 1
-  sp       | "SP"         | 4
-  d        | "D"          | 5
-}
-
-table Ending | written: Str {
-  plain      | ""
-  zeros      | "000"
-  fortran    | "D+00"
-  small      | "e-7"
-}
-
-type Copies = Int where 1 <= it <= 3
-type DrawnShell { symbol: Symbol, kind: Kind, copies: Copies, digits: u64, ending: Ending }
-type DrawnSet { is_cartesian: Bool, first: DrawnShell, others: List<DrawnShell> }
-
-// Shells that come out the same are only written once, since the library would be refused.
-fn DrawnSet.shells(self) -> List<DrawnShell> {
-  Map.of([@first] + @others, shell => (shell.text(), shell)).values()
-}
-
-fn DrawnShell.text(self) -> Text {
-  // A column of zeros would be refused.
-  coefficient = " -0.{max(@digits, 1)}{@ending.written}"
-  "{@symbol.written} {@kind.written}\n 1.50{coefficient.repeat(@copies * @kind.written.size)}\n"
-}
-
-fn DrawnSet.text(self, name: Int) -> Text {
-  counts = if @is_cartesian { "FUNCTIONS D=6\n" } else { "" }
-  "BASIS {name}\n{counts}{@shells().map(shell => shell.text()).join("")}END\n"
-}
-
-// The model works from what was drawn, and never from what the program read.
+// A drawn library is small, so any number of sets are added to it, with any number of shells.
 test "a pick from any library prints its own lines, and reads back at the same size" (
-  first: DrawnSet,
-  others: List<DrawnSet>,
+  built: DrawnLibrary,
+  more: List<(DrawnSet, List<DrawnShell>)>,
   choice: u8,
 ) {
-  drawn = [first] + others
-  var text = "FUNCTIONS S=1 SP=4 D=5\n"
-  for name, set in drawn { text.add(set.text(name)) }
-  library = library_file.parse(text)
+  var text = built.text(), sets = Map<Text, (DrawnSet, List<DrawnShell>)>()
+  for at, set in built.sets() { sets[built.name(at)] = (set, set.shells()) }
+  for at, (set, more_shells) in more {
+    shells = drawn.distinct(set.shells() + more_shells)
+    text.add("\n" + built.set_lines("{at}", set, shells).join("\n"))
+    sets["{at}"] = (set, shells)
+  }
 
-  var picks = Picks.new(), typed = "", expected_total = 0, expected_shells = List<Text>()
+  library = library_file.parse(text)
+  var picks = Picks.new(), typed = "", expected_total = 0, expected_shells = List<DrawnShell>()
   for symbol in Symbol.all {
     offers = ranking.offers(library, formula.parse(symbol.written))
-    expect offers.size == drawn.count(set => set.shells().any(shell => shell.symbol == symbol))
+    expect offers.size
+      == sets.count((_, (_, shells)) => shells.any(shell => shell.symbol == symbol))
     if offers.is_empty() { continue }
 
     chosen = offers[choice % offers.size].set
     picks.pick(chosen, formula.parse(symbol.written))
     typed.add("({symbol.written}2)3")
-    set = drawn[chosen.name.to_int() else panic("the names are positions")]
-    for shell in set.shells().filter(shell => shell.symbol == symbol) {
-      count = if shell.kind is :d and set.is_cartesian { 6 } else { shell.kind.count }
-      expected_total += 6 * shell.copies * count
-      expected_shells.push(shell.text())
+    (set, shells) = sets[chosen.name]
+    for shell in shells.filter(shell => shell.symbol == symbol) {
+      expected_total += 6 * shell.contractions * built.count(set, shell.kind)
+      expected_shells.push(shell)
     }
   }
 
   molecule = formula.parse(typed)
   printed = write(typed, molecule, picks)
   expect printed.starts_with("# Functions for {typed}: {expected_total}\n")
-  expect expected_shells.all(shell => printed.contains("\n{shell}"))
-  expect printed.count("\n 1.50") == expected_shells.size
+  expect expected_shells.all(shell => printed.contains("\n{shell.printed()}"))
+
+  // A shell's rows are the only lines that start with an exponent.
+  expect printed.lines().count(line => line.words().first() is some(word) and word.ends_with(".50"))
+    == expected_shells.sum(shell => shell.primitives)
 
   var read_back = Picks.new()
   for set in library_file.parse(printed) {

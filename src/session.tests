@@ -333,11 +333,7 @@ fn potential_text(potential: DrawnPotential, path: [Int], arrow: Str) -> Text {
   "{arrow} {channel.name.written} channel of {channel.terms.with_noun("row", "rows")}"
 }
 
-fn printed_shells(shells: [DrawnShell]) -> Text {
-  shells
-    .map(shell => "{shell.symbol.written} {shell.kind.written}\n{shell.rows().join("\n")}\n")
-    .join("")
-}
+fn printed_shells(shells: [DrawnShell]) -> Text { shells.map(shell => shell.printed()).join("") }
 
 fn printed_block(potentials: [DrawnPotential]) -> Text {
   if potentials.is_empty() { return "" }

@@ -2,6 +2,7 @@
 import sockets { FakeSignals }
 import system { FakeDisk, FakeEnv, FakeLog, FakeStdin, FakeStdout }
 import unix { FakeTerminal }
+import ./picker { down }
 import ./samples { heavy_text, mixed_text, sample_bytes }
 
 fn disk_with_library() -> FakeDisk {
@@ -17,6 +18,11 @@ with Env = FakeEnv { vars: Map(), arguments: ["group.basis", "H2O"] },
   Stdin = FakeStdin { input: [] },
   Stdout, Console = FakeStdout.new(),
   Terminal = FakeTerminal.new()
+
+fn use_library(contents: [u8], formula: Str = "H2O") {
+  Fs.files["group.basis"] = copy contents
+  Env.arguments = ["group.basis", formula]
+}
 
 // The input ends after these keys, so the program stops even if they don't quit.
 fn exit_code_after(keys: Str) -> u8 {
@@ -56,14 +62,14 @@ test "a missing library is reported" {
 }
 
 test "a mistake in the library is reported with its line, and no screen opens" {
-  Fs.files["group.basis"] = copy "BASIS A\nH S\n1 1\nEND".bytes
+  use_library("BASIS A\nH S\n1 1\nEND")
   expect main() == 1 and Stdout.out.is_empty()
   expect Log.lines
     == ["basis-picker: line 2 of the library: no FUNCTIONS line states the count for S shells"]
 }
 
-fn pasted_library(eighth_line: Str) -> List<u8> {
-  text = """
+fn pasted_library(eighth_line: Str) -> Text {
+  """
     FUNCTIONS S=1
     BASIS a
     H S
@@ -74,19 +80,16 @@ fn pasted_library(eighth_line: Str) -> List<u8> {
       {eighth_line}
     END
     """
-  text.into_bytes()
 }
 
 test "a library with a shell that's pasted twice is refused, whatever the formula" {
-  Fs.files["group.basis"] = pasted_library("1.50     1.0  # pasted again")
-  Env.arguments = ["group.basis", each("H2", "He", "")]
+  use_library(pasted_library("1.50     1.0  # pasted again"), each("H2", "He", ""))
   expect main() == 1 and Stdout.out.is_empty()
   expect Log.lines == ["basis-picker: line 7 of the library: H already has this S shell, on line 3"]
 }
 
 test "it loads once the two shells differ" {
-  Fs.files["group.basis"] = pasted_library("1.51 1.0")
-  Env.arguments = ["group.basis", "H2"]
+  use_library(pasted_library("1.51 1.0"), "H2")
   expect exit_code_after("\r p") == 0 and Stdout.out.contains("# Functions for H2: 4\n\nBASIS a\n")
 }
 
@@ -102,8 +105,7 @@ test "a mistake in an ECP block is refused with its line, whatever the formula" 
   )
   lines = heavy_text.lines()
   damaged = lines[..number - 1] + [changed] + lines[number - 1 + changed.lines().size..]
-  Fs.files["group.basis"] = damaged.join("\n").into_bytes()
-  Env.arguments = ["group.basis", each("I2", "H2", "")]
+  use_library(damaged.join("\n"), each("I2", "H2", ""))
   expect main() == 1 and Stdout.out.is_empty()
   expect Log.lines is [reason]
     and reason.starts_with("basis-picker: line {number} of the library: ")
@@ -125,11 +127,6 @@ const commented_out_core = """
     2 1.0 0.0
   END
   """
-
-fn use_library(text: Str, formula: Str) {
-  Fs.files["group.basis"] = copy text.bytes
-  Env.arguments = ["group.basis", formula]
-}
 
 test "an ECP block whose set is commented out is refused" {
   in_small_letters =
@@ -155,7 +152,7 @@ test "other comments above a block leave it to its set" {
 }
 
 test "a comment needn't be UTF-8" {
-  Fs.files["group.basis"] = concat(["# Universit".bytes, [0xe4], "t\n".bytes, sample_bytes])
+  use_library(concat(["# Universit".bytes, [0xe4], "t\n".bytes, sample_bytes]))
   expect exit_code_after("\rq") == 3
 }
 
@@ -172,8 +169,7 @@ test "w prints NWChem's block after the screen has closed" {
 }
 
 test "q isn't a success after w has been refused" {
-  Fs.files["group.basis"] = copy mixed_text.bytes
-  Env.arguments = ["group.basis", each("Fe", "LiH")]
+  use_library(mixed_text, each("Fe", "LiH"))
   expect exit_code_after("\r wq") == 3 and not Stdout.out.contains("BASIS")
 }
 
@@ -183,7 +179,7 @@ test "quitting prints no definitions" {
 }
 
 test "keys that come after p don't change what's printed" {
-  expect exit_code_after("\r p\x1b[B fC\r p") == 0
+  expect exit_code_after("\r p{down} fC\r p") == 0
   expect Stdout.out.contains("# Functions for H2O: 7\n\nBASIS STO-3G\n")
   expect Stdout.out.utf8_lossy().count("BASIS") == 1
 }

@@ -1,13 +1,6 @@
 #!/usr/bin/env python3
 """Runs the built program, $PROGRAM, on a large library with its output sent to a file."""
-import fcntl
-import os
-import pty
-import select
-import struct
-import subprocess
-import termios
-import time
+import on_terminal
 
 SYMBOLS = """H He Li Be B C N O F Ne Na Mg Al Si P S Cl Ar K Ca Sc Ti V Cr Mn Fe Co Ni Cu Zn Ga Ge As
 Se Br Kr Rb Sr Y Zr Nb Mo Tc Ru Rh Pd Ag Cd In Sn Sb Te I Xe Cs Ba La Ce Pr Nd Pm Sm Eu Gd Tb Dy Ho
@@ -44,50 +37,12 @@ def potentials(number):
     return f"ECP\n{block}END\n"
 
 
-def wait_for(keyboard, text):
-    seen, start = b"", time.monotonic()
-    while text.encode() not in seen:
-        assert select.select([keyboard], [], [], 60)[0], f"it didn't show {text}: {seen}"
-        seen += os.read(keyboard, 65536)
-    print(f"{text}: {time.monotonic() - start:.2f} s")
-
-
-def own_the_terminal():
-    fcntl.ioctl(0, termios.TIOCSCTTY, 0)
-
-
 def printed_after(key):
     """Picks the smallest set, presses the key, and returns what's printed."""
-    keyboard, terminal = pty.openpty()
-    fcntl.ioctl(terminal, termios.TIOCSWINSZ, struct.pack("4H", 24, 80, 0, 0))
-    with open("picked.basis", "w") as output:
-        program = subprocess.Popen(
-            [os.environ["PROGRAM"], "large.basis", FORMULA],
-            stdin=terminal,
-            stdout=output,
-            stderr=terminal,
-            start_new_session=True,
-            preexec_fn=own_the_terminal,
-        )
-    os.close(terminal)
-
-    try:
-        wait_for(keyboard, "499 of 500 sets")
-        os.write(keyboard, b"\r \r")
-        wait_for(keyboard, "He: 6 shells")
-        os.write(keyboard, key)
-        try:
-            while select.select([keyboard], [], [], 60)[0] and os.read(keyboard, 65536):
-                pass
-        except OSError:
-            pass  # On Linux, this is how a read says that the program has closed the terminal.
-        assert program.wait(10) == 0
-    finally:
-        program.kill()
-        os.close(keyboard)
-
-    with open("picked.basis") as output:
-        return output.read()
+    steps = [("499 of 500 sets", b"\r \r"), ("He: 6 shells", key)]
+    exit_code, printed = on_terminal.run(["large.basis", FORMULA], steps)
+    assert exit_code == 0
+    return printed
 
 
 with open("large.basis", "w") as library:

@@ -1,6 +1,7 @@
 import sim
 import ./drawn { DrawnLibrary }
-import ./samples { heavy_text, sample_bytes }
+import ./heavy { heavy_text }
+import ./samples { sample_bytes }
 
 const two_sets = """
   # The counts for the whole file.
@@ -35,6 +36,8 @@ fn refusal(text: Str) -> Text {
 
 // The body starts on line 3.
 fn refusal_in_set(body: Str) -> Text { refusal("FUNCTIONS S=1 SP=4\nBASIS A\n{body}\nEND") }
+
+fn refusal_with(changes: [(Int, Str)]) -> Text { refusal(heavy.changed(changes)) }
 
 test "a set has its name, and each element's shells in the file's order" {
   library = parse(two_sets)
@@ -180,7 +183,8 @@ test "a number that's only small or negative isn't zero" {
 }
 
 test "a potential's numbers may be zero or negative" {
-  expect refusal_with([(27, each("2 1.0 0.0", "0 0 0", "2 -1.0 1.0"))]) == "accepted"
+  expect refusal_with([(heavy.iodine_ul_row, each("2 1.0 0.0", "0 0 0", "2 -1.0 1.0"))])
+    == "accepted"
 }
 
 test "a slip at the start of a shell's first row is refused with that row's line" {
@@ -207,11 +211,14 @@ test "a blank in a row that isn't a space or a tab is refused by name" {
 }
 
 test "an unseen character is named on any line but a set's first" {
-  number = each(1, 3, 4, 11, 24, 25, 26, 34)
-  line = heavy_lines()[number - 1]
+  number = each(
+    heavy.counts, heavy.full_shell, heavy.full_row, heavy.full_end, heavy.small_ecp,
+    heavy.iodine_nelec, heavy.iodine_ul, heavy.small_ecp_end,
+  )
+  line = heavy_text.lines()[number - 1]
   expect refusal_with([(number, each("\u{a0}{line}", "{line}\u{a0}", "\u{a0}"))])
     == "{number}: {reason_naming("a no-break space (U+00A0)")}"
-  expect refusal_with([(2, "BASIS a\u{a0}b")]) == "accepted"
+  expect refusal_with([(heavy.full_basis, "BASIS a\u{a0}b")]) == "accepted"
   expect refusal("BASIS a\u{a0}b\nEND") == "1: a\u{a0}b has no shells"
 }
 
@@ -415,15 +422,6 @@ test "a form feed in a row is named before any other blank, or any slip in its s
   expect refusal_in_set("H S\n1 x\n\u{a0}1\x0c1") == "5: {reason_naming("a form feed (U+000C)")}"
 }
 
-fn heavy_lines() -> List<Text> { heavy_text.lines().map(line => copy line) }
-
-// Each change has a line's number and its new text.
-fn refusal_with(changes: [(Int, Str)]) -> Text {
-  var lines = heavy_lines()
-  for (number, text) in changes { lines[number - 1] = text }
-  refusal(lines.join("\n"))
-}
-
 test "a block's potentials belong to the set before it, and to no other" {
   library = parse(heavy_text)
   expect library.map(set => set.potentials.map((element, held) => (element, Int(held.electrons))))
@@ -435,58 +433,75 @@ test "a block's potentials belong to the set before it, and to no other" {
 }
 
 test "a potential replaces from none of an atom's electrons to all but one" {
-  expect refusal_with([(25, "I nelec " + each("0", "52", "028"))]) == "accepted"
+  expect refusal_with([(heavy.iodine_nelec, "I nelec " + each("0", "52", "028"))]) == "accepted"
   count = each("53", "284", "-1", "+28", "28.0", "2e1", "many", "9".repeat(30))
-  expect refusal_with([(25, "I nelec {count}")])
-    == "25: expected a number of electrons from 0 to 52 for I, not {count}"
+  expect refusal_with([(heavy.iodine_nelec, "I nelec {count}")])
+    == "{heavy.iodine_nelec}: expected a number of electrons from 0 to 52 for I, not {count}"
 }
 
 test "a mistake in a potential's first line is refused with that line" {
-  expect refusal_with([(25, each("I nelec", "I nelec 28 2", "I 28", "I ul", "2 1 1"))])
-    == "25: expected an element, nelec and a number of electrons, such as I nelec 28"
-  expect refusal_with([(25, "i nelec 28")]) == "25: i isn't an element"
-  expect refusal_with([(31, "I nelec 28")]) == "31: I already has a potential in this block"
-  expect refusal_with([(41, "Au nelec 46"), (42, "Au ul")]) == "41: Au has no shells in large core"
+  expect refusal_with([
+    (heavy.iodine_nelec, each("I nelec", "I nelec 28 2", "I 28", "I ul", "2 1 1")),
+  ])
+    == "{heavy.iodine_nelec}: expected an element, nelec and a number of electrons, such as I nelec 28"
+  expect refusal_with([(heavy.iodine_nelec, "i nelec 28")])
+    == "{heavy.iodine_nelec}: i isn't an element"
+  expect refusal_with([(heavy.gold_nelec, "I nelec 28")])
+    == "{heavy.gold_nelec}: I already has a potential in this block"
+  expect refusal_with([(heavy.large_nelec, "Au nelec 46"), (heavy.large_ul, "Au ul")])
+    == "{heavy.large_nelec}: Au has no shells in large core"
 }
 
 test "a channel is named once, by ul or any one letter, for its potential's element" {
-  expect refusal_with([(28, each("I u", "I L", "I z"))]) == "accepted"
-  expect refusal_with([(28, "I ul")]) == "28: the potential for I already has a channel named ul"
-  expect refusal_with([(26, "I S")]) == "28: the potential for I already has a channel named S"
-  number = each(26, 28)
+  expect refusal_with([(heavy.iodine_s, each("I u", "I L", "I z"))]) == "accepted"
+  expect refusal_with([(heavy.iodine_s, "I ul")])
+    == "{heavy.iodine_s}: the potential for I already has a channel named ul"
+  expect refusal_with([(heavy.iodine_ul, "I S")])
+    == "{heavy.iodine_s}: the potential for I already has a channel named S"
+  number = each(heavy.iodine_ul, heavy.iodine_s)
   line = each("Au S", "i S", "I SP", "I 1", "I é", "I", "I S 3", "FUNCTIONS S=1")
   expect refusal_with([(number, line)]).starts_with("{number}: expected a channel such as I ul")
 }
 
 test "a channel's row is a power in digits, and two numbers" {
-  expect refusal_with([(27, each("02 +1. -.5d-1", "9".repeat(30) + " 1 1"))]) == "accepted"
+  expect refusal_with([(heavy.iodine_ul_row, each("02 +1. -.5d-1", "9".repeat(30) + " 1 1"))])
+    == "accepted"
   power = each("2.0", "2.", "+2", "-1", "2e0", "l")
-  expect refusal_with([(27, "{power} 19.45860 -21.8420")])
-    == "27: expected a power of r in digits alone, not {power}"
-  expect refusal_with([(27, each("2 19.45860", "2", "2 1 1 1"))])
-    == "27: expected 3 numbers: a power of r, an exponent and a coefficient"
-  expect refusal_with([(30, each("0 1,0 1", "0 1 1,0"))]) == "30: 1,0 isn't a number"
+  expect refusal_with([(heavy.iodine_ul_row, "{power} 19.45860 -21.8420")])
+    == "{heavy.iodine_ul_row}: expected a power of r in digits alone, not {power}"
+  expect refusal_with([(heavy.iodine_ul_row, each("2 19.45860", "2", "2 1 1 1"))])
+    == "{heavy.iodine_ul_row}: expected 3 numbers: a power of r, an exponent and a coefficient"
+  expect refusal_with([(heavy.iodine_s_row, each("0 1,0 1", "0 1 1,0"))])
+    == "{heavy.iodine_s_row}: 1,0 isn't a number"
 }
 
 test "no block, potential or channel can be empty" {
-  expect refusal_with([(27, "")]) == "26: the channel has no rows"
-  expect refusal_with([(43, "")]) == "42: the channel has no rows"
-  expect refusal_with([(26, "I nelec 28")]) == "25: the potential has no channels"
-  expect refusal_with([(42, ""), (43, "")]) == "41: the potential has no channels"
-  expect refusal_with([(41, ""), (42, ""), (43, "")]) == "40: the ECP block has no potentials"
+  expect refusal_with([(heavy.iodine_ul_row, "")]) == "{heavy.iodine_ul}: the channel has no rows"
+  expect refusal_with([(heavy.large_ul_row, "")]) == "{heavy.large_ul}: the channel has no rows"
+  expect refusal_with([(heavy.iodine_ul, "I nelec 28")])
+    == "{heavy.iodine_nelec}: the potential has no channels"
+  expect refusal_with([(heavy.large_ul, ""), (heavy.large_ul_row, "")])
+    == "{heavy.large_nelec}: the potential has no channels"
+  expect refusal_with([(heavy.large_nelec, ""), (heavy.large_ul, ""), (heavy.large_ul_row, "")])
+    == "{heavy.large_ecp}: the ECP block has no potentials"
 }
 
 test "a block runs from a line ECP to a line END" {
-  expect refusal_with([(24, "ECP small")]) == "24: ECP goes on a line of its own"
-  expect refusal_with([(34, "END ECP")]) == "34: END goes on a line of its own"
-  expect refusal_with([(34, each("", "ECP"))]) == "24: the ECP block has no END"
-  expect refusal_with([(44, "")]) == "40: the ECP block has no END"
-  expect refusal_with([(23, "")]).starts_with("24: expected an element and a shell type")
+  expect refusal_with([(heavy.small_ecp, "ECP small")])
+    == "{heavy.small_ecp}: ECP goes on a line of its own"
+  expect refusal_with([(heavy.small_ecp_end, "END ECP")])
+    == "{heavy.small_ecp_end}: END goes on a line of its own"
+  expect refusal_with([(heavy.small_ecp_end, each("", "ECP"))])
+    == "{heavy.small_ecp}: the ECP block has no END"
+  expect refusal_with([(heavy.large_ecp_end, "")]) == "{heavy.large_ecp}: the ECP block has no END"
+  expect refusal_with([(heavy.small_end, "")])
+    .starts_with("{heavy.small_ecp}: expected an element and a shell type")
 }
 
 test "a block can't come before the first set, or after another block" {
-  (lines, after) = (heavy_lines(), each(1, 34))
-  expect refusal((lines[..after] + lines[39..] + lines[after..39]).join("\n"))
+  (lines, after) = (heavy_text.lines(), each(heavy.counts, heavy.small_ecp_end))
+  block = heavy.large_ecp - 1
+  expect refusal((lines[..after] + lines[block..] + lines[after..block]).join("\n"))
     == "{after + 1}: an ECP block goes straight after a set's END, and a set has at most one"
 }
 
@@ -505,12 +520,15 @@ test "a set is only taken to be commented out by BASIS and then END, above the b
     "#BASIS b\n#ENDS",
     "# The basis\n# The end",
   )
-  expect refusal_with([(39, comments)]) == "accepted"
-  expect refusal_with([(38, "END #BASIS b"), (39, "#END")]) == "accepted"
-  expect refusal_with([(35, "#BASIS b\n#END\nBASIS c")]) == "accepted"
-  expect refusal_with([(39, "#BASIS b"), (41, "#END\nI nelec 46")]) == "accepted"
-  expect refusal_with([(39, "#BASIS b\n\n#END# of b\n#ECP\n#END")])
-    == "44: this ECP block's set seems to be commented out"
+  expect refusal_with([(heavy.large_gap, comments)]) == "accepted"
+  expect refusal_with([(heavy.large_end, "END #BASIS b"), (heavy.large_gap, "#END")]) == "accepted"
+  expect refusal_with([(heavy.large_basis, "#BASIS b\n#END\nBASIS c")]) == "accepted"
+  expect refusal_with([(heavy.large_gap, "#BASIS b"), (heavy.large_nelec, "#END\nI nelec 46")])
+    == "accepted"
+
+  // These comments move the block down by four lines.
+  expect refusal_with([(heavy.large_gap, "#BASIS b\n\n#END# of b\n#ECP\n#END")])
+    == "{heavy.large_ecp + 4}: this ECP block's set seems to be commented out"
 }
 
 table CommentMark | written: Str {

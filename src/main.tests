@@ -2,8 +2,9 @@
 import sockets { FakeSignals }
 import system { FakeDisk, FakeEnv, FakeLog, FakeStdin, FakeStdout }
 import unix { FakeTerminal }
+import ./heavy { heavy_text }
 import ./picker { down }
-import ./samples { heavy_text, mixed_text, sample_bytes }
+import ./samples { mixed_text, sample_bytes }
 
 fn disk_with_library() -> FakeDisk {
   var disk = FakeDisk.new()
@@ -95,13 +96,13 @@ test "it loads once the two shells differ" {
 
 test "a mistake in an ECP block is refused with its line, whatever the formula" {
   (number, changed) = each(
-    (25, "I nelec 53"),
-    (27, "2.0 19.45860 -21.8420"),
-    (27, "2 19.45860"),
-    (28, "I ul"),
-    (28, "Au S"),
-    (31, "I nelec 28"),
-    (41, "Au nelec 46\nAu ul"),
+    (heavy.iodine_nelec, "I nelec 53"),
+    (heavy.iodine_ul_row, "2.0 19.45860 -21.8420"),
+    (heavy.iodine_ul_row, "2 19.45860"),
+    (heavy.iodine_s, "I ul"),
+    (heavy.iodine_s, "Au S"),
+    (heavy.gold_nelec, "I nelec 28"),
+    (heavy.large_nelec, "Au nelec 46\nAu ul"),
   )
   lines = heavy_text.lines()
   damaged = lines[..number - 1] + [changed] + lines[number - 1 + changed.lines().size..]

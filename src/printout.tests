@@ -1,8 +1,9 @@
 import ./drawn { DrawnLibrary, DrawnSet, DrawnShell, Symbol }
 import ./formula
+import ./heavy { heavy_text }
 import ./library_file
 import ./ranking
-import ./samples { heavy_text, mixed_text }
+import ./samples { mixed_text }
 
 const library_text = """
   FUNCTIONS S=1 D=5

@@ -1,6 +1,7 @@
 // What each key does, and what the screen then shows.
+import ./heavy { heavy_text }
 import ./picker { Picker, after, after_in, backspace, down, left, right, shift_tab }
-import ./samples { heavy_text, mixed_text }
+import ./samples { mixed_text }
 
 test "the sets are ranked as the formula is typed" {
   expect after("").shows(["The library has 4 sets. Type a formula to compare them.", ""])

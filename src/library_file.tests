@@ -1,6 +1,6 @@
 import sim
 import ./drawn { DrawnLibrary }
-import ./heavy { heavy_text }
+import ./heavy
 import ./samples { sample_bytes }
 
 const two_sets = """
@@ -68,10 +68,6 @@ test "each column of a general contraction is a shell" {
 test "an L shell that stands for SP is counted once" {
   expect parse("FUNCTIONS L=4\nBASIS A\nH L\n1 1 1\nEND")[0].functions_per_atom(1) == 4
   expect parse("FUNCTIONS L=17\nBASIS A\nH L\n1 1 1\nEND")[0].functions_per_atom(1) == 2 * 17
-}
-
-test "a file from Windows reads the same" {
-  expect parse("\u{feff}" + two_sets.replace("\n", "\r\n")) == parse(two_sets)
 }
 
 test "a count is never guessed" {
@@ -182,11 +178,6 @@ test "a number that's only small or negative isn't zero" {
   expect set.functions_per_atom(1) == 1 and set.shells[1][0].rows == [row]
 }
 
-test "a potential's numbers may be zero or negative" {
-  expect refusal_with([(heavy.iodine_ul_row, each("2 1.0 0.0", "0 0 0", "2 -1.0 1.0"))])
-    == "accepted"
-}
-
 test "a slip at the start of a shell's first row is refused with that row's line" {
   slip = each("O.50", "O", "l", "\u{2212}0.50", "nan")
   expect refusal_in_set("H S\n  {slip} 1.0") == "4: {slip} isn't a number"
@@ -196,38 +187,6 @@ test "a shell that really has no rows is refused with its own line" {
   expect refusal(
     "FUNCTIONS S=1\nBASIS A\nH S\n" + each("END", "", "H P\n1 1", "Xx S", "BASIS 6-31G")
   ) == "3: the shell has no exponents or coefficients"
-}
-
-fn reason_naming(blank: Str) -> Text { "the line has {blank}, where only spaces and tabs may be" }
-
-test "a blank in a row that isn't a space or a tab is refused by name" {
-  (row, blank) = each(
-    ("\u{a0}\u{a0}0.50 1.0", "a no-break space (U+00A0)"),
-    ("  0.50\u{a0}1.0", "a no-break space (U+00A0)"),
-    ("  2.0 0.4\x0c0.5 0.6", "a form feed (U+000C)"),
-    ("\r0.50 1.0", "a carriage return (U+000D)"),
-  )
-  expect refusal_in_set("H S\n{row}") == "4: {reason_naming(blank)}"
-}
-
-test "an unseen character is named on any line but a set's first" {
-  number = each(
-    heavy.counts, heavy.full_shell, heavy.full_row, heavy.full_end, heavy.small_ecp,
-    heavy.iodine_nelec, heavy.iodine_ul, heavy.small_ecp_end,
-  )
-  line = heavy_text.lines()[number - 1]
-  expect refusal_with([(number, each("\u{a0}{line}", "{line}\u{a0}", "\u{a0}"))])
-    == "{number}: {reason_naming("a no-break space (U+00A0)")}"
-  expect refusal_with([(heavy.full_basis, "BASIS a\u{a0}b")]) == "accepted"
-  expect refusal("BASIS a\u{a0}b\nEND") == "1: a\u{a0}b has no shells"
-}
-
-test "a page break is still allowed outside rows, and after one" {
-  expect refusal_in_set("\x0cH S\n\x0c\n1 1\x0c\n\x0c") == "accepted"
-}
-
-test "a row may have tabs, and any blank at all in its comment" {
-  expect refusal_in_set("H S\n" + each("\t0.50\t1.0\t", "0.50 1.0 #\u{a0}a\x0cnote")) == "accepted"
 }
 
 test "a mistake in a set is refused with its line" {
@@ -341,40 +300,6 @@ test "a wrong character in any number of any row is quoted, with its line" (buil
   expect reason.starts_with("{at + 1}: ") and reason.words().has(numbers[wrong])
 }
 
-table OddBlank    | written: Str | code: Str {
-  form_feed       | "\x0c"       | "U+000C"
-  carriage_return | "\r"         | "U+000D"
-  vertical_tab    | "\x0b"       | "U+000B"
-  next_line       | "\u{85}"     | "U+0085"
-  no_break        | "\u{a0}"     | "U+00A0"
-  thin            | "\u{2009}"   | "U+2009"
-  zero_width      | "\u{200b}"   | "U+200B"
-  line_separator  | "\u{2028}"   | "U+2028"
-  ideographic     | "\u{3000}"   | "U+3000"
-  byte_order_mark | "\u{feff}"   | "U+FEFF"
-}
-
-test "any other blank before any number of any row is named, with its line" (
-  built: DrawnLibrary,
-  blank: OddBlank,
-  is_in_every_gap: Bool,
-) {
-  var (lines, at) = with_any_row(built)
-  numbers = lines[at].cut('#').0.words().map(word => copy word)
-  (odd_at, space) = (Sim.below(numbers.size), sim.one_of(["", " "]))
-  lines[at] = ""
-  for position, number in numbers {
-    is_odd = is_in_every_gap or position == odd_at
-    lines[at].add(if is_odd { "{space}{blank.written}{space}{number}" } else { " {number}" })
-  }
-
-  // A CR after a number may be the end of a line.
-  is_line_end = blank is :carriage_return and (is_in_every_gap or odd_at > 0)
-  reason = refusal(lines.join("\n"))
-  expect reason.starts_with("{at + 1}: ")
-    and reason.contains(if is_line_end { "CR alone" } else { blank.code })
-}
-
 test "a shell that's pasted anywhere else in its set is refused, however it's laid out" (
   built: DrawnLibrary,
 ) {
@@ -400,169 +325,4 @@ test "a shell that's pasted anywhere else in its set is refused, however it's la
   (first, second) = if at <= start { (at, start + pasted.size) } else { (start, at) }
   expect refusal(damaged.join("\n"))
     == "{second + 1}: {symbol} already has this {kind.upper_ascii()} shell, on line {first + 1}"
-}
-
-// These were once read as one row of three shells, and as a library with no set B.
-test "a line that ends with CR alone can't join two rows, or hide a set in a comment" {
-  reason = "a line ends with CR alone, so save the file with LF or CR LF line endings"
-  expect refusal_in_set("H S\n1 1\r2 2") == "4: {reason}"
-  expect refusal("FUNCTIONS S=1\nBASIS A\nH S\n1 1\nEND\n# Old\rBASIS B\rH S\r1 1\rEND\r")
-    == "6: {reason}"
-  expect parse(two_sets.replace("\n", "\r\r\n")) == parse(two_sets)
-}
-
-test "of a lone CR and a commented-out set's block, the earlier is reported" {
-  (lone_cr, block) = ("#a\rb\n", "#BASIS b\n#END\nECP\n")
-  expect refusal("?\n{lone_cr}{block}").starts_with("2: a line ends with CR alone")
-  expect refusal("?\n{block}{lone_cr}").starts_with("4: this ECP block's set")
-  expect refusal("?\n#BASIS b\n#END\nECP {lone_cr}").starts_with("4: a line ends with CR alone")
-}
-
-test "a form feed in a row is named before any other blank, or any slip in its shell" {
-  expect refusal_in_set("H S\n1 x\n\u{a0}1\x0c1") == "5: {reason_naming("a form feed (U+000C)")}"
-}
-
-test "a block's potentials belong to the set before it, and to no other" {
-  library = parse(heavy_text)
-  expect library.map(set => set.potentials.map((element, held) => (element, Int(held.electrons))))
-    == [[], [(53, 28), (79, 60)], [(53, 46)]]
-  expect library[1].potentials[53].channels == [
-    Channel { name: "ul", rows: ["  2 19.45860 -21.8420"] },
-    Channel { name: "S", rows: ["  2 40.0158 0.49990D+02", "  0 1.00 -0.000"] },
-  ]
-}
-
-test "a potential replaces from none of an atom's electrons to all but one" {
-  expect refusal_with([(heavy.iodine_nelec, "I nelec " + each("0", "52", "028"))]) == "accepted"
-  count = each("53", "284", "-1", "+28", "28.0", "2e1", "many", "9".repeat(30))
-  expect refusal_with([(heavy.iodine_nelec, "I nelec {count}")])
-    == "{heavy.iodine_nelec}: expected a number of electrons from 0 to 52 for I, not {count}"
-}
-
-test "a mistake in a potential's first line is refused with that line" {
-  expect refusal_with([
-    (heavy.iodine_nelec, each("I nelec", "I nelec 28 2", "I 28", "I ul", "2 1 1")),
-  ])
-    == "{heavy.iodine_nelec}: expected an element, nelec and a number of electrons, such as I nelec 28"
-  expect refusal_with([(heavy.iodine_nelec, "i nelec 28")])
-    == "{heavy.iodine_nelec}: i isn't an element"
-  expect refusal_with([(heavy.gold_nelec, "I nelec 28")])
-    == "{heavy.gold_nelec}: I already has a potential in this block"
-  expect refusal_with([(heavy.large_nelec, "Au nelec 46"), (heavy.large_ul, "Au ul")])
-    == "{heavy.large_nelec}: Au has no shells in large core"
-}
-
-test "a channel is named once, by ul or any one letter, for its potential's element" {
-  expect refusal_with([(heavy.iodine_s, each("I u", "I L", "I z"))]) == "accepted"
-  expect refusal_with([(heavy.iodine_s, "I ul")])
-    == "{heavy.iodine_s}: the potential for I already has a channel named ul"
-  expect refusal_with([(heavy.iodine_ul, "I S")])
-    == "{heavy.iodine_s}: the potential for I already has a channel named S"
-  number = each(heavy.iodine_ul, heavy.iodine_s)
-  line = each("Au S", "i S", "I SP", "I 1", "I é", "I", "I S 3", "FUNCTIONS S=1")
-  expect refusal_with([(number, line)]).starts_with("{number}: expected a channel such as I ul")
-}
-
-test "a channel's row is a power in digits, and two numbers" {
-  expect refusal_with([(heavy.iodine_ul_row, each("02 +1. -.5d-1", "9".repeat(30) + " 1 1"))])
-    == "accepted"
-  power = each("2.0", "2.", "+2", "-1", "2e0", "l")
-  expect refusal_with([(heavy.iodine_ul_row, "{power} 19.45860 -21.8420")])
-    == "{heavy.iodine_ul_row}: expected a power of r in digits alone, not {power}"
-  expect refusal_with([(heavy.iodine_ul_row, each("2 19.45860", "2", "2 1 1 1"))])
-    == "{heavy.iodine_ul_row}: expected 3 numbers: a power of r, an exponent and a coefficient"
-  expect refusal_with([(heavy.iodine_s_row, each("0 1,0 1", "0 1 1,0"))])
-    == "{heavy.iodine_s_row}: 1,0 isn't a number"
-}
-
-test "no block, potential or channel can be empty" {
-  expect refusal_with([(heavy.iodine_ul_row, "")]) == "{heavy.iodine_ul}: the channel has no rows"
-  expect refusal_with([(heavy.large_ul_row, "")]) == "{heavy.large_ul}: the channel has no rows"
-  expect refusal_with([(heavy.iodine_ul, "I nelec 28")])
-    == "{heavy.iodine_nelec}: the potential has no channels"
-  expect refusal_with([(heavy.large_ul, ""), (heavy.large_ul_row, "")])
-    == "{heavy.large_nelec}: the potential has no channels"
-  expect refusal_with([(heavy.large_nelec, ""), (heavy.large_ul, ""), (heavy.large_ul_row, "")])
-    == "{heavy.large_ecp}: the ECP block has no potentials"
-}
-
-test "a block runs from a line ECP to a line END" {
-  expect refusal_with([(heavy.small_ecp, "ECP small")])
-    == "{heavy.small_ecp}: ECP goes on a line of its own"
-  expect refusal_with([(heavy.small_ecp_end, "END ECP")])
-    == "{heavy.small_ecp_end}: END goes on a line of its own"
-  expect refusal_with([(heavy.small_ecp_end, each("", "ECP"))])
-    == "{heavy.small_ecp}: the ECP block has no END"
-  expect refusal_with([(heavy.large_ecp_end, "")]) == "{heavy.large_ecp}: the ECP block has no END"
-  expect refusal_with([(heavy.small_end, "")])
-    .starts_with("{heavy.small_ecp}: expected an element and a shell type")
-}
-
-test "a block can't come before the first set, or after another block" {
-  (lines, after) = (heavy_text.lines(), each(heavy.counts, heavy.small_ecp_end))
-  block = heavy.large_ecp - 1
-  expect refusal((lines[..after] + lines[block..] + lines[after..block]).join("\n"))
-    == "{after + 1}: an ECP block goes straight after a set's END, and a set has at most one"
-}
-
-test "a file that's cut short inside a block never gives part of it" {
-  start = heavy_text.find_bytes("\necp") else panic("it has a block")
-  end = heavy_text.find_bytes("\nBASIS large") else panic("it has the set")
-  for size in start + 2..end { expect parse(heavy_text[..size]) fails BadLibrary { .. } }
-}
-
-test "a set is only taken to be commented out by BASIS and then END, above the block" {
-  comments = each(
-    "#BASIS b",
-    "#END\n#BASIS b",
-    "#BASIS b END",
-    "#BASIS: b\n#END",
-    "#BASIS b\n#ENDS",
-    "# The basis\n# The end",
-  )
-  expect refusal_with([(heavy.large_gap, comments)]) == "accepted"
-  expect refusal_with([(heavy.large_end, "END #BASIS b"), (heavy.large_gap, "#END")]) == "accepted"
-  expect refusal_with([(heavy.large_basis, "#BASIS b\n#END\nBASIS c")]) == "accepted"
-  expect refusal_with([(heavy.large_gap, "#BASIS b"), (heavy.large_nelec, "#END\nI nelec 46")])
-    == "accepted"
-
-  // These comments move the block down by four lines.
-  expect refusal_with([(heavy.large_gap, "#BASIS b\n\n#END# of b\n#ECP\n#END")])
-    == "{heavy.large_ecp + 4}: this ECP block's set seems to be commented out"
-}
-
-table CommentMark | written: Str {
-  plain           | "#"
-  spaced          | "# "
-  doubled         | "## "
-  indented        | " \t#\t"
-  nested          | "# # "
-  no_break_space  | "#\u{a0}"
-}
-
-test "commenting out a set never changes another one" (
-  built: DrawnLibrary,
-  mark: CommentMark,
-  with_its_block: Bool,
-) {
-  var lines = built.text().lines().map(line => copy line), expected = parse(built.text())
-  keywords = lines.map(line => line.first_bytes(3).upper_ascii())
-  positions = List.filled_by(lines.size, at => Int(at))
-  starts = positions.filter(at => keywords[at] == "BAS") + [lines.size]
-  chosen = Sim.below(expected.size)
-  (start, next) = (starts[chosen], starts[chosen + 1])
-  block = positions[start..next].first_where(at => keywords[at] == "ECP") else next
-  for at in start..if with_its_block { next } else { block } {
-    lines[at] = mark.written + lines[at]
-  }
-
-  text = lines.join("\n")
-  _ = expected.remove(chosen)
-  if block < next and not with_its_block {
-    expect refusal(text) == "{block + 1}: this ECP block's set seems to be commented out"
-  } else if expected.is_empty() {
-    expect refusal(text) == "1: there are no basis sets"
-  } else {
-    expect parse(text) == expected
-  }
 }

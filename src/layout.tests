@@ -1,6 +1,6 @@
 // Checks that what the student has to read is on the screen, whatever the window's size.
 import ./basis
-import ./drawn { Ending }
+import ./drawn_rows { Columns, ElementCount, Name, Number, OtherNumbers, name_text, row_text }
 import ./elements
 import ./outline
 import ./picker {
@@ -8,47 +8,9 @@ import ./picker {
   shift_tab, up,
 }
 
-type Columns = Int where 40 <= it <= 130
-
-// All that the library allows between two numbers on a line.
-table Gap     | written: Str {
-  space       | " "
-  spaces      | "     "
-  tab         | "\t"
-  padded_tabs | " \t\t "
-}
-
-table Sign | written: Str {
-  no_sign  | ""
-  plus     | "+"
-  minus    | "-"
-}
-
-type Point = after_zero | first | last | left_out
-
-type Number { gap: Gap, sign: Sign, digits: u64, point: Point, ending: Ending }
-type OtherNumbers = List<Number> where it.size <= 20
-
-fn Number.text(self) -> Text {
-  digits = match @point {
-    :after_zero => "0.{@digits}"
-    :first => ".{@digits}"
-    :last => "{@digits}."
-    :left_out => "{@digits}"
-  }
-
-  "{@sign.written}{digits}{@ending.written}"
-}
-
-// A shell's exponent is refused unless it's above zero.
-fn Number.above_zero(self) -> Number {
-  Number { ..self, sign: if @sign is :minus { :plus } else { @sign }, digits: max(@digits, 1) }
-}
-
 // A row of ones comes first, so that no column is all zeros.
 fn library_with_row(numbers: [Number]) -> Text {
-  row = numbers.map(number => number.gap.written + number.text()).join("")
-  "FUNCTIONS S=1\nBASIS A\nH S\n{" 1".repeat(numbers.size)}\n{row}\nEND"
+  "FUNCTIONS S=1\nBASIS A\nH S\n{" 1".repeat(numbers.size)}\n{row_text(numbers)}\nEND"
 }
 
 test "each number of a row is on the screen in one piece, however it's written" (
@@ -73,8 +35,7 @@ test "each number of a potential's row is on the screen in one piece too" (
   coefficient: Number,
   columns: Columns,
 ) {
-  numbers = [exponent, coefficient]
-  row = "{power}" + numbers.map(number => number.gap.written + number.text()).join("")
+  row = "{power}" + row_text([exponent, coefficient])
   library = "FUNCTIONS S=1\nBASIS A\nH S\n1 1\nEND\nECP\nH nelec 0\nH ul\n{row}\nEND"
   keys = "H\r{right}{down}{right}{down}{down}{right}{down}{right}"
   shown = after_in(library, keys, columns, 80).set_lines().join(" ")
@@ -82,16 +43,6 @@ test "each number of a potential's row is on the screen in one piece too" (
     == "{power} {exponent.text()} {coefficient.text()}"
 }
 
-table NamePart | written: Str {
-  pople        | "6-311++G(3df,3pd)"
-  dunning      | "aug-cc-pVTZ"
-  fitting      | "-RIFIT"
-  star         | "*"
-  remark       | " (group copy)"
-  wide         | "基底"
-}
-
-type Name = List<NamePart> where it.size <= 6
 type Atoms = Int where 2 <= it <= 99_999
 
 // Returns each row of the tree as one text, however many lines it takes.
@@ -119,7 +70,7 @@ test "each row's title, tick and size are on the screen in full" (
   atoms: Atoms,
   columns: Columns,
 ) {
-  names = [first, second].map(name => "def2" + name.map(part => part.written).join(""))
+  names = [first, second].map(name => name_text(name))
   library = """
     FUNCTIONS S=1 D=5
     BASIS {names[0]}1
@@ -153,7 +104,7 @@ test "a set's mark is on the screen in full, and so are its name, tick and size"
   columns: Columns,
   is_scrolling: Bool,
 ) {
-  name = "def2" + parts.map(part => part.written).join("")
+  name = name_text(parts)
   others = List.filled_by(if is_scrolling { 30 } else { 0 }, at => marked_set("{at}"))
   rows = after_in(marked_set(name) + others.join(""), "Og{atoms}\r ", columns, 30).tree_rows()
 
@@ -170,7 +121,6 @@ test "a mark of any length is whole in the narrowest window, however short" {
 
 type Lines = Int where 10 <= it <= 30
 type Window { columns: Columns, lines: Lines }
-type ElementCount = Int where 1 <= it <= 9
 
 type Move = down | last | open | pick | next_element | resize(Window) | resize_from_above(Window)
 type Moves = List<Move> where it.size <= 20
@@ -408,36 +358,8 @@ test "the end of a name can be reached, whatever characters come before it" {
   expect picker.app().cursor == 0 and view.contains("old")
 }
 
-type Letter = narrow | wide | after_space
-type Letters = List<Letter> where it.size <= 25
-type Places = Int where 0 <= it <= 18
-type Field { gap: Gap, places: Places }
-type Fields = List<Field> where it.size <= 14
 type Power = Int where 0 <= it <= 16
 type ShortLines = Int where 10 <= it <= 21
-
-// No character is in a name twice, or anywhere else in its row, however the name wraps.
-fn name_of(letters: [Letter]) -> Text {
-  var name = "Ж"
-  for at, letter in letters {
-    first = if letter is :wide { 0x4e00 } else { 0x100 }
-    if letter is :after_space { name.add(" ") }
-    for offset in 0..4 {
-      name.push_char(Char.of(u32(first + 4 * at + offset)) else panic("it's a letter"))
-    }
-  }
-
-  name
-}
-
-fn row_of(fields: [Field]) -> Text {
-  List
-    .filled_by(
-      fields.size,
-      at => "{fields[at].gap.written}{at + 1}.{"0".repeat(fields[at].places)}E-01",
-    )
-    .join("")
-}
 
 // Whether these views of the cursor's row have all of its name or its numbers between them.
 fn have_it_all(views: [Text], row: outline.Row) -> Bool {
@@ -473,8 +395,10 @@ fn expect_to_read_every_row(key: Str, edit picker: Picker) {
 }
 
 test "in any window, Down and Up each show all of every name and row, and Space shows the tick" (
-  letters: Letters,
-  fields: (Field, Field, Fields),
+  halves: (Name, Name),
+  exponent: Number,
+  coefficient: Number,
+  others: OtherNumbers,
   power: Power,
   element_count: ElementCount,
   has_potential: Bool,
@@ -483,14 +407,15 @@ test "in any window, Down and Up each show all of every name and row, and Space 
 ) {
   set_time_limit(120s)
   symbols = List.filled_by(element_count, at => elements.symbol(at + 1))
-  var library = "FUNCTIONS S=65535\nBASIS {name_of(letters)}\n"
-  for symbol in symbols {
-    library.add("{symbol} S\n{row_of([fields.0, fields.1] + fields.2)}\n")
-  }
 
+  // Nothing is in a row twice, so a part that's never shown can't be taken for another.
+  name = drawn_rows.with_distinct_letters(name_text(halves.0 + halves.1))
+  numbers = drawn_rows.with_distinct_digits([exponent.above_zero(), coefficient] + others)
+  var library = "FUNCTIONS S=65535\nBASIS {name}\n"
+  for symbol in symbols { library.add("{symbol} S\n{row_text(numbers)}\n") }
   library.add("END\n")
   if has_potential {
-    library.add("ECP\nH nelec 0\nH ul\n0{row_of([fields.0, fields.1])}\nEND\n")
+    library.add("ECP\nH nelec 0\nH ul\n0{row_text(numbers[..2])}\nEND\n")
   }
 
   // Half of the windows are among the narrowest, where most rows are too tall.
@@ -501,12 +426,14 @@ test "in any window, Down and Up each show all of every name and row, and Space 
     picker.app().open_at_cursor()
   }
 
+  expect picker.app().rows().any(row => row.place is :primitive(_, _, _))
+
   // A pick may leave the list fewer lines, so it's read both before and after.
   picker.app().move_cursor(0)
   for _ in 0..2 {
     expect_to_read_every_row(down, edit picker)
     expect_to_read_every_row(up, edit picker)
     expect picker.row_after(" ").contains("✓")
-    picker.press(up.repeat(picker.app().rows()[0].offer.set.name.size))
+    picker.press(up.repeat(name.size))
   }
 }

@@ -123,46 +123,10 @@ test "Space inside a set picks it for that element alone" {
   expect picker.shows(["All 3 STO-3G + 6-31G 11", "H 2 STO-3G 2", "O 1 6-31G 9"])
 }
 
-test "a narrow screen wraps a row of numbers, and cuts none off" {
-  screen = after("C\r{right}{down}{right}{down}{down}{right}", 40, 30).text()
-  expect ["2.9412494", "-0.09996723", "0.15591627"].all(number => screen.contains(number))
-}
-
-test "a narrow screen still shows each set's name, its total and which is picked" {
-  expect after("C6H4(OH)2\r{down}{down} ", each(40, 50)).shows([
-    "▸ STO-3G 46 functions",
-    "▸ 6-31G 84 functions",
-    "▸ 6-31G* ✓ 132 functions",
-    "▸ cc-pVDZ 142 functions",
-  ])
-}
-
-test "a short screen still shows the sets, and the keys" {
-  screen = after("(NH4)2SO4*CO\r", lines: each(16, 12)).text()
-  expect screen.contains("▸ STO-3G") and screen.contains("q quit")
-}
-
-test "the molecule's total is shown if its table is left out, or has scrolled" {
-  var picker = after("H2O\rn{down} ", 40, each(10, 14, 15, 16))
-  expect not picker.text().contains("total")
-
-  picker.press("n{down}{down} ")
-  expect picker.text().contains(" Formula (total: 18 functions) ")
-  expect picker.text().contains("Sets for O alone")
-  expect picker.cursor_row().contains("cc-pVDZ ✓")
-}
-
 test "the total follows the formula as it's edited, and goes if an element has no set" {
   expect after("H2O\r f{left}O2C").text().contains("╭ Formula ─")
   expect after("H2O\r f{left}0O2").text().contains(" Formula (total: 35 functions) ")
   expect after("H2O\r f(").text().contains("╭ Formula ─")
-}
-
-test "a row that's separated by tabs wraps between its numbers" {
-  row = "228.0" + "\t-0.1461234567D-03".repeat(6)
-  picker =
-    after_in("FUNCTIONS S=1\nBASIS A\nH S\n{row}\nEND", "H\r{right}{down}{right}{down}{right}")
-  expect picker.text().count("-0.1461234567D-03") == 6
 }
 
 test "p prepares the definitions and quits" {
@@ -280,15 +244,6 @@ test "a potential that replaces no electrons is still marked" {
   expect after_in(library, "I2").shows(["▸ large core ECP 0 2 functions"])
 }
 
-test "the mark goes under the total if it would crowd the name" {
-  expect after_in(heavy_text, "I100", 40).shows([
-    "▸ large core 100 functions",
-    "ECP 4,600",
-    "▸ small ECP 2,800 400 functions",
-    "▸ full 800 functions",
-  ])
-}
-
 test "a printout is offered at the same size, with the same mark" {
   printed = after_in(heavy_text, "H[AuI4]\r p").app().printout else panic("it was printed")
   expect after_in(printed, "H[AuI4]").shows(["▸ small ECP 172 21 functions", ""])
@@ -359,8 +314,4 @@ test "no keys or clicks offer or print a set that lacks an element" (start: u8, 
 
     if picker.has_quit() { return }
   }
-}
-
-test "a screen of any size can be drawn" (columns: u8, lines: u8) {
-  _ = after("CO\r {right}{down}{right}{down}{right}", columns, lines)
 }

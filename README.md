@@ -1,15 +1,59 @@
 # Basis Set Picker
 
-A full-screen terminal program that narrows your group's basis sets to those that cover a molecule,
-ranks them by their total number of functions, and prints the definitions that you pick.
+This is a full-screen terminal program that helps a chemistry student choose a basis set for a
+calculation. You give it your group's library and a molecular formula. It shows the sets that cover
+the molecule, smallest first, and prints the definitions of the ones that you pick.
+
+- A **basis set** is a published list of mathematical functions for each element, which a quantum
+  chemistry program uses to describe the electrons.
+- A **shell** is a group of those functions. It has a type, such as S, P or D, and the library
+  states how many functions a shell of each type counts for.
+- A **total** is the number of functions in every shell of every atom in the molecule. The larger it
+  is, the larger the calculation.
+
+## An example
+
+Build the program, and start it on the sample library with the formula for water.
 
     stet build
-    tmp/main sample.basis                             # type the formula on the screen
-    tmp/main sample.basis 'C6H4(OH)2' > picked.basis  # start with one, and print to a file
+    tmp/main sample.basis H2O > picked.basis
 
-sample.basis is only for trying it out. Its numbers haven't been checked against published tables.
+Press Enter to accept the formula. Press Down twice to reach 6-31G*, and Space to pick it. In a
+window of 80 columns by 20 lines, the screen now shows this:
 
-Type a formula such as `Fe4[Fe(CN)6]3` or `CuSO4*5H2O`, and press Enter. Then:
+    ╭ Formula (total: 19 functions) ───────────────────────────────────────────────╮
+    │ H2O                                                                          │
+    ╰──────────────────────────────────────────────────────────────────────────────╯
+    ╭ Molecule ────────────────────────────────────────────────────────────────────╮
+    │ Element Atoms Picked set                                          Functions  │
+    │ All         3 6-31G*                                                     19  │
+    │ H           2 6-31G*                                                      4  │
+    │ O           1 6-31G*                                                     15  │
+    ╰──────────────────────────────────────────────────────────────────────────────╯
+    ╭ Sets for the whole molecule ─────────────────────────────────────────────────╮
+    │ 4 of 4 sets, smallest first.                                                 │
+    │ ▸ STO-3G                                  7 functions  ■■■■■■                │
+    │ ▸ 6-31G                                  13 functions  ■■■■■■■■■■■           │
+    │ ▸ 6-31G* ✓                               19 functions  ■■■■■■■■■■■■■■■■      │
+    │ ▸ cc-pVDZ                                24 functions  ■■■■■■■■■■■■■■■■■■■■  │
+    │                                                                              │
+    │                                                                              │
+    ╰──────────────────────────────────────────────────────────────────────────────╯
+    right open  left close  space pick  n next element  f formula  p print  w NWChem
+    q quit
+
+Press `p`. The program quits, and picked.basis begins like this:
+
+    # Functions for H2O: 19
+
+    BASIS 6-31G*
+    FUNCTIONS S=1 SP=4 D=6
+    H S
+         18.7311370    0.03349460
+
+If you leave the formula off the command line, you type it on the screen. It may have brackets, as
+in `Fe4[Fe(CN)6]3`, and a hydrate is joined by `*` or `·`, as in `CuSO4*5H2O`. These keys work once
+you've pressed Enter:
 
 | Key | What it does |
 |-|-|
@@ -20,19 +64,18 @@ Type a formula such as `Fe4[Fe(CN)6]3` or `CuSO4*5H2O`, and press Enter. Then:
 | f | Change the formula |
 | p | Quit, and print the picked definitions to standard output |
 | w | Quit, and print them as one block to paste into NWChem |
-| q, Ctrl-C | Quit without printing. The exit code is 3 after q, and 130 after Ctrl-C |
+| q, Ctrl-C | Quit without printing |
 | Tab | Go to the next panel |
 
 If a name or a row of numbers needs more lines than the list has, a `…` shows that there's more. Up
 and Down then go through it a line at a time before they leave it.
 
-Leave out oxidation states and isotope masses. `Fe(III)Cl3` and `13CH4` are refused, and so are
-`(I)` for iodine and `2H2O` for a dimer, so write `I` and `(H2O)2`. Other ways of writing them can't
-be told from atoms: `FeIII` is still three iodines, and `H218O` has 218 hydrogens.
-
-A `*` or `·` can't go inside brackets, so write `(NH3BH3)2` for `(NH3·BH3)2`.
+The exit code is 0 after `p` or `w`, 3 after `q` and 130 after Ctrl-C. It's 2 for a wrong command
+line, and 1 if the library, the terminal or the output can't be used.
 
 ## The library
+
+A library is a text file like this one. What `p` prints is in the same format.
 
     # The number of functions in one shell of each type. There are no defaults.
     FUNCTIONS S=1 P=3 SP=4 D=5
@@ -45,25 +88,21 @@ A `*` or `·` can't go inside brackets, so write `(NH3BH3)2` for `(NH3·BH3)2`.
       0.8000000   1.0000000
     END
 
-Shells are laid out as in NWChem: an element and a type, and then a row for each primitive, with its
-exponent and its coefficients. A shell takes one column of coefficients for each letter of its type,
-and further columns count as further shells. What `p` prints is in the same format.
+Shells are laid out as in NWChem, a quantum chemistry program. A shell has an element and a type,
+and then a row for each primitive, which is an exponent and its coefficients. It takes one column of
+coefficients for each letter of its type, and further columns count as further shells. Only spaces
+and tabs may come before or between the numbers of a row. Any other blank, such as a no-break space
+from a web page, is refused by name.
 
-Only spaces and tabs may come before or between the numbers of a row, in a shell or a channel. Any
-other blank, such as a no-break space from a web page, is refused, and the reason says which it is.
-
-A shell is refused if a column of its coefficients is all zeros, or if an exponent is zero or
-negative. So if you delete a diffuse function's row, delete its column too. A number is zero if all
-of its digits before any E or D are 0. A potential's numbers may be zero or negative.
-
-A library is refused if a set gives an element the same shell twice, with the same type and the same
-rows of numbers. Shells are compared whole. So a general contraction with two equal columns still
-loads and counts both, as does one with a column that's also written as a shell of its own, though
-either makes the basis linearly dependent.
+A library with a mistake is refused, with the line and the reason. It's a mistake to give an element
+the same shell twice in one set. So is an exponent that's zero or negative, or a column of
+coefficients that's all zeros, so if you delete a diffuse function's row, delete its column too. A
+number is zero if all of its digits before any E or D are 0.
 
 ### Core potentials
 
-A set's END may be followed by one ECP block, which belongs to that set alone.
+A core potential, or ECP, stands in for an atom's inner electrons. A set's END may be followed by
+one ECP block, which belongs to that set alone.
 
     FUNCTIONS S=1 P=3
 
@@ -84,15 +123,13 @@ A set's END may be followed by one ECP block, which belongs to that set alone.
       0   1.00      -0.500
     END
 
-Potentials are laid out as in NWChem, and each is for an element that has shells in the set. A
-channel is named by `ul` or one letter, and needs no FUNCTIONS count. Each of its rows has a power
-of r, an exponent and a coefficient.
+Potentials are laid out as in NWChem. Each is for an element that has shells in the set, and
+replaces fewer electrons than its atom has. A channel is named by `ul` or one letter, and needs no
+FUNCTIONS count. Each of its rows has a power of r, an exponent and a coefficient, and the last
+two may be zero or negative.
 
 To comment out a set, comment out its ECP block too. A block is refused if the comment lines just
-above it have one whose first word is BASIS, and a later one whose first word is END. Two such slips
-can't be seen, so take care:
-- A set that's deleted leaves no trace, so its ECP block goes to the set above.
-- If only a shell's heading is commented out, its rows look like more rows of the shell above.
+above it have one whose first word is BASIS, and a later one whose first word is END.
 
 A potential adds no functions. If a set has one for an element in view, its row shows the electrons
 that are replaced in all of the atoms in view, so this set is marked `ECP 56` for `I2`. An element's
@@ -129,76 +166,68 @@ nothing, and the screen says so and keeps your picks.
 If any element has a core potential in its picked set, one ECP block with all of those potentials
 follows the END. Paste that too.
 
-## What's proved, and what's tested
+## Limits
 
-The proofs are about calls that finish, so they don't rule out a crash. The numbers below are those
-of the rules in NOTES.md.
+Some formulas aren't read as a chemist would read them, so check the atoms in the molecule's table.
+- `OAc`, `Ts` and `Fe[III]` are read as atoms. They give you actinium, tennessine and three iodines,
+  and `FeIII` has those iodines too. `H218O` has 218 hydrogens.
+- Oxidation states in round brackets and numbers at the start are refused, as in `Fe(III)Cl3` and
+  `13CH4`. So write `I` for `(I)`, and `(H2O)2` for `2H2O`.
+- A `*` or `·` can't go inside brackets, so write `(NH3BH3)2` for `(NH3·BH3)2`.
+- A formula can have at most 2^56 atoms of one element.
 
-Proved:
-- **The formula (2, 7).** If a formula is accepted, all of it is well formed, and the molecule has
-  exactly its atoms, through any brackets and hydrates. It doesn't start with a number, and has no
-  round brackets with only I and V in them. The molecule is always that of the text that's typed
-  now, and it's empty if that was refused. src/notation.stet says what a formula means.
-- **The library (3, 5, 7).** If a library is accepted, every line that isn't blank or a comment is
-  accounted for. Each set has its own shells, under the right elements and in the file's order, and
-  each row is its line, less its comment and the spaces at its end. A row has only numbers, spaces
-  and tabs. A shell's count is the one that its set states, or else the file's, and it counts as
-  many shells as its columns make. No two sets share a name. src/library_format.stet says what a
-  library means.
-- **Core potentials (5, 7).** In a library that's accepted, a set has just the potentials of the
-  block after its END, under the right elements, with their channels in the file's order and their
-  numbers unchanged. Each replaces fewer electrons than its atom has, names no channel twice, and is
-  for an element that has shells in that set.
-- **Repeated shells (8).** In a library that's accepted, no set gives an element two shells of one
-  type whose rows have the same numbers, character for character and in the same order. A shell
-  that's repeated with `0.50` for `0.5` isn't caught, and counts twice.
-- **Empty shells (13).** In a library that's accepted, every column of a shell's coefficients has a
-  number that isn't zero, and every exponent of a shell is above zero.
-- **What's offered (1, 3, 4).** The screen is given each set that has all of the elements in view
-  once, and no other. The smallest is first, and ties are in the library's order. A total, for one
-  set or for a mix, is the sum over every atom and shell of that shell's count.
-- **The ECP mark (11).** A set is offered with a count of replaced electrons if it has a potential
-  for an element in view, and otherwise with none. That count is the sum over every atom in view.
-- **Picks (6).** A pick gives the set under the cursor to the elements that its row stands for, and
-  changes no others. That the set has those elements is checked on every pick.
-- **What `p` prints (5, 6, 10, 11).** It can be printed whenever there's a molecule and each of its
-  elements has a set, and never otherwise. It has the total, and each element once, under its set's
-  name and counts, with all of its shells and rows unchanged and in order. An element that has a
-  potential in its picked set has that too, unchanged, in the block after that set. If any does, the
-  second line has the electrons replaced in all of the molecule's atoms. There's nothing else in it,
-  and src/printout_format.stet gives the exact text.
-- **What `w` prints (5, 6, 10, 12).** It needs the same picks as `p`, and beyond that it's refused
-  only if neither heading fits. Its heading agrees with the stated count of every shell under it, so
-  the counts that the heading stands for add up to the molecule's total. It's SPHERICAL if both fit.
-  The block has the total, and each element once, with its picked set's name, shells and any
-  potential unchanged. There's nothing else in it, and src/nwchem_format.stet gives the exact text.
-- **Either printout** is for the present formula and picks. It's written to standard output
-  unchanged, at most once, and only after the student has quit.
-- **The exit code (9).** Once the screen has opened, it's 0 only if there was a printout, and all of
-  it was written to standard output.
+Picks outlive a formula, and can make a mix. If you pick STO-3G for `H2O` and 6-31G* for `CO2`, then
+`CH4` has 6-31G* for C and STO-3G for H. No set is ticked, but the molecule's table names both, and
+`p` and `w` print them. An element that you haven't picked for has no set.
 
-Only tested:
-- That a good formula or library is accepted, and the reason that's given for a bad one. Generated
-  tests write formulas and libraries in many layouts, and expect each to be read.
-- The refusals that the proofs don't need, such as empty brackets or a line that ends in CR alone.
-- That an ECP block is refused if its set is commented out. The proofs pass over comments. A
-  generated test comments out any set, and expects that refusal or else the other sets unchanged.
-- The table of element symbols, which the claims share with the code.
-- The screen: what it draws from those offers, totals and counts, which rows open inside a set, what
-  each key calls, and that no other key changes a pick. src/session.tests plays generated sessions
-  on generated libraries against a separate model. It compares every row and total after each step,
-  and the whole printout.
-- That the molecule's total is shown whole once every element has a set, and that the cursor's row
-  is in view. src/layout.tests tries windows from 40 columns and from 10 lines up.
-- That names, totals, marks and numbers in the list of sets are shown whole, from 40 columns up.
-- That Down and Up each bring all of a name or a row into view, that a `…` marks the part that's out
-  of view, and that Space shows the tick (14). Generated tests try windows from 10 lines up.
-- That the screen starts with the library and formula on the command line, and that nothing but the
-  printout lands in redirected output.
-- Which of the other exit codes is given.
-- That the elements are in the order in which the formula first names them.
-- That what `p` prints can be read back as a library.
-- Size. A script runs the built program on a 62 MB library of 500 sets, a third of them with
-  potentials, and a formula that has all 118 elements.
+Some slips in a library load without a warning.
+- Every word after BASIS is part of the set's name, so CARTESIAN there changes no count. A `#`
+  starts a comment anywhere, and so cuts the name: `6-31G#` is called `6-31G`.
+- Rows that are pasted twice under one heading are printed twice. If rows are numbered as in GAMESS,
+  a row's number is taken for its exponent, and its exponent for a coefficient of another shell.
+- If only a shell's heading is commented out, its rows become more rows of the shell above.
+- A set that has lost its ECP block looks like one that never had it. If a set is deleted and its
+  block isn't, the block goes to the set above.
+- A repeated shell is only caught if it has the same type and the same numbers, character for
+  character and in the same order. It counts twice if it has `0.50` for `0.5`. Shells are compared
+  whole, so two equal columns both count, as does a column that's also a shell of its own, though
+  either makes the basis linearly dependent.
 
-Neither proved nor tested: no printout has been given to NWChem itself.
+The program also has limits of its own.
+- The library is read as UTF-8, so a file in UTF-16 is refused. A byte of a set's name that isn't
+  UTF-8 is shown and printed as `�`. Lines have to end with LF or CR LF.
+- A stated count has to be from 1 to 65535.
+- Standard input must be the terminal, so the library can't be piped in that way.
+- The window needs at least 40 columns and 10 lines.
+- sample.basis is only for trying it out. Its numbers haven't been checked against published tables.
+
+## What's proved, and what's only tested
+
+The compiler proves the following for every input. The proofs are about calls that finish, so they
+don't rule out a crash.
+- If a formula is accepted, it's well formed, and the molecule has exactly its atoms.
+- If a library is accepted, each set has just the shells, counts and potentials that the file gives
+  it, in order and digit for digit. No set gives an element two shells whose type and numbers are
+  written alike, and no shell has a column of zeros or an exponent that isn't above zero.
+- The screen is given every set that has all of the elements in view, and no other. The smallest is
+  first, and ties are in the library's order. Each total, and each count of replaced electrons,
+  covers every atom.
+- A pick changes just the elements that its row stands for. That the set has them is checked on
+  every pick.
+- A printout can be made just when there's a molecule and each of its elements has a set, and for
+  `w`, when a heading also agrees with every shell. It has the total, and each element once, with
+  the shells and any potential of its picked set, unchanged. It has no other definitions.
+- The printout is written at most once, after you quit. Once the screen has opened, the exit code is
+  0 only if all of it was written.
+
+The rest is only tested.
+- Tests check that good formulas and libraries are accepted, and that bad ones get the right reason.
+  That includes the refusal of an ECP block whose set is commented out.
+- Tests check what the screen draws and what each key does. They play generated sessions against a
+  separate model, and check that every name, number and total can be read in small windows.
+- Tests check the table of element symbols, the order of the elements in a printout, that `p`'s
+  printout loads as a library, the command line and the other exit codes.
+- A script runs the built program on a 62 MB library of 500 sets, with all 118 elements.
+
+No printout has been given to NWChem itself. To run the checks, use `stet prove` and
+`stet test --scripts`.

@@ -134,14 +134,15 @@ fn numbers(row: Str, indent: Size, margin: Size) -> Content {
 // Decides where the size and the mark go. The text wraps in the room that they leave, since names
 // often differ only at their ends.
 fn Content.laid_out(self, room: Room) -> ListRow {
-  var row = @with_sizes(if @size is some(size) { [[size]] } else { [] })
-
-  // The mark goes before the size if the text then fits on one line, and otherwise under the size.
-  // It's never the wider of the two, so there it takes no room from the text.
-  if @mark is some(mark) and @size is some(size) {
-    row = @with_sizes([[mark, gap(), size]])
-    if row.text_columns(room) < unicode.display_width(row.text) {
-      row = @with_sizes([[size], [mark]])
+  row = match (@size, @mark) {
+    (none, _) => @with_sizes([])
+    (some(size), none) => @with_sizes([[size]])
+    // The mark goes before the size if the text then fits on one line, and otherwise under the
+    // size. It's never the wider of the two, so there it takes no room from the text.
+    (some(size), some(mark)) => {
+      one_line = @with_sizes([[mark, gap(), size]])
+      fits = unicode.display_width(one_line.text) <= one_line.text_columns(room)
+      if fits { one_line } else { @with_sizes([[size], [mark]]) }
     }
   }
 

@@ -2,7 +2,8 @@
 part of library_file
 
 // 1. A CR alone can hide a line. An editor may show two lines where there's only one to read.
-fn lone_cr(all_lines: [Str]) -> BadLibrary? {
+fn lone_cr(text: Str, all_lines: [Str]) -> BadLibrary? {
+  if not text.has('\r') { return none }  // This is much quicker than a search of each line.
   index = try all_lines.find_where(whole => whole.trim().has('\r'))
   BadLibrary { line_number: index + 1, problem: :lone_cr }
 }

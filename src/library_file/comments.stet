@@ -2,12 +2,14 @@
 part of library_file
 
 fn block_without_its_set(all_lines: [Str], lines: [Line]) -> BadLibrary? {
-  for at, line in lines {
-    if not line.has_keyword("ECP") { continue }
-    previous_number = if at == 0 { 0 } else { lines[at - 1].number }
-    if has_commented_set(all_lines[previous_number..line.number - 1]) {
+  var previous_number = 0
+  for line in lines {
+    comments = all_lines[previous_number..line.number - 1]
+    if comments.size > 0 and line.has_keyword("ECP") and has_commented_set(comments) {
       return line.error("this ECP block's set seems to be commented out")
     }
+
+    previous_number = line.number
   }
 
   none

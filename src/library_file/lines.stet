@@ -12,8 +12,9 @@ fn read_lines(text: Str) -> List<Line> {
   lines = content_lines(all_lines)
 
   // These two mistakes can't be seen in `lines`, so the first of them comes before any other.
-  hidden = [lone_cr(all_lines), block_without_its_set(all_lines, lines)].filter_map(found => found)
-  if hidden.min_by(error => error.line_number) is some(error) { fail error }
+  hidden = [lone_cr(text, all_lines), block_without_its_set(all_lines, lines)]
+  errors = hidden.filter_map(found => found)
+  if errors.min_by(error => error.line_number) is some(first) { fail first }
   lines
 }
 
